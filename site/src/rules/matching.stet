@@ -31,14 +31,20 @@ pub spec fn is_matched(sizes: [Diameter], limits: Limits) -> Bool {
   }
 }
 
+pub spec fn fits_under(sizes: [Diameter], ceilings: [Diameter]) -> Bool {
+  sizes.size == ceilings.size and every wheel, size in sizes { size <= ceilings[wheel] }
+}
+
 // The largest matched sizes, given the largest that each wheel could be by itself.
 //
 // A cut can force another, and that one a third. But the limits widen from axle to bogie to tram,
 // so such a chain never asks more than its first wheel asks directly, and one pass is enough.
 pub fn largest_matched(ceilings: [Diameter], limits: Limits) -> List<Diameter> {
-  claim result.size == ceilings.size
   claim is_matched(result, limits)
-  claim every wheel, size in result { size <= ceilings[wheel] }
+  claim fits_under(result, ceilings)
+  claim every rival: List<Diameter> {
+    if is_matched(rival, limits) and fits_under(rival, ceilings) { fits_under(rival, result) }
+  }
 
   List.filled_by(ceilings.size, wheel => {
     room_beside(tightest_neighbor(wheel, ceilings, limits), wheel, ceilings, limits)
