@@ -1,4 +1,5 @@
 // Surveys for other tests to share.
+import time
 import ./limits { Limits }
 import ./plan { Survey }
 import ./reading { Diameter, Reading }
@@ -10,3 +11,5 @@ pub fn sound_survey(diameters: [Diameter]) -> Survey {
     limits: Limits {},
   }
 }
+
+pub fn day(text: Str) -> time.Date { time.Date.parse(text) else panic("that isn't a date") }

@@ -1,0 +1,64 @@
+import ./measure { Measure }
+import ./surveys { day, sound_survey }
+
+// On January 1st, 1L was left at 613 with a short flat, 2L was to be cut to 610 for its flange, 2R
+// to 611 to match it, and axle 4 was to be replaced at 622.
+fn ask(wheel: Size, measure: Measure, value: Mm, on_day: Str = "2027-01-31") -> Question? {
+  var survey = sound_survey([613, 613, 620, 621, 620, 620, 570, 570])
+  survey.readings[0].flat = 15
+  survey.readings[2].flange = 17
+  last = Visit { day: day("2027-01-01"), fitter: "Ana", survey }
+  question_for(Field { wheel, measure }, value, Baseline(last, day(on_day)), Limits {})
+}
+
+test "a wheel can only grow by the gauge's error" {
+  expect ask(0, :diameter, 613.5) is none
+  expect ask(0, :diameter, 613.6) == :grew(613)
+  expect ask(0, :flange, 20.5) is none
+  expect ask(0, :flange, 20.6) == :grew(20)
+}
+
+test "more wear is believed as more months go by" {
+  expect ask(0, :diameter, 611) is none
+  expect ask(0, :diameter, 610.9) == :shrank(613)
+  expect ask(0, :diameter, 609.5, on_day: "2027-02-01") is none
+  expect ask(0, :diameter, 609.4, on_day: "2027-02-01") == :shrank(613)
+  expect ask(0, :flange, 19) is none
+  expect ask(0, :flange, 18.9) == :shrank(20)
+}
+
+test "the same day, or a clock that has gone back, allows one month's wear" {
+  today = each("2027-01-01", "2020-01-01")
+  expect ask(0, :diameter, 611, on_day: today) is none
+  expect ask(0, :diameter, 610.9, on_day: today) == :shrank(613)
+}
+
+test "no amount of time lets a wheel grow" {
+  expect ask(0, :diameter, 614, on_day: "9999-12-31") == :grew(613)
+}
+
+test "a wheel that was to be cut or replaced is compared with its target" {
+  expect ask(2, :diameter, 610) is none
+  expect ask(2, :diameter, 620) == :grew(610)
+  expect ask(2, :flange, 21) is none
+  expect ask(2, :flange, 17) == :shrank(21)
+  expect ask(6, :diameter, 570) == :shrank(622)
+  expect ask(6, :flange, 26) is none
+}
+
+test "a matching cut of 10 mm may thicken a flange by 4 mm" {
+  expect ask(3, :flange, each(20, 24.5)) is none
+  expect ask(3, :flange, 24.6) == :grew(20)
+}
+
+test "a flat only goes away on the lathe" {
+  expect ask(0, :flat, 0) == :flat_gone(15)
+  expect ask(0, :flat, 12) is none
+  expect ask(2, :flat, 0) is none
+}
+
+test "on a first visit, only a wheel that's larger than new is questioned" {
+  field = Field { wheel: 0, measure: :diameter }
+  expect question_for(field, 660.5, none, Limits {}) is none
+  expect question_for(field, 660.6, none, Limits {}) == :larger_than_new
+}
