@@ -1,0 +1,139 @@
+// An inspection that's being filled in.
+import time
+import ./layout { is_whole_tram }
+import ./limits { Limits }
+import ./measure { Field, Measure }
+import ./plan { Survey }
+import ./questions { Baseline, Question, question_for }
+import ./reading { Mm, Reading }
+import ./visit { Visit }
+
+// A box keeps the text as it was typed, so a slip can't leave an older number standing behind it.
+pub data Entry { text: Text = "", is_rechecked: Bool = false }
+
+pub data Row { diameter: Entry = Entry {}, flange: Entry = Entry {}, flat: Entry = Entry {} }
+
+pub data Sheet { rows: List<Row>, condemned: List<Int> = [], remarks: Text = "" }
+  where is_whole_tram(rows.size)
+
+pub type Refusal = unmeasured | questioned | unsigned
+
+pub fn Row.entry(self, measure: Measure) -> edit Entry {
+  match measure {
+    :diameter => @diameter
+    :flange => @flange
+    :flat => @flat
+  }
+}
+
+// A wheel counts as measured once all three of its boxes can be read. A blank flat isn't a 0.
+pub fn Row.reading(self) -> Reading? {
+  claim if @diameter.text.is_blank() or @flange.text.is_blank() or @flat.text.is_blank() {
+    result is none
+  }
+
+  Reading {
+    diameter: try Measure.diameter.read(@diameter.text),
+    flange: try Measure.flange.read(@flange.text),
+    flat: try Measure.flat.read(@flat.text),
+  }
+}
+
+pub fn Sheet.blank(wheel_count: Size) -> Sheet { Sheet { rows: List.filled(wheel_count, Row {}) } }
+
+// Every box, in the order that they're filled in.
+pub fn Sheet.fields(self) -> List<Field> {
+  var fields = List<Field>()
+  for wheel in 0..@rows.size {
+    for measure in Measure.all { fields.push(Field { wheel, measure }) }
+  }
+
+  fields
+}
+
+pub fn Sheet.entry(self, field: Field) -> Entry { @rows[field.wheel].entry(field.measure) }
+
+pub fn Sheet.value(self, field: Field) -> Mm? { field.measure.read(@entry(field).text) }
+
+// A recheck vouches for one number, so it lapses when the number changes.
+pub fn Sheet.enter(edit self, field: Field, text: Str) {
+  is_rechecked = @entry(field).is_rechecked and field.measure.read(text) == @value(field)
+  @rows[field.wheel].entry(field.measure) = Entry { text, is_rechecked }
+}
+
+pub fn Sheet.recheck(edit self, field: Field) {
+  @rows[field.wheel].entry(field.measure).is_rechecked = true
+}
+
+pub fn Sheet.condemn(edit self, axle: Int, is_condemned: Bool) {
+  @condemned.retain(other => other != axle)
+  if is_condemned { @condemned.push(axle) }
+}
+
+pub fn Sheet.question(self, field: Field, baseline: Baseline?, limits: Limits) -> Question? {
+  question_for(field, try @value(field), baseline, limits)
+}
+
+// The readings that are hard to believe, whether or not they've been rechecked.
+fn Sheet.questioned(self, baseline: Baseline?, limits: Limits) -> List<Field> {
+  @fields().filter(field => @question(field, baseline, limits) is not none)
+}
+
+pub fn Sheet.open_questions(self, baseline: Baseline?, limits: Limits) -> List<Field> {
+  @questioned(baseline, limits).filter(field => not @entry(field).is_rechecked)
+}
+
+pub fn Sheet.wheels_measured(self) -> Int { @rows.count(row => row.reading() is not none) }
+
+pub spec fn is_measured(sheet: Sheet) -> Bool {
+  every row in sheet.rows { row.reading() is not none }
+}
+
+// Whether the survey has just what's written on the sheet, wheel for wheel.
+pub spec fn is_copy_of(survey: Survey, sheet: Sheet) -> Bool {
+  survey.condemned == sheet.condemned
+    and survey.readings.size == sheet.rows.size
+    and every wheel, row in sheet.rows { row.reading() == survey.readings[wheel] }
+}
+
+pub fn Sheet.survey(self, limits: Limits) -> Survey? {
+  claim (result is not none) == is_measured(self)
+  claim if result is some(survey) { is_copy_of(survey, self) and survey.limits == limits }
+
+  var readings = List<Reading>()
+  for row in @rows { readings.push(try row.reading()) }
+  Survey { readings, condemned: @condemned, limits }
+}
+
+pub fn Sheet.signed(
+  self,
+  fitter: Str,
+  day: time.Date,
+  baseline: Baseline?,
+  limits: Limits,
+) -> Visit {
+  claim succeeds
+    == (is_measured(self)
+      and @open_questions(baseline, limits).is_empty()
+      and not fitter.is_blank())
+  claim if succeeds {
+    is_copy_of(result.survey, self) and result.survey.limits == limits
+  }
+
+  survey = @survey(limits) else fail Refusal.unmeasured
+  if not @open_questions(baseline, limits).is_empty() { fail Refusal.questioned }
+  if fitter.is_blank() { fail Refusal.unsigned }
+  rechecked = @questioned(baseline, limits)
+  Visit { day, fitter: fitter.trim(), survey, rechecked, remarks: @remarks.trim() }
+}
+
+// The sheet that a visit was signed from.
+pub fn Sheet.from_visit(visit: Visit) -> Sheet {
+  var sheet = Sheet.blank(visit.survey.readings.size)
+  for field in sheet.fields() {
+    sheet.enter(field, "{field.measure.in_reading(visit.survey.readings[field.wheel])}")
+    if visit.rechecked.has(field) { sheet.recheck(field) }
+  }
+
+  Sheet { ..sheet, condemned: visit.survey.condemned, remarks: visit.remarks }
+}

@@ -1,0 +1,72 @@
+// A tram, with its signed visits and the sheet that's open on it.
+import json { Json }
+import time
+import ./layout { BogieCount }
+import ./limits { Limits }
+import ./questions { Baseline }
+import ./sheet { Refusal, Sheet, is_copy_of, is_measured }
+import ./visit { Visit, is_pass }
+
+pub type Status = uninspected | in_progress | work_ordered | passed
+
+// Only this file can add a visit, and the only way that it does so is `sign`.
+pub type Tram {
+  pub number: Text,
+  pub readonly bogies: BogieCount,
+  pub readonly visits: List<Visit> = [],
+  pub readonly sheet: Sheet? = none,
+}
+  claim every visit in @visits { visit.survey.readings.size == @bogies * 4 }
+  claim if @sheet is some(open) { open.rows.size == @bogies * 4 }
+
+pub Tram is Json
+
+pub fn Tram.new(number: Str, bogies: BogieCount) -> Tram { Tram { number, bogies } }
+
+pub fn Tram.wheel_count(self) -> Size { @bogies * 4 }
+
+pub fn Tram.status(self) -> Status {
+  claim (result == :passed)
+    == (@sheet is none and @visits.last() is some(last) and is_pass(last.survey))
+
+  if @sheet is not none { return :in_progress }
+  latest = @visits.last() else return :uninspected
+  if is_pass(latest.survey) { :passed } else { :work_ordered }
+}
+
+pub fn Tram.baseline(self, today: time.Date) -> Baseline? { Baseline(try @visits.last(), today) }
+
+pub fn Tram.open_sheet(edit self) {
+  if @sheet is none { @sheet = Sheet.blank(@wheel_count()) }
+}
+
+// It does nothing if the sheet has been closed meanwhile, as it may have been in another tab.
+pub fn Tram.update_sheet(edit self, take updated: Sheet) {
+  require updated.rows.size == @bogies * 4
+
+  if @sheet is not none { @sheet = updated }
+}
+
+pub fn Tram.discard_sheet(edit self) { @sheet = none }
+
+pub fn Tram.sign(edit self, fitter: Str, today: time.Date, limits: Limits) {
+  // A tram with an unmeasured wheel can't be signed off, and what's signed is what was written.
+  claim if succeeds {
+    old @sheet is some(written)
+      and is_measured(written)
+      and @visits.last() is some(visit)
+      and is_copy_of(visit.survey, written)
+      and @visits == old @visits + [visit]
+  }
+
+  claim if fails { identical(self, old self) }
+
+  open = @sheet else fail Refusal.unmeasured
+  @visits.push(open.signed(fitter, today, @baseline(today), limits))
+  @sheet = none
+}
+
+// Takes back the latest signature, so that a mistake can be put right.
+pub fn Tram.reopen(edit self) {
+  if @sheet is none and @visits.pop() is some(visit) { @sheet = Sheet.from_visit(visit) }
+}

@@ -1,0 +1,66 @@
+import ./measure { Field, Measure }
+import ./reading { Diameter }
+import ./surveys { day, sound_survey }
+
+const first_diameter = Field { wheel: 0, measure: :diameter }
+
+fn filled_sheet(diameters: [Diameter]) -> Sheet {
+  Sheet.from_visit(Visit { day: day("2027-01-01"), fitter: "", survey: sound_survey(diameters) })
+}
+
+fn Tram.sign_sheet(edit self, written: Sheet, fitter: Str = "Ana") {
+  @open_sheet()
+  @update_sheet(written)
+  @sign(fitter, day("2027-01-01"), Limits {})
+}
+
+test "any one box that's blank or unreadable stops the signature" {
+  var tram = Tram("1", 1), written = filled_sheet([620, 620, 620, 620])
+  written.enter(Field { wheel: each(0..4), measure: Measure.all[each(0..3)] }, each("", "x", "-1"))
+  expect tram.sign_sheet(written) fails :unmeasured
+  expect tram.status() == :in_progress
+}
+
+test "a tram that needs a cut passes only once it's been cut and measured again" {
+  var tram = Tram("1", 1)
+  expect tram.status() == :uninspected
+  expect tram.sign_sheet(filled_sheet([622, 620, 620, 620]), fitter: " ") fails :unsigned
+  tram.sign_sheet(filled_sheet([622, 620, 620, 620]))
+  expect tram.status() == :work_ordered
+  tram.sign_sheet(filled_sheet([621, 620, 620, 620]))
+  expect tram.status() == :passed
+}
+
+test "a recheck answers a question until the number changes" {
+  var tram = Tram("1", 1), written = filled_sheet([621, 620, 620, 620])
+  tram.sign_sheet(filled_sheet([620, 620, 620, 620]))
+  expect tram.sign_sheet(written) fails :questioned
+
+  written.recheck(first_diameter)
+  written.enter(first_diameter, "622")
+  expect tram.sign_sheet(written) fails :questioned
+
+  written.recheck(first_diameter)
+  written.enter(first_diameter, "622.0")
+  tram.sign_sheet(written)
+  expect tram.visits[1].rechecked == [first_diameter]
+}
+
+test "reopening brings back the latest sheet, and doing it twice loses nothing" {
+  var tram = Tram("1", 1)
+  written = Sheet { ..filled_sheet([619, 620, 620, 620]), condemned: [1], remarks: "Cracked" }
+  tram.sign_sheet(filled_sheet([620, 620, 620, 620]))
+  tram.sign_sheet(written)
+  tram.reopen()
+  tram.reopen()
+  tram.open_sheet()
+  expect tram.sheet == written and tram.visits.size == 1
+}
+
+test "a saved tram whose visit misses some wheels isn't loaded" {
+  var tram = Tram("1", 1)
+  tram.sign_sheet(filled_sheet([620, 620, 620, 620]))
+  saved = json.encode(tram)
+  expect json.try_decode<Tram>(saved) == tram
+  expect json.try_decode<Tram>(saved.replace(`"bogies":1`, `"bogies":2`)) is none
+}
