@@ -7,21 +7,26 @@ import ./questions { Baseline }
 import ./sheet { Refusal, Sheet, is_copy_of, is_measured }
 import ./visit { Visit, is_pass }
 
+// A tram's number is also part of its address and of its files' names.
+pub type TramNumber = Text
+  where 1 <= it.size <= 12 and it.bytes.all(c => c is '0'..='9' | 'A'..='Z' | '-')
+
 pub type Status = uninspected | in_progress | work_ordered | passed
 
 // Only this file can add a visit, and the only way that it does so is `sign`.
 pub type Tram {
-  pub number: Text,
+  pub readonly number: TramNumber,
   pub readonly bogies: BogieCount,
   pub readonly visits: List<Visit> = [],
   pub readonly sheet: Sheet? = none,
+  pub is_sample: Bool = false,
 }
   claim every visit in @visits { visit.survey.readings.size == @bogies * 4 }
   claim if @sheet is some(open) { open.rows.size == @bogies * 4 }
 
 pub Tram is Json
 
-pub fn Tram.new(number: Str, bogies: BogieCount) -> Tram { Tram { number, bogies } }
+pub fn Tram.new(number: TramNumber, bogies: BogieCount) -> Tram { Tram { number, bogies } }
 
 pub fn Tram.wheel_count(self) -> Size { @bogies * 4 }
 

@@ -1,0 +1,67 @@
+// The depot's trams and limits, which are saved in the browser. Other files can read them, and can
+// change them only by calling the functions here.
+import json { Json }
+import locale
+import storage
+import time
+import ./rules/layout { BogieCount }
+import ./rules/limits { Limits }
+import ./rules/tram { Tram, TramNumber }
+import ./samples { sample_trams }
+
+data Settings { limits: Limits = Limits {}, has_had_samples: Bool = false }
+Settings is Json
+
+live settings = storage.slot("settings", Settings {}, area: :unsent)
+live records = storage.records<Tram>("trams")
+
+pub var today = local_today()
+
+pub live limits = @settings.value.limits
+pub live is_loading = @records.is_loading
+
+// Shorter numbers come first, so that 99 is before 100.
+pub live trams = @records.all.values().sorted_by(tram => (tram.number.size, tram.number[..]))
+
+fn local_today() -> time.Date {
+  locale.local_date(Clock.now()) else panic("the clock is outside the calendar")
+}
+
+// A night shift keeps the page open past midnight.
+task follow_the_date {
+  loop {
+    await sleep(1m)
+    @today = local_today()
+  }
+}
+
+task offer_samples {
+  run while not @records.is_loading and not @records.is_unavailable
+
+  if @settings.value.has_had_samples { return }
+  @settings.change(it => it.has_had_samples = true)
+  if @trams.is_empty() { add_samples() }
+}
+
+pub fn find(number: Str) -> Tram? { @records.all.get(number) }
+
+// A record that can't be read still holds its number, so that it isn't written over.
+pub fn is_taken(number: Str) -> Bool { @records.all.has(number) or @records.unreadable.has(number) }
+
+fn add(take tram: Tram) {
+  if not is_taken(tram.number) { @records.set(tram.number, tram) }
+}
+
+pub fn add_tram(number: TramNumber, bogies: BogieCount) {
+  var tram = Tram(number, bogies)
+  tram.open_sheet()
+  add(tram)
+}
+
+pub fn add_samples() {
+  for tram in sample_trams(@today) { add(tram) }
+}
+
+pub fn remove_samples() {
+  for tram in @trams.filter(tram => tram.is_sample) { @records.remove(tram.number) }
+}

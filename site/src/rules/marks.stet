@@ -1,0 +1,49 @@
+// Sums up each wheel's state, for the drawings to color.
+import ./layout { axle_of, partner_of }
+import ./limits { Limits }
+import ./plan { Job, Plan }
+import ./questions { Baseline }
+import ./sheet { Sheet }
+import ./tram { Tram }
+import ./wear { restored_size, worst_fault }
+
+// They're in order of how much attention they need.
+pub table Mark | label: Str {
+  sound        | "Within limits"
+  unmeasured   | "Not measured"
+  cut          | "Needs a cut"
+  replace      | "Replace axle"
+  questioned   | "Questioned"
+}
+
+pub table job_mark(job: Job) -> Mark {
+  :leave   => :sound
+  :cut     => :cut
+  :replace => :replace
+}
+
+pub fn tram_marks(tram: Tram, baseline: Baseline?, limits: Limits) -> List<Mark> {
+  if tram.sheet is some(sheet) { return sheet_marks(sheet, baseline, limits) }
+  last = baseline else return List.filled(tram.wheel_count(), Mark.unmeasured)
+  last.plan.jobs.map(job_mark)
+}
+
+pub fn sheet_marks(sheet: Sheet, baseline: Baseline?, limits: Limits) -> List<Mark> {
+  var marks = match sheet.survey(limits) {
+    some(survey) => Plan(survey).jobs.map(job_mark)
+    none => List.filled_by(sheet.rows.size, wheel => early_mark(sheet, wheel, limits))
+  }
+
+  for field in sheet.open_questions(baseline, limits) { marks[field.wheel] = :questioned }
+  marks
+}
+
+// What can be said of a wheel while others are unmeasured, and so before it can be matched.
+fn early_mark(sheet: Sheet, wheel: Int, limits: Limits) -> Mark {
+  readings = [wheel, partner_of(wheel)].filter_map(end => sheet.rows[end].reading())
+  is_scrap = readings.any(end => restored_size(end, limits) < limits.scrap_diameter)
+
+  reading = sheet.rows[wheel].reading() else return :unmeasured
+  if is_scrap or sheet.condemned.has(axle_of(wheel)) { return :replace }
+  if worst_fault(reading, limits) is none { :sound } else { :cut }
+}

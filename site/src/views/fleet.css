@@ -1,0 +1,17 @@
+.tools { display: flex; gap: 0.5rem }
+.tools input { width: 10rem }
+
+.fleet {
+  --tram-height: 8rem;
+  display: grid;
+  grid-template-columns: repeat(auto-fill, minmax(min(100%, 27rem), 1fr));
+  gap: 1rem;
+  margin: 0;
+  padding: 0;
+  list-style: none;
+}
+
+.card { position: relative; display: grid; gap: 0.75rem; margin: 0; transition: border-color 0.15s }
+.card:hover { border-color: var(--ring) }
+.summary { font-weight: 500 }
+footer p { flex: 1 1 20rem }

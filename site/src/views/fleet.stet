@@ -1,0 +1,98 @@
+// The first screen, which has a card for each tram.
+import icons { Icon }
+import locale
+import widgets/dialog
+import ../depot
+import ../rules/marks { tram_marks }
+import ../rules/plan { Plan }
+import ../rules/sheet { Sheet }
+import ../rules/tram { Tram }
+import ./add_tram { AddTram }
+import ./status_badge { StatusBadge }
+import ./tram_drawing { TramDrawing }
+import ./wording { work_summary }
+
+pub view Fleet() {
+  var is_adding = false
+  var search = ""
+  live found = depot.trams.filter(tram => tram.number.contains(@search.trim().upper_ascii()))
+
+  <header>
+    <hgroup>
+      <h1>"Every wheel matched, with the least steel cut"</h1>
+      <p>"Enter a tram's wheel readings. Get a target for each wheel, and the axles to replace."</p>
+    </hgroup>
+    <div class="tools">
+      <input type="search" aria-label="Find a tram" placeholder="Find a tram" value={edit @search}/>
+      <button class="primary" on.click={@is_adding = true}>
+        <Icon name={icons.plus}/>"Add a tram"
+      </button>
+    </div>
+  </header>
+  if depot.trams.is_empty() {
+    <div class="empty">
+      <p>"There are no trams yet. Add one to begin its first inspection."</p>
+      <button on.click={depot.add_samples()}>"Show me some samples"</button>
+    </div>
+  } else if @found.is_empty() {
+    <p class="empty">"No tram has “{@search.trim()}” in its number."</p>
+  }
+  <ul class="fleet">
+    for tram in @found key tram.number { <TramCard tram={tram}/> }
+  </ul>
+  <footer class="row">
+    <p class="muted">"Everything is kept in this browser, and nothing is sent anywhere."</p>
+    if depot.trams.any(tram => tram.is_sample) {
+      <button class="small" on.click={remove_samples()}>"Remove the samples"</button>
+    }
+  </footer>
+  if @is_adding { <AddTram on.close={@is_adding = false}/> }
+}
+
+action remove_samples() {
+  skip if running
+
+  detail = "Anything that you've entered on them goes too. Your own trams stay."
+  if await dialog.confirm(
+    "Remove the sample trams?",
+    detail: detail,
+    accept: "Remove",
+    is_destructive: true,
+  ) {
+    depot.remove_samples()
+  }
+}
+
+view TramCard(tram: Tram) {
+  <li class="card">
+    <div class="row">
+      <h2>"Tram {tram.number}"</h2>
+      if tram.is_sample { <small class="muted">"Sample"</small> }
+      <StatusBadge status={tram.status()} class="end"/>
+    </div>
+    <TramDrawing marks={tram_marks(tram, tram.baseline(depot.today), depot.limits)}/>
+    <div class="row">
+      <p class="summary">{summary(tram)}</p>
+      if tram.visits.last() is some(last) {
+        <small class="muted end">"Last signed {locale.date(last.day)}"</small>
+      }
+    </div>
+  </li>
+}
+
+fn summary(tram: Tram) -> Text {
+  if tram.sheet is some(sheet) { return progress(tram, sheet) }
+  last = tram.visits.last() else return "No readings yet"
+  work_summary(last.plan())
+}
+
+fn progress(tram: Tram, sheet: Sheet) -> Text {
+  questions = sheet.open_questions(tram.baseline(depot.today), depot.limits).size
+  measured = "{sheet.wheels_measured()} of {sheet.rows.size} wheels measured"
+  if questions > 0 {
+    return "{measured}, {questions.with_noun("reading")} questioned"
+  }
+
+  survey = sheet.survey(depot.limits) else return measured
+  "Ready to sign: {work_summary(Plan(survey)).lower_ascii()}"
+}

@@ -1,0 +1,25 @@
+// Phrases that several screens share.
+import ../rules/plan { Plan }
+
+// As in "Cut 3 wheels and replace axles 2 and 5".
+pub fn work_summary(plan: Plan) -> Text {
+  (wheels, axles) = (plan.wheels_cut(), plan.replaced_axles())
+  match (wheels, axles.size) {
+    (0, 0) => "No work needed"
+    (_, 0) => "Cut {wheels.with_noun("wheel")}"
+    (0, _) => "Replace {axle_list(axles)}"
+    else => "Cut {wheels.with_noun("wheel")} and replace {axle_list(axles)}"
+  }
+}
+
+fn axle_list(axles: [Int]) -> Text {
+  "{if axles.size == 1 { "axle" } else { "axles" }} {listed(axles.map(axle => "{axle + 1}"))}"
+}
+
+pub fn listed(items: [Text]) -> Text {
+  if items.size < 2 { return items.join("") }
+  "{items[..items.size - 1].join(", ")} and {items[items.size - 1]}"
+}
+
+expect axle_list([0]) == "axle 1"
+expect axle_list([0, 2, 5]) == "axles 1, 3 and 6"
