@@ -15,7 +15,7 @@
   --questioned: light-dark(#7a4fd0, #b197fc);
 }
 
-body { background: var(--paper); font-variant-numeric: tabular-nums }
+html, body { background: var(--paper); font-variant-numeric: tabular-nums }
 
 /* A wheel's state has the same color in every drawing and label. */
 [data-mark="unmeasured"] { --mark: var(--input) }
@@ -28,3 +28,19 @@ body { background: var(--paper); font-variant-numeric: tabular-nums }
 .screen > header { display: flex; flex-wrap: wrap; align-items: end; justify-content: space-between; gap: 1rem }
 h1 { font-size: clamp(1.6rem, 4vw, 2.25rem); letter-spacing: -0.02em }
 .card { background: var(--card) }
+
+.wheel-chip {
+  display: inline-grid;
+  place-items: center;
+  width: 2.5rem;
+  height: 2.5rem;
+  border: 4px solid var(--mark);
+  border-radius: 50%;
+  font-size: 0.85rem;
+}
+
+[data-mark="unmeasured"] > .wheel-chip { border: 2px dashed var(--mark) }
+
+.legend { display: flex; flex-wrap: wrap; gap: 0.4rem 1.25rem; margin: 0; padding: 0; color: var(--muted-foreground); font-size: 0.8rem }
+.legend li { display: flex; align-items: center; gap: 0.4rem; margin: 0 }
+.legend li::before { content: ""; box-sizing: border-box; width: 0.85rem; height: 0.85rem; border: 3px solid var(--mark); border-radius: 50% }

@@ -3,6 +3,7 @@ import calls { CallError }
 import widgets/dialog
 import ./depot
 import ./views/fleet { Fleet }
+import ./views/tram_page { TramPage }
 
 view Frame(children: view()) {
   <header class="bar">
@@ -19,6 +20,17 @@ view FleetScreen() at "/" in Frame {
   <Fleet/>
 }
 
-view ErrorScreen(error: CallError) at else in Frame {
-  <div class="empty"><h1>{error.message}</h1><a href="/">"Back to the fleet"</a></div>
+view TramScreen(number: Text) at "/trams/{number}" in Frame {
+  <title>"Tram {number} · Wheel Sheet"</title>
+  if depot.find(number) is some(tram) {
+    <TramPage tram={tram}/>
+  } else {
+    <NotFound message="There's no tram {number} here"/>
+  }
+}
+
+view ErrorScreen(error: CallError) at else in Frame { <NotFound message={error.message}/> }
+
+view NotFound(message: Str) {
+  <div class="empty"><h1>{message}</h1><a href="/">"Back to the fleet"</a></div>
 }

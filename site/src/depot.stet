@@ -6,6 +6,8 @@ import storage
 import time
 import ./rules/layout { BogieCount }
 import ./rules/limits { Limits }
+import ./rules/measure { Field }
+import ./rules/sheet { Sheet }
 import ./rules/tram { Tram, TramNumber }
 import ./samples { sample_trams }
 
@@ -64,4 +66,24 @@ pub fn add_samples() {
 
 pub fn remove_samples() {
   for tram in @trams.filter(tram => tram.is_sample) { @records.remove(tram.number) }
+}
+
+pub fn open_sheet(number: Str) { @records.change(number, tram => tram.open_sheet()) }
+
+fn change_sheet(number: Str, change: fn(edit Sheet)) {
+  @records.change(number, tram => {
+    var sheet = tram.sheet else return
+    change(edit sheet)
+    tram.update_sheet(sheet)
+  })
+}
+
+pub fn enter(number: Str, field: Field, text: Str) {
+  change_sheet(number, sheet => sheet.enter(field, text))
+}
+
+pub fn recheck(number: Str, field: Field) { change_sheet(number, sheet => sheet.recheck(field)) }
+
+pub fn condemn(number: Str, axle: Int, is_condemned: Bool) {
+  change_sheet(number, sheet => sheet.condemn(axle, is_condemned))
 }

@@ -9,7 +9,7 @@ import ./wear { restored_size, worst_fault }
 
 // They're in order of how much attention they need.
 pub table Mark | label: Str {
-  sound        | "Within limits"
+  sound        | "Sound"
   unmeasured   | "Not measured"
   cut          | "Needs a cut"
   replace      | "Replace axle"

@@ -1,3 +1,4 @@
+import router
 import widgets/dialog
 import ../depot
 import ../rules/layout { BogieCount }
@@ -16,7 +17,7 @@ pub view AddTram(on.close) {
       some(number) if depot.is_taken(number) => @problem = "There's already a tram {number}."
       some(number) => {
         depot.add_tram(number, @bogies)
-        on.close()
+        router.push("/trams/{number}")
       }
     }
   }

@@ -15,3 +15,7 @@
 .card:hover { border-color: var(--ring) }
 .summary { font-weight: 500 }
 footer p { flex: 1 1 20rem }
+
+/* The link covers its whole card. */
+h2 a { color: inherit; font-size: 1.2rem; text-decoration: none }
+h2 a::after { content: ""; position: absolute; inset: 0 }

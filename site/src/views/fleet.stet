@@ -3,7 +3,7 @@ import icons { Icon }
 import locale
 import widgets/dialog
 import ../depot
-import ../rules/marks { tram_marks }
+import ../rules/marks { Mark, tram_marks }
 import ../rules/plan { Plan }
 import ../rules/sheet { Sheet }
 import ../rules/tram { Tram }
@@ -40,6 +40,11 @@ pub view Fleet() {
   <ul class="fleet">
     for tram in @found key tram.number { <TramCard tram={tram}/> }
   </ul>
+  if not @found.is_empty() {
+    <ul class="legend" aria-label="Wheel colors">
+      for mark in Mark.all { <li data-mark={mark}>{mark.label}</li> }
+    </ul>
+  }
   <footer class="row">
     <p class="muted">"Everything is kept in this browser, and nothing is sent anywhere."</p>
     if depot.trams.any(tram => tram.is_sample) {
@@ -66,7 +71,7 @@ action remove_samples() {
 view TramCard(tram: Tram) {
   <li class="card">
     <div class="row">
-      <h2>"Tram {tram.number}"</h2>
+      <h2><a href="/trams/{tram.number}">"Tram {tram.number}"</a></h2>
       if tram.is_sample { <small class="muted">"Sample"</small> }
       <StatusBadge status={tram.status()} class="end"/>
     </div>

@@ -13,7 +13,7 @@ pub view TramDrawing(marks: [Mark]) {
   live width = drawing_width(marks.size)
 
   <svg class="tram" viewBox="0 0 {@width} 138" aria-hidden="true">
-    <path class="wire" d="M0 4H{@width}"/>
+    <path class="wire" d="M-999 4H1999"/>
     <path class="pantograph" d="M88 32L116 19L96 6M86 6h20"/>
     <rect class="bellows" x={margin} y="41" width={@width - 2 * margin} height="62"/>
     <Cab transform="translate({margin + 6} 0)"/>
@@ -28,7 +28,7 @@ pub view TramDrawing(marks: [Mark]) {
         <circle class="hub" r="4"/>
       </g>
     }
-    <path class="rail" d="M0 133.5H{@width}"/>
+    <path class="rail" d="M-999 133.5H1999"/>
   </svg>
 }
 

@@ -1,0 +1,27 @@
+// Steps that the page tests share.
+import test_tabs { BrowserTab, open_tab }
+import ../rules/layout { wheel_name }
+
+// Opens the blank sheet of a new tram, number 7, which has one bogie.
+pub fn open_new_tram() -> BrowserTab {
+  tab = open_tab("/")
+  tab.click("Add a tram")
+  tab.type("Fleet number", "7")
+  tab.type("Bogies (wheel assemblies)", "1 bogie, 4 wheels")
+  tab.click("Add and inspect")
+  tab
+}
+
+pub fn enter(tab: BrowserTab, box: Str, text: Str) {
+  tab.type(box, text)
+  tab.press("enter")
+}
+
+// Enters sound wheels of these diameters, from the front.
+pub fn measure(tab: BrowserTab, diameters: [Str]) {
+  for wheel, diameter in diameters {
+    enter(tab, "{wheel_name(wheel)} diameter", diameter)
+    enter(tab, "{wheel_name(wheel)} flange", "20")
+    enter(tab, "{wheel_name(wheel)} flat", "0")
+  }
+}

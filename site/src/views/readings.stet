@@ -1,0 +1,82 @@
+// The form where the fitter enters each wheel's readings.
+import ../depot
+import ../rules/measure { Field }
+import ../rules/sheet { Sheet }
+import ../rules/tram { Tram }
+import ./inspection { Inspection }
+import ./progress { Progress }
+import ./wheel_row { WheelRow }
+
+pub view Readings(tram: Tram, sheet: Sheet) {
+  var typing: Field? = none
+
+  // "21" begins as "2". So a number isn't questioned until the fitter pauses or moves on.
+  live inspection = {
+    var judged = copy sheet
+    if @typing is some(field)
+        and sheet.question(field, tram.baseline(depot.today), depot.limits) is not none {
+      judged.enter(field, "")
+    }
+
+    Inspection(tram, judged, depot.today, depot.limits)
+  }
+
+  action enter(field: Field, text: Text) {
+    restart if running
+
+    @typing = field
+    depot.enter(tram.number, field, text)
+    await sleep(2s)
+    @typing = none
+  }
+
+  <div class="readings">
+    <div class="bogies">
+      <p class="muted">
+        "All readings are in mm. Flange is the guiding lip's thickness. "
+        "Flat is the length of the longest flat spot, or 0 for none. Enter moves to the next box."
+      </p>
+      for bogie in 0..tram.bogies {
+        <section class="card">
+          <h2>"Bogie {bogie + 1}"</h2>
+          for axle in bogie * 2..bogie * 2 + 2 {
+            <AxleHeading
+              axle={axle}
+              is_condemned={sheet.condemned.has(axle)}
+              on.condemn={depot.condemn(tram.number, axle, value)}
+            />
+            for wheel in axle * 2..axle * 2 + 2 {
+              <WheelRow
+                wheel={wheel}
+                row={sheet.rows[wheel]}
+                inspection={@inspection}
+                typing={@typing}
+                on.enter={enter(value.0, value.1)}
+                on.leave={@typing = none}
+                on.recheck={depot.recheck(tram.number, value)}
+              />
+            }
+          }
+        </section>
+      }
+    </div>
+    <aside>
+      <Progress inspection={@inspection}/>
+    </aside>
+  </div>
+}
+
+view AxleHeading(axle: Int, is_condemned: Bool, on.condemn: Bool) {
+  <div class="axle">
+    <h3>"Axle {axle + 1}"</h3>
+    <label>
+      <input
+        type="checkbox"
+        aria-label="Condemn axle {axle + 1}"
+        checked={is_condemned}
+        on.change={on.condemn(checked)}
+      />
+      "Condemn"
+    </label>
+  </div>
+}

@@ -1,0 +1,71 @@
+import test_tabs { css, open_tab, wait }
+import ./fitter { enter, measure, open_new_tram }
+
+with test_tabs
+
+test "faults show at once, and targets when the last wheel is in" {
+  tab = open_new_tram()
+  measure(tab, ["620", "620", "620"])
+  enter(tab, "1L flange", "17")
+  expect tab.texts(css(".outcome")) == ["Needs a cut", "Sound", "Sound", "Not measured"]
+  expect tab.is_visible("3 of 4 wheels measured")
+
+  tab.click("Go to what's left")
+  expect tab.is_focused("2R diameter")
+  enter(tab, "2R diameter", "613,5")
+  expect tab.is_focused("2R flange")
+  enter(tab, "2R flange", "20")
+  expect tab.is_visible("3 of 4 wheels measured")
+  enter(tab, "2R flat", "0")
+  expect tab.texts(css(".outcome")) == ["Cut to 610.0", "Cut to 611.0", "Cut to 614.0", "Sound"]
+}
+
+test "a scrap wheel or a tick condemns the whole axle" {
+  tab = open_new_tram()
+  measure(tab, ["579.9", "585", "580"])
+  expect tab.texts(css(".outcome")) == ["Replace axle", "Replace axle", "Sound", "Not measured"]
+  tab.click("Condemn axle 2")
+  expect tab.texts(css(".outcome"))[2] == "Replace axle"
+  tab.click("Condemn axle 2")
+  expect tab.texts(css(".outcome"))[2] == "Sound"
+}
+
+test "a slip over a good reading leaves the wheel unmeasured, even after a reload" {
+  tab = open_tab("/trams/2041")
+  enter(tab, "1L diameter", "5984")
+  enter(tab, "1R flange", "19.55")
+  tab.reload()
+  expect tab.value("1L diameter") == "5984"
+  expect tab.texts(css("small.danger")) == ["200 to 1200 mm", "A number, to 0.1"]
+  expect tab.is_visible("10 of 12 wheels measured")
+}
+
+test "a question goes when the reading is corrected or rechecked, and returns if it changes" {
+  tab = open_tab("/trams/2057")
+  expect tab.texts(css(".question p"))
+    == ["613.4 is 20.4 mm smaller than the 633.8 at the last visit. Are two digits swapped?"]
+  tab.click("I measured it again: 2R diameter")
+  expect tab.count(css(".question")) == 0 and tab.is_visible("✓ rechecked")
+  enter(tab, "2R diameter", "640")
+  expect tab.texts(css(".question p"))
+    == ["640.0 is 6.2 mm larger than the 633.8 at the last visit. Steel doesn't grow back."]
+  enter(tab, "2R diameter", "631.4")
+  expect tab.count(css(".question")) == 0 and tab.is_visible("last 633.8")
+}
+
+test "a half-typed number isn't questioned until the fitter pauses" {
+  tab = open_tab("/trams/2041")
+  tab.type("1L flange", "1")
+  expect tab.count(css(".question")) == 0
+  wait(2s)
+  expect tab.texts(css(".question p"))
+    == ["1.0 is 18.9 mm thinner than the 19.9 at the last visit. That's more than wear explains."]
+}
+
+test "two tabs can fill in one sheet" {
+  (left, right) = (open_new_tram(), open_tab("/trams/7"))
+  left.type("1L diameter", "620")
+  right.type("1R diameter", "621")
+  left.type("1L flange", "20")
+  expect (left.value("1R diameter"), right.value("1L diameter")) == ("621", "620")
+}
