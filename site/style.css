@@ -27,7 +27,29 @@ html, body { background: var(--paper); font-variant-numeric: tabular-nums }
 .screen { display: grid; grid-template-columns: minmax(0, 1fr); gap: 1.25rem }
 .screen > header { display: flex; flex-wrap: wrap; align-items: end; justify-content: space-between; gap: 1rem }
 h1 { font-size: clamp(1.6rem, 4vw, 2.25rem); letter-spacing: -0.02em }
+h1, h2, h3, p { margin-block: 0 }
+hgroup p { margin-top: 0.25rem }
+#top { scroll-margin-top: 10rem }
 .card { background: var(--card) }
+.empty { --tram-height: 9rem }
+[role="tab"] { font-size: 1rem }
+[role="tabpanel"] { margin: 0; padding: 0 }
+.verdict { font-size: 1.4rem }
+
+.notice {
+  display: flex;
+  flex-wrap: wrap;
+  align-items: center;
+  gap: 0.5rem 0.75rem;
+  max-width: none;
+  padding: 0.75rem 1rem;
+  border-radius: var(--radius);
+  background: color-mix(in oklab, var(--mark) 13%, var(--card));
+  color: var(--mark);
+}
+
+.notice > :is(p, span) { flex: 1 1 14rem; color: var(--foreground) }
+.notice button { border: 1px solid var(--mark); background: var(--card) }
 
 .wheel-chip {
   display: inline-grid;

@@ -3,7 +3,7 @@ import calls { CallError }
 import widgets/dialog
 import ./depot
 import ./views/fleet { Fleet }
-import ./views/tram_page { TramPage }
+import ./views/tram_page { Stage, TramPage }
 
 view Frame(children: view()) {
   <header class="bar">
@@ -20,10 +20,10 @@ view FleetScreen() at "/" in Frame {
   <Fleet/>
 }
 
-view TramScreen(number: Text) at "/trams/{number}" in Frame {
+view TramScreen(number: Text, edit show: Stage = :readings) at "/trams/{number}" in Frame {
   <title>"Tram {number} · Wheel Sheet"</title>
   if depot.find(number) is some(tram) {
-    <TramPage tram={tram}/>
+    <TramPage tram={tram} stage={edit @show}/>
   } else {
     <NotFound message="There's no tram {number} here"/>
   }

@@ -85,6 +85,10 @@ pub fn Sheet.open_questions(self, baseline: Baseline?, limits: Limits) -> List<F
 
 pub fn Sheet.wheels_measured(self) -> Int { @rows.count(row => row.reading() is not none) }
 
+pub fn Sheet.unmeasured_wheels(self) -> List<Int> {
+  List.filled_by(@rows.size, wheel => wheel).filter(wheel => @rows[wheel].reading() is none)
+}
+
 pub spec fn is_measured(sheet: Sheet) -> Bool {
   every row in sheet.rows { row.reading() is not none }
 }

@@ -3,7 +3,7 @@ import ./inspection { Inspection }
 import ./tram_drawing { TramDrawing }
 import ./wheel_row { focus_field }
 
-pub view Progress(inspection: Inspection) {
+pub view Progress(inspection: Inspection, on.finish) {
   (measured, total) = (inspection.sheet.wheels_measured(), inspection.sheet.rows.size)
 
   <section class="card stack">
@@ -17,6 +17,8 @@ pub view Progress(inspection: Inspection) {
     <progress aria-label="Wheels measured" value={measured} max={total}></progress>
     if inspection.next_to_do() is some(field) {
       <button id="next-step" on.click={focus_field(field)}>"Go to what's left"</button>
+    } else {
+      <button id="next-step" class="primary" on.click={on.finish()}>"See the plan"</button>
     }
   </section>
 }

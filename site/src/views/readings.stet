@@ -7,7 +7,7 @@ import ./inspection { Inspection }
 import ./progress { Progress }
 import ./wheel_row { WheelRow }
 
-pub view Readings(tram: Tram, sheet: Sheet) {
+pub view Readings(tram: Tram, sheet: Sheet, on.finish) {
   var typing: Field? = none
 
   // "21" begins as "2". So a number isn't questioned until the fitter pauses or moves on.
@@ -61,7 +61,7 @@ pub view Readings(tram: Tram, sheet: Sheet) {
       }
     </div>
     <aside>
-      <Progress inspection={@inspection}/>
+      <Progress inspection={@inspection} on.finish={on.finish()}/>
     </aside>
   </div>
 }

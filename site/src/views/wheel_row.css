@@ -7,20 +7,7 @@ input.questioned { border-color: var(--questioned); box-shadow: 0 0 0 1px var(--
 .outcome { color: color-mix(in oklab, var(--mark) 70%, var(--foreground)); font-weight: 600; text-align: end }
 [data-mark="unmeasured"] .outcome { font-weight: 400 }
 
-.question {
-  display: flex;
-  flex-wrap: wrap;
-  align-items: center;
-  gap: 0.5rem 0.75rem;
-  margin-block: 0.25rem 0.5rem;
-  padding: 0.65rem 0.85rem;
-  border-radius: var(--radius);
-  background: color-mix(in oklab, var(--questioned) 12%, var(--card));
-  color: var(--questioned);
-}
-
-.question p { flex: 1 1 14rem; color: var(--foreground) }
-.question button { border: 1px solid var(--questioned); background: var(--card) }
+.question { margin-block: 0.25rem 0.5rem }
 
 @container (width < 32rem) {
   .wheel { grid-template-columns: repeat(3, minmax(0, 1fr)); gap: 0.25rem 0.5rem }

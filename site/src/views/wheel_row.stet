@@ -8,7 +8,7 @@ import ./question_text { question_text }
 
 pub fn focus_field(field: Field) { Window.focus("box-{field.wheel}-{field.measure.name}") }
 
-fn field_name(field: Field) -> Text { "{wheel_name(field.wheel)} {field.measure.name}" }
+pub fn field_name(field: Field) -> Text { "{wheel_name(field.wheel)} {field.measure.name}" }
 
 pub view WheelRow(
   wheel: Size,
@@ -38,7 +38,7 @@ pub view WheelRow(
     for measure in Measure.all {
       field = Field { wheel, measure }
       question = inspection.open_question(field) else continue
-      <div class="question">
+      <div class="notice question" data-mark="questioned">
         <Icon name={icons.circle_question_mark}/>
         <p>{question_text(question, field, inspection)}</p>
         <button

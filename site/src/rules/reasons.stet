@@ -1,0 +1,41 @@
+// Explains a plan: why each wheel has its job, and how well the wheels match.
+import ./layout { partner_of }
+import ./matching { Scope, scope_of, tightest_neighbor }
+import ./plan { Plan }
+import ./reading { Diameter, Mm }
+import ./wear { Fault, worst_fault }
+
+pub type Reason =
+  | sound
+  | restoring(Fault)
+  | matching(other: Int)
+  | worn_out
+  | no_room_for(Fault)
+  | with_partner
+  | condemned
+
+pub fn reason_for(plan: Plan, wheel: Int) -> Reason {
+  survey = plan.survey
+  fault = worst_fault(survey.readings[wheel], survey.limits)
+
+  if survey.readings[wheel].diameter < survey.limits.scrap_diameter { return :worn_out }
+  if survey.is_scrap(wheel) and fault is some(cause) { return :no_room_for(cause) }
+  if survey.is_scrap(partner_of(wheel)) { return :with_partner }
+  if plan.jobs[wheel] == :replace { return :condemned }
+
+  other = tightest_neighbor(wheel, survey.ceilings(), survey.limits)
+  if other != wheel { return :matching(other) }
+  if fault is some(cause) { :restoring(cause) } else { :sound }
+}
+
+// The largest difference between two wheels on any one axle, on any one bogie, or on the tram.
+pub fn widest_gap(sizes: [Diameter], scope: Scope) -> Mm {
+  var widest: Mm = 0
+  for a, larger in sizes {
+    for b, smaller in sizes {
+      if Int(scope_of(a, b)) <= Int(scope) { widest = max(widest, larger - smaller) }
+    }
+  }
+
+  widest
+}

@@ -1,0 +1,40 @@
+// The plan for an open sheet, or what stands in its way.
+import ../depot
+import ../rules/layout { wheel_name }
+import ../rules/sheet { Sheet }
+import ../rules/tram { Tram }
+import ./inspection { Inspection }
+import ./report { Report }
+import ./tram_drawing { TramDrawing }
+import ./wheel_row { field_name, focus_field }
+import ./wording { listed, work_summary }
+
+pub view DraftPlan(tram: Tram, sheet: Sheet, on.back) {
+  live inspection = Inspection(tram, sheet, depot.today, depot.limits)
+
+  if @inspection.questions.is_empty() and @inspection.plan is some(plan) {
+    <h2 class="verdict">{work_summary(plan)}</h2>
+    <Report plan={plan}/>
+  } else {
+    <Unfinished inspection={@inspection} on.back={on.back()}/>
+  }
+}
+
+view Unfinished(inspection: Inspection, on.back) {
+  live unmeasured = inspection.sheet.unmeasured_wheels().map(wheel_name)
+
+  fn go_back() {
+    on.back()
+    if inspection.next_to_do() is some(field) { focus_field(field) }
+  }
+
+  <section class="card empty">
+    <TramDrawing marks={inspection.marks}/>
+    <h2>"This tram can't be planned or passed yet"</h2>
+    if not @unmeasured.is_empty() { <p>"Still to measure: {listed(@unmeasured)}."</p> }
+    if not inspection.questions.is_empty() {
+      <p>"Still questioned: {listed(inspection.questions.map(field_name))}."</p>
+    }
+    <button class="primary" on.click={go_back()}>"Finish the readings"</button>
+  </section>
+}

@@ -1,0 +1,47 @@
+// A plan in full, as it's shown both before and after it's signed.
+import icons { Icon }
+import ../rules/matching { Scope }
+import ../rules/plan { Plan }
+import ../rules/reasons { widest_gap }
+import ./targets { Targets }
+
+pub view Report(plan: Plan) {
+  <dl class="figures">
+    <div class="card">
+      <dt>"Diameter to cut, in all"</dt>
+      <dd class="figure">"{plan.total_cut()} mm"</dd>
+      <dd class="muted">"from {plan.wheels_cut()} of {plan.jobs.size} wheels"</dd>
+    </div>
+    for scope in Scope.all { <Gap plan={plan} scope={scope}/> }
+  </dl>
+  for axle in plan.replaced_axles() {
+    <p class="notice replacement" data-mark="replace">
+      <Icon name={icons.replace}/>
+      <span>
+        <b>"Replace axle {axle + 1}, on bogie {axle / 2 + 1}. "</b>
+        "Fit one with both wheels at {plan.sizes[axle * 2]} mm."
+      </span>
+    </p>
+  }
+  <section class="card stack">
+    <h2>"Target diameters, in mm"</h2>
+    <Targets plan={plan}/>
+  </section>
+}
+
+view Gap(plan: Plan, scope: Scope) {
+  limit = scope.limit(plan.survey.limits)
+  before = widest_gap(plan.survey.readings.map(reading => reading.diameter), scope)
+  after = widest_gap(plan.sizes, scope)
+
+  <div class="card">
+    <dt>"Widest {scope.name} mismatch"</dt>
+    <dd class="figure">
+      if before != after {
+        <span class="before" class.danger={before > limit}>"{before} → "</span>
+      }
+      "{after} mm"
+    </dd>
+    <dd class="muted">"limit {limit}"</dd>
+  </div>
+}
