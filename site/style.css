@@ -29,7 +29,7 @@ html, body { background: var(--paper); font-variant-numeric: tabular-nums }
 h1 { font-size: clamp(1.6rem, 4vw, 2.25rem); letter-spacing: -0.02em }
 h1, h2, h3, p { margin-block: 0 }
 hgroup p { margin-top: 0.25rem }
-#top { scroll-margin-top: 10rem }
+#top { scroll-margin-top: 10rem; outline: none }
 .card { background: var(--card) }
 .empty { --tram-height: 9rem }
 [role="tab"] { font-size: 1rem }
@@ -66,3 +66,10 @@ hgroup p { margin-top: 0.25rem }
 .legend { display: flex; flex-wrap: wrap; gap: 0.4rem 1.25rem; margin: 0; padding: 0; color: var(--muted-foreground); font-size: 0.8rem }
 .legend li { display: flex; align-items: center; gap: 0.4rem; margin: 0 }
 .legend li::before { content: ""; box-sizing: border-box; width: 0.85rem; height: 0.85rem; border: 3px solid var(--mark); border-radius: 50% }
+
+@media print {
+  :root { --font-size: 11px; font-size: 12px; print-color-adjust: exact }
+  html, body { background: none }
+  .screen-only, [role="tablist"] { display: none }
+  .card { break-inside: avoid }
+}

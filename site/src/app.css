@@ -5,3 +5,8 @@ main { padding-block: 1.75rem 4rem }
 .bar a { color: var(--cream); text-decoration: none; outline-color: var(--brass) }
 .name { display: flex; align-items: center; gap: 0.4rem; min-height: 3.5rem; font-size: 1.1rem; font-weight: 700 }
 .name img { width: 2.25rem; margin-inline-start: -0.3rem }
+
+@media print {
+  .bar { display: none }
+  main { padding: 0 }
+}

@@ -87,3 +87,19 @@ pub fn recheck(number: Str, field: Field) { change_sheet(number, sheet => sheet.
 pub fn condemn(number: Str, axle: Int, is_condemned: Bool) {
   change_sheet(number, sheet => sheet.condemn(axle, is_condemned))
 }
+
+pub fn set_remarks(number: Str, remarks: Str) {
+  change_sheet(number, sheet => sheet.remarks = remarks)
+}
+
+pub fn sign(number: Str, fitter: Str) {
+  @today = local_today()
+  (day, current_limits) = (@today, @limits)
+  @records.change(number, tram => tram.sign(fitter, day, current_limits))
+}
+
+pub fn discard_sheet(number: Str) { @records.change(number, tram => tram.discard_sheet()) }
+
+pub fn reopen(number: Str) { @records.change(number, tram => tram.reopen()) }
+
+pub fn remove_tram(number: Str) { @records.remove(number) }

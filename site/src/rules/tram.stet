@@ -13,16 +13,22 @@ pub type TramNumber = Text
 
 pub type Status = uninspected | in_progress | work_ordered | passed
 
-// Only this file can add a visit, and the only way that it does so is `sign`.
+// Other files can only give a tram a new visit by calling `sign`.
 pub type Tram {
   pub readonly number: TramNumber,
   pub readonly bogies: BogieCount,
   pub readonly visits: List<Visit> = [],
   pub readonly sheet: Sheet? = none,
   pub is_sample: Bool = false,
+
+  // The visit that the open sheet was reopened from. It stands again if that sheet is discarded.
+  pub readonly reopened: Visit? = none,
 }
   claim every visit in @visits { visit.survey.readings.size == @bogies * 4 }
   claim if @sheet is some(open) { open.rows.size == @bogies * 4 }
+  claim if @reopened is some(visit) {
+    @sheet is not none and visit.survey.readings.size == @bogies * 4
+  }
 
 pub Tram is Json
 
@@ -52,7 +58,10 @@ pub fn Tram.update_sheet(edit self, take updated: Sheet) {
   if @sheet is not none { @sheet = updated }
 }
 
-pub fn Tram.discard_sheet(edit self) { @sheet = none }
+pub fn Tram.discard_sheet(edit self) {
+  if @reopened.take() is some(visit) { @visits.push(visit) }
+  @sheet = none
+}
 
 pub fn Tram.sign(edit self, fitter: Str, today: time.Date, limits: Limits) {
   // A tram with an unmeasured wheel can't be signed off, and what's signed is what was written.
@@ -68,10 +77,27 @@ pub fn Tram.sign(edit self, fitter: Str, today: time.Date, limits: Limits) {
 
   open = @sheet else fail Refusal.unmeasured
   @visits.push(open.signed(fitter, today, @baseline(today), limits))
-  @sheet = none
+  (@sheet, @reopened) = (none, none)
 }
 
 // Takes back the latest signature, so that a mistake can be put right.
 pub fn Tram.reopen(edit self) {
-  if @sheet is none and @visits.pop() is some(visit) { @sheet = Sheet.from_visit(visit) }
+  if @sheet is none and @visits.pop() is some(visit) {
+    @sheet = Sheet.from_visit(visit)
+    @reopened = visit
+  }
+}
+
+// Otherwise a work order could be wiped out, leaving an older pass to speak for the tram.
+pub proof fn reopening_can_be_undone(tram: Tram) {
+  require tram.sheet is none
+
+  claim reopened_and_discarded(tram).visits == tram.visits
+}
+
+spec fn reopened_and_discarded(tram: Tram) -> Tram {
+  var changed = tram
+  changed.reopen()
+  changed.discard_sheet()
+  changed
 }

@@ -5,6 +5,7 @@ import ../rules/sheet { Sheet }
 import ../rules/tram { Tram }
 import ./inspection { Inspection }
 import ./report { Report }
+import ./sign_off { SignOff }
 import ./tram_drawing { TramDrawing }
 import ./wheel_row { field_name, focus_field }
 import ./wording { listed, work_summary }
@@ -15,6 +16,7 @@ pub view DraftPlan(tram: Tram, sheet: Sheet, on.back) {
   if @inspection.questions.is_empty() and @inspection.plan is some(plan) {
     <h2 class="verdict">{work_summary(plan)}</h2>
     <Report plan={plan}/>
+    <SignOff number={tram.number} plan={plan} remarks={sheet.remarks}/>
   } else {
     <Unfinished inspection={@inspection} on.back={on.back()}/>
   }

@@ -25,3 +25,14 @@ pub fn measure(tab: BrowserTab, diameters: [Str]) {
     enter(tab, "{wheel_name(wheel)} flat", "0")
   }
 }
+
+pub fn sign(tab: BrowserTab, button: Str) {
+  tab.click("Plan")
+  tab.type("Fitter's name", "Ana")
+  tab.click(button)
+}
+
+// Picks an item from the tram's menu, and answers its question.
+pub fn choose(tab: BrowserTab, item: Str, answer: Str) {
+  for target in ["More", item, answer] { tab.click(target) }
+}

@@ -10,6 +10,7 @@ import ../rules/tram { Tram }
 import ./add_tram { AddTram }
 import ./status_badge { StatusBadge }
 import ./tram_drawing { TramDrawing }
+import ./tram_page { Stage }
 import ./wording { work_summary }
 
 pub view Fleet() {
@@ -69,9 +70,11 @@ action remove_samples() {
 }
 
 view TramCard(tram: Tram) {
+  stage = if tram.sheet is none { Stage.plan } else { Stage.readings }
+
   <li class="card">
     <div class="row">
-      <h2><a href="/trams/{tram.number}">"Tram {tram.number}"</a></h2>
+      <h2><a href="/trams/{tram.number}?show={stage.name}">"Tram {tram.number}"</a></h2>
       if tram.is_sample { <small class="muted">"Sample"</small> }
       <StatusBadge status={tram.status()} class="end"/>
     </div>

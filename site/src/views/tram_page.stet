@@ -5,8 +5,10 @@ import ../rules/marks { tram_marks }
 import ../rules/tram { Tram }
 import ./draft_plan { DraftPlan }
 import ./readings { Readings }
+import ./signed { Signed }
 import ./status_badge { StatusBadge }
 import ./tram_drawing { TramDrawing }
+import ./tram_menu { TramMenu }
 
 pub table Stage | label: Str {
   readings      | "Readings"
@@ -21,8 +23,9 @@ pub view TramPage(tram: Tram, edit stage: Stage) {
 
   <header>
     <div class="row">
-      <h1 id="top">"Tram {tram.number}"</h1><StatusBadge status={tram.status()}/>
+      <h1 id="top" tabindex="-1">"Tram {tram.number}"</h1><StatusBadge status={tram.status()}/>
     </div>
+    <TramMenu tram={tram} on.reopen={@stage = :readings}/>
   </header>
   <tabs.Tabs
     id="stages"
@@ -40,10 +43,17 @@ pub view TramPage(tram: Tram, edit stage: Stage) {
         sheet={sheet}
         on.finish={
           @stage = :plan
-          Window.scroll_to("top")
+          Window.focus("top")
         }
       />
       (:plan, some(sheet)) => <DraftPlan tram={tram} sheet={sheet} on.back={@stage = :readings}/>
+      (:plan, none) if tram.visits.last() is some(visit) => {
+        <Signed visit={visit}>
+          <button class="primary" on.click={start()}>
+            if tram.status() == :passed { "Start an inspection" } else { "Measure after the work" }
+          </button>
+        </Signed>
+      }
       else => <NoSheet tram={tram} on.start={start()}/>
     }
   </tabs.Panel>

@@ -1,0 +1,57 @@
+// The things that are seldom done to a tram. Each loses something, so each asks first.
+import icons { Icon }
+import router
+import widgets/dialog
+import widgets/menus
+import ../depot
+import ../rules/tram { Tram }
+
+pub view TramMenu(tram: Tram, on.reopen) {
+  action reopen() {
+    skip if running
+
+    if await ask(
+      "Reopen the last sheet?",
+      "It keeps its readings, and has to be signed again.",
+      "Reopen",
+    ) {
+      depot.reopen(tram.number)
+      await on.reopen()
+    }
+  }
+
+  <menus.Menu aria-label="More" class="ghost screen-only">
+    view label() { <Icon name={icons.ellipsis}/> }
+    if tram.sheet is not none {
+      <menus.MenuItem on.click={discard(tram.number)}>"Discard the open sheet"</menus.MenuItem>
+    } else if not tram.visits.is_empty() {
+      <menus.MenuItem on.click={reopen()}>"Reopen the last sheet"</menus.MenuItem>
+    }
+    <menus.MenuItem on.click={remove(tram.number)}>"Remove this tram"</menus.MenuItem>
+  </menus.Menu>
+}
+
+action discard(number: Text) {
+  skip if running
+
+  if await ask(
+    "Discard the open sheet?",
+    "The tram goes back to how it was last signed.",
+    "Discard",
+  ) {
+    depot.discard_sheet(number)
+  }
+}
+
+action remove(number: Text) {
+  skip if running
+
+  if await ask("Remove tram {number}?", "All of its sheets go too.", "Remove") {
+    depot.remove_tram(number)
+    router.replace("/")
+  }
+}
+
+fn ask(question: Str, detail: Str, accept: Str) -> Bool {
+  await dialog.confirm(question, detail: detail, accept: accept, is_destructive: true)
+}
