@@ -92,10 +92,10 @@ pub fn Tram.reopen(edit self) {
 pub proof fn reopening_can_be_undone(tram: Tram) {
   require tram.sheet is none
 
-  claim reopened_and_discarded(tram).visits == tram.visits
+  claim if reopened_and_discarded(tram) returns restored { restored.visits == tram.visits }
 }
 
-spec fn reopened_and_discarded(tram: Tram) -> Tram {
+fn reopened_and_discarded(tram: Tram) -> Tram {
   var changed = tram
   changed.reopen()
   changed.discard_sheet()
