@@ -67,6 +67,11 @@ hgroup p { margin-top: 0.25rem }
 .legend li { display: flex; align-items: center; gap: 0.4rem; margin: 0 }
 .legend li::before { content: ""; box-sizing: border-box; width: 0.85rem; height: 0.85rem; border: 3px solid var(--mark); border-radius: 50% }
 
+/* On a phone a chart scrolls sideways, so that its labels stay large enough to read. */
+.chart { overflow-x: auto }
+.chart svg { display: block; width: 100%; max-width: none; font-size: 13px }
+@media screen { .chart svg { min-width: 50rem } }
+
 @media print {
   :root { --font-size: 11px; font-size: 12px; print-color-adjust: exact }
   html, body { background: none }

@@ -3,6 +3,7 @@ import icons { Icon }
 import ../rules/matching { Scope }
 import ../rules/plan { Plan }
 import ../rules/reasons { widest_gap }
+import ./cut_chart { CutChart }
 import ./targets { Targets }
 
 pub view Report(plan: Plan) {
@@ -16,13 +17,17 @@ pub view Report(plan: Plan) {
   </dl>
   for axle in plan.replaced_axles() {
     <p class="notice replacement" data-mark="replace">
-      <Icon name={icons.replace}/>
+      <Icon name={icons.wrench}/>
       <span>
         <b>"Replace axle {axle + 1}, on bogie {axle / 2 + 1}. "</b>
         "Fit one with both wheels at {plan.sizes[axle * 2]} mm."
       </span>
     </p>
   }
+  <section class="card stack">
+    <h2>"How the wheels line up"</h2>
+    <CutChart plan={plan}/>
+  </section>
   <section class="card stack">
     <h2>"Target diameters, in mm"</h2>
     <Targets plan={plan}/>
