@@ -1,6 +1,10 @@
 // The plan for an open sheet, or what stands in its way.
+import icons { Icon }
 import ../depot
+import ../rules/advice { worth_replacing }
 import ../rules/layout { wheel_name }
+import ../rules/plan { Plan }
+import ../rules/reasons { reason_for }
 import ../rules/sheet { Sheet }
 import ../rules/tram { Tram }
 import ./inspection { Inspection }
@@ -14,11 +18,36 @@ pub view DraftPlan(tram: Tram, sheet: Sheet, on.back) {
   live inspection = Inspection(tram, sheet, depot.today, depot.limits)
 
   if @inspection.questions.is_empty() and @inspection.plan is some(plan) {
-    <h2 class="verdict">{work_summary(plan)}</h2>
-    <Report plan={plan}/>
+    <hgroup>
+      <h2 class="verdict">{work_summary(plan)}</h2>
+      <p>"This plan isn't signed yet."</p>
+    </hgroup>
+    <Report plan={plan}><Choices number={tram.number} plan={plan}/></Report>
     <SignOff number={tram.number} plan={plan} remarks={sheet.remarks}/>
   } else {
     <Unfinished inspection={@inspection} on.back={on.back()}/>
+  }
+}
+
+// The replacements that are up to the fitter.
+view Choices(number: Str, plan: Plan) {
+  for axle in plan.replaced_axles() if reason_for(plan, axle * 2) == :condemned {
+    <div class="notice choice">
+      <Icon name={icons.undo_2}/>
+      <p>"Axle {axle + 1} is condemned by choice. Its readings would let it stay."</p>
+      <button on.click={depot.condemn(number, axle, false)}>"Keep axle {axle + 1}"</button>
+    </div>
+  }
+  if worth_replacing(plan) is some(advice) {
+    <div class="notice choice">
+      <Icon name={icons.lightbulb}/>
+      <p>
+        "Replacing axle {advice.axle + 1} would spare the other wheels {advice.saving} mm of cuts."
+      </p>
+      <button on.click={depot.condemn(number, advice.axle, true)}>
+        "Replace axle {advice.axle + 1}"
+      </button>
+    </div>
   }
 }
 

@@ -6,7 +6,8 @@ import ../rules/reasons { widest_gap }
 import ./cut_chart { CutChart }
 import ./targets { Targets }
 
-pub view Report(plan: Plan) {
+// The children go after the axles to replace.
+pub view Report(plan: Plan, children: view()) {
   <dl class="figures">
     <div class="card">
       <dt>"Diameter to cut, in all"</dt>
@@ -24,6 +25,7 @@ pub view Report(plan: Plan) {
       </span>
     </p>
   }
+  children()
   <section class="card stack">
     <h2>"How the wheels line up"</h2>
     <CutChart plan={plan}/>

@@ -48,3 +48,21 @@ test "there's no plan until every wheel is measured and every question answered"
   expect tab.texts(css(".empty p")) == ["Still questioned: 2R diameter."]
   expect tab.count(css(".target")) == 0
 }
+
+// Without axle 3, only 1L is cut for its flat, and 1R to match it.
+test "the fitter can take the advice to replace an axle, and take it back" {
+  tab = open_tab("/trams/2041?show=plan")
+  expect tab.texts(css(".choice p"))
+    == ["Replacing axle 3 would spare the other wheels 14.8 mm of cuts."]
+  tab.click("Replace axle 3")
+  expect tab.texts(css(".verdict")) == ["Cut 2 wheels and replace axles 3 and 6"]
+  expect tab.texts(css(".figure"))[0] == "2.5 mm"
+  tab.click("Keep axle 3")
+  expect tab.texts(css(".figure"))[0] == "33.9 mm"
+}
+
+test "a double click on the advice doesn't take it back" {
+  tab = open_tab("/trams/2041?show=plan")
+  tab.double_click("Replace axle 3")
+  expect tab.is_visible("Keep axle 3")
+}

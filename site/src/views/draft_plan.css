@@ -1,0 +1,1 @@
+.choice { --mark: var(--primary-text) }
