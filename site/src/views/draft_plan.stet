@@ -17,7 +17,7 @@ import ./wording { listed, work_summary }
 pub view DraftPlan(tram: Tram, sheet: Sheet, on.back) {
   live inspection = Inspection(tram, sheet, depot.today, depot.limits)
 
-  if @inspection.questions.is_empty() and @inspection.plan is some(plan) {
+  if @inspection.plan is some(plan) {
     <hgroup>
       <h2 class="verdict">{work_summary(plan)}</h2>
       <p>"This plan isn't signed yet."</p>

@@ -5,6 +5,7 @@ import ../rules/marks { Mark, sheet_marks }
 import ../rules/measure { Field }
 import ../rules/plan { Plan }
 import ../rules/questions { Baseline, Question }
+import ../rules/reading { Mm }
 import ../rules/sheet { Sheet }
 import ../rules/tram { Tram }
 
@@ -14,18 +15,25 @@ pub data Inspection {
   baseline: Baseline?,
   questions: List<Field>,
   marks: List<Mark>,
+
+  // There's no plan while a reading that it would rest on is missing or in doubt.
   plan: Plan?,
 }
 
 pub fn Inspection.new(tram: Tram, sheet: Sheet, today: time.Date, limits: Limits) -> Inspection {
   baseline = tram.baseline(today)
+  questions = sheet.open_questions(baseline, limits)
   Inspection {
     sheet,
     limits,
     baseline,
-    questions: sheet.open_questions(baseline, limits),
+    questions,
     marks: sheet_marks(sheet, baseline, limits),
-    plan: sheet.survey(limits).map(survey => Plan(survey)),
+    plan: if questions.is_empty() {
+      sheet.survey(limits).map(survey => Plan(survey))
+    } else {
+      none
+    },
   }
 }
 
@@ -36,4 +44,10 @@ pub fn Inspection.open_question(self, field: Field) -> Question? {
 // The first box that's blank, can't be read or is questioned.
 pub fn Inspection.next_to_do(self) -> Field? {
   @sheet.fields().first_where(field => @sheet.value(field) is none or @questions.has(field))
+}
+
+// The size that a wheel is to be cut to, if there's a plan and it cuts that wheel.
+pub fn Inspection.target(self, wheel: Int) -> Mm? {
+  plan = try @plan
+  if plan.jobs[wheel] == :cut { plan.sizes[wheel] } else { none }
 }

@@ -3,12 +3,14 @@ import ../depot
 import ../rules/measure { Field }
 import ../rules/sheet { Sheet }
 import ../rules/tram { Tram }
+import ./close_up { CloseUp }
 import ./inspection { Inspection }
 import ./progress { Progress }
 import ./wheel_row { WheelRow }
 
 pub view Readings(tram: Tram, sheet: Sheet, on.finish) {
   var typing: Field? = none
+  var current_wheel: Size = 0
 
   // "21" begins as "2". So a number isn't questioned until the fitter pauses or moves on.
   live inspection = {
@@ -52,6 +54,7 @@ pub view Readings(tram: Tram, sheet: Sheet, on.finish) {
                 inspection={@inspection}
                 typing={@typing}
                 on.enter={enter(value.0, value.1)}
+                on.arrive={@current_wheel = wheel}
                 on.leave={@typing = none}
                 on.recheck={depot.recheck(tram.number, value)}
               />
@@ -62,6 +65,7 @@ pub view Readings(tram: Tram, sheet: Sheet, on.finish) {
     </div>
     <aside>
       <Progress inspection={@inspection} on.finish={on.finish()}/>
+      <CloseUp wheel={@current_wheel} inspection={@inspection}/>
     </aside>
   </div>
 }

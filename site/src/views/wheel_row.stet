@@ -16,10 +16,11 @@ pub view WheelRow(
   inspection: Inspection,
   typing: Field?,
   on.enter: (Field, Text),
+  on.arrive,
   on.leave,
   on.recheck: Field,
 ) {
-  <div class="wheel" data-mark={inspection.marks[wheel]}>
+  <div class="wheel" data-mark={inspection.marks[wheel]} on.focusin={on.arrive()}>
     <b class="wheel-chip">{wheel_name(wheel)}</b>
     for measure in Measure.all {
       field = Field { wheel, measure }
@@ -32,7 +33,13 @@ pub view WheelRow(
         on.leave={on.leave()}
       />
     }
-    <span class="outcome">{outcome(wheel, inspection)}</span>
+    <span class="outcome">
+      if inspection.target(wheel) is some(size) {
+        "Cut to {size}"
+      } else {
+        {inspection.marks[wheel].label}
+      }
+    </span>
   </div>
   <div aria-live="polite">
     for measure in Measure.all {
@@ -109,14 +116,4 @@ fn problem_with(text: Str, measure: Measure) -> Text? {
   if text.is_blank() or measure.read(text) is not none { return none }
   if read_length(text) is none { return "A number, to 0.1" }
   "{measure.least.to_int(:down)} to {measure.most.to_int(:down)} mm"
-}
-
-// A target isn't shown while a reading that it may rest on is in doubt.
-fn outcome(wheel: Int, inspection: Inspection) -> Text {
-  mark = inspection.marks[wheel]
-  if mark == :cut and inspection.questions.is_empty() and inspection.plan is some(plan) {
-    return "Cut to {plan.sizes[wheel]}"
-  }
-
-  mark.label
 }
