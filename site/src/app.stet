@@ -1,8 +1,11 @@
 // An inspection sheet for tram wheels, which works out the smallest cuts that keep them matched.
 import calls { CallError }
+import router
 import widgets/dialog
+import widgets/toasts
 import ./depot
 import ./views/fleet { Fleet }
+import ./views/limits_form { LimitsForm }
 import ./views/tram_page { Stage, TramPage }
 
 // Nothing that a fitter has entered is thrown away without a yes.
@@ -13,16 +16,44 @@ claim before depot.remove_samples() { dialog.confirm returned true }
 view Frame(children: view()) {
   <header class="bar">
     <a class="name" href="/"><img src="/icon.svg" alt=""/>"Wheel Sheet"</a>
+    <nav>
+      <a href="/" aria-current={if router.segments().is_empty() { "page" }}>
+        "Fleet"
+      </a>
+      <a href="/limits" aria-current={if router.segments() == ["limits"] { "page" }}>
+        "Depot limits"
+      </a>
+    </nav>
   </header>
   <main class="screen" aria-busy={depot.is_loading}>
-    if not depot.is_loading { children() }
+    if not depot.is_loading {
+      <Damage/>
+      children()
+    }
   </main>
   <dialog.ConfirmDialog/>
+  <toasts.ToastList/>
+}
+
+view Damage() {
+  if depot.are_limits_unreadable {
+    <p class="alert danger damage">
+      "The saved limits can't be read, so the examples apply. Set them again before you sign."
+    </p>
+  }
+  for number in depot.unreadable_trams {
+    <p class="alert danger damage">"What's saved for tram {number} can't be read."</p>
+  }
 }
 
 view FleetScreen() at "/" in Frame {
   <title>"Tram Wheel Inspection Sheet"</title>
   <Fleet/>
+}
+
+view LimitsScreen() at "/limits" in Frame {
+  <title>"Depot limits · Wheel Sheet"</title>
+  <LimitsForm/>
 }
 
 view TramScreen(number: Text, edit show: Stage = :readings) at "/trams/{number}" in Frame {

@@ -1,6 +1,5 @@
 // The depot's trams and limits, which are saved in the browser. Other files can read them, and can
 // change them only by calling the functions here.
-import json { Json }
 import locale
 import storage
 import time
@@ -11,15 +10,16 @@ import ./rules/sheet { Sheet }
 import ./rules/tram { Tram, TramNumber }
 import ./samples { sample_trams }
 
-data Settings { limits: Limits = Limits {}, has_had_samples: Bool = false }
-Settings is Json
-
-live settings = storage.slot("settings", Settings {}, area: :unsent)
+// The default is none, so that saving the example limits still replaces damaged ones.
+live saved_limits = storage.slot<Limits?>("limits", none, area: :unsent)
+live has_had_samples = storage.slot("has-had-samples", false)
 live records = storage.records<Tram>("trams")
 
 pub var today = local_today()
 
-pub live limits = @settings.value.limits
+pub live limits = @saved_limits.value else Limits {}
+pub live are_limits_unreadable = @saved_limits.is_unreadable
+pub live unreadable_trams = @records.unreadable
 pub live is_loading = @records.is_loading
 
 // Shorter numbers come first, so that 99 is before 100.
@@ -40,10 +40,12 @@ task follow_the_date {
 task offer_samples {
   run while not @records.is_loading and not @records.is_unavailable
 
-  if @settings.value.has_had_samples { return }
-  @settings.change(it => it.has_had_samples = true)
+  if @has_had_samples.value { return }
+  @has_had_samples.set(true)
   if @trams.is_empty() { add_samples() }
 }
+
+pub fn set_limits(revised: Limits) { @saved_limits.set(revised) }
 
 pub fn find(number: Str) -> Tram? { @records.all.get(number) }
 

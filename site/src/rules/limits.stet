@@ -1,4 +1,5 @@
 // The depot's limits. The defaults suit a typical low-floor tram, and aren't from any standard.
+import json { Json }
 import ./reading { Diameter, Flange, Flat, Mm }
 
 pub type Allowance = Mm where 0 <= it <= 100
@@ -28,3 +29,5 @@ pub data Limits {
     and scrap_diameter < new_diameter
     and thinnest_flange <= restored_flange
     and flange_cost > 0
+
+Limits is Json
