@@ -5,6 +5,7 @@ import widgets/dialog
 import widgets/toasts
 import ./depot
 import ./views/fleet { Fleet }
+import ./views/history { PastVisit }
 import ./views/limits_form { LimitsForm }
 import ./views/tram_page { Stage, TramPage }
 
@@ -62,6 +63,15 @@ view TramScreen(number: Text, edit show: Stage = :readings) at "/trams/{number}"
     <TramPage tram={tram} stage={edit @show}/>
   } else {
     <NotFound message="There's no tram {number} here"/>
+  }
+}
+
+view VisitScreen(number: Text, position: u32) at "/trams/{number}/visits/{position}" in Frame {
+  <title>"Tram {number}, sheet {position} · Wheel Sheet"</title>
+  if depot.find(number) is some(tram) and tram.visits.get(Int(position) - 1) is some(visit) {
+    <PastVisit tram={tram} position={position} visit={visit}/>
+  } else {
+    <NotFound message="There's no such sheet here"/>
   }
 }
 

@@ -18,6 +18,10 @@ pub fn Measure.in_reading(self, reading: Reading) -> Mm {
   }
 }
 
+pub fn Measure.least_in(self, readings: [Reading]) -> Mm {
+  readings.map(reading => @in_reading(reading)).min() else panic("there are no readings")
+}
+
 // Gives none unless the text is a length that a wheel could have.
 pub fn Measure.read(self, text: Str) -> Mm? {
   claim if result is some(value) { @least <= value <= @most }

@@ -4,6 +4,7 @@ import ../depot
 import ../rules/marks { tram_marks }
 import ../rules/tram { Tram }
 import ./draft_plan { DraftPlan }
+import ./history { History }
 import ./readings { Readings }
 import ./signed { Signed }
 import ./status_badge { StatusBadge }
@@ -13,6 +14,7 @@ import ./tram_menu { TramMenu }
 pub table Stage | label: Str {
   readings      | "Readings"
   plan          | "Plan"
+  history       | "History"
 }
 
 pub view TramPage(tram: Tram, edit stage: Stage) {
@@ -54,6 +56,7 @@ pub view TramPage(tram: Tram, edit stage: Stage) {
           </button>
         </Signed>
       }
+      (:history, _) => <History tram={tram}/>
       else => <NoSheet tram={tram} on.start={start()}/>
     }
   </tabs.Panel>

@@ -1,0 +1,89 @@
+// A tram's signed visits.
+import fields
+import locale
+import time
+import extra/data_table { column }
+import ../depot
+import ../rules/measure { Measure }
+import ../rules/reading { Mm }
+import ../rules/tram { Tram }
+import ../rules/visit { Visit, is_pass }
+import ./signed { Signed }
+import ./wear_chart { WearChart }
+import ./wording { work_summary }
+
+data VisitRow {
+  number: Int,
+  day: time.Date,
+  fitter: Text,
+  smallest: Mm,
+  thinnest: Mm,
+  outcome: Text,
+}
+
+VisitRow is fields.Fields
+
+pub view History(tram: Tram) {
+  live columns = [
+    column("number", "Signed"),
+    column("fitter", "Fitter"),
+    column("smallest", "Smallest wheel", numeric: true),
+    column("thinnest", "Thinnest flange", numeric: true),
+    column("outcome", "Outcome"),
+  ]
+  live rows = List.filled_by(tram.visits.size, index => visit_row(index + 1, tram.visits[index]))
+  live table = data_table.table(@rows, row => "{row.number}", @columns, default_sort: "-number")
+
+  if tram.visits.size > 1 {
+    <section class="card stack">
+      <h2>"Each bogie's smallest wheel, in mm"</h2>
+      <WearChart tram={tram} scrap={depot.limits.scrap_diameter}/>
+    </section>
+  }
+  <section class="card stack">
+    <h2>"Signed sheets"</h2>
+    <data_table.Table
+      table={@table}
+      label="Signed sheets"
+      empty="No sheet has been signed for this tram yet."
+    >
+      view cell(row, field) {
+        match field {
+          "number" => <a class="row-link" href="/trams/{tram.number}/visits/{row.number}">
+            {locale.date(row.day)}
+          </a>
+          "fitter" => "{row.fitter}"
+          "smallest" => "{row.smallest}"
+          "thinnest" => "{row.thinnest}"
+          else => "{row.outcome}"
+        }
+      }
+    </data_table.Table>
+    if tram.visits.size > 10 { <data_table.Footer table={@table}/> }
+  </section>
+}
+
+fn visit_row(number: Int, visit: Visit) -> VisitRow {
+  readings = visit.survey.readings
+  VisitRow {
+    number,
+    day: visit.day,
+    fitter: visit.fitter,
+    smallest: Measure.diameter.least_in(readings),
+    thinnest: Measure.flange.least_in(readings),
+    outcome: if is_pass(visit.survey) { "Passed" } else { work_summary(visit.plan()) },
+  }
+}
+
+pub view PastVisit(tram: Tram, position: Int, visit: Visit) {
+  <hgroup>
+    <h1>"Tram {tram.number}"</h1>
+    <p>
+      "Sheet {position} of {tram.visits.size}."
+      if position < tram.visits.size { " A later one has taken its place." }
+    </p>
+  </hgroup>
+  <Signed visit={visit}>
+    <a class="button" href="/trams/{tram.number}?show=history">"Back to the history"</a>
+  </Signed>
+}

@@ -1,0 +1,47 @@
+import test_tabs { css, open_tab }
+import ./fitter { measure, open_new_tram, sign }
+
+with test_tabs
+
+test "the history lists the latest visit first, and opens an older one" {
+  tab = open_tab("/trams/2041")
+  sign(tab, "Order the work")
+  tab.click("History")
+  expect tab.texts(css("td"))[..10] == [
+    "Mar 1, 2027", "Ana", "588.9", "17.1", "Cut 8 wheels and replace axle 6",
+    "Dec 28, 2026", "J. Lindqvist", "591.3", "18.0", "Passed",
+  ]
+  tab.click("Dec 28, 2026")
+  expect tab.is_visible("Sheet 5 of 6. A later one has taken its place.")
+  expect tab.texts(css(".target"))[11] == "591.3"
+}
+
+// Bogie 3 measured 598.9, 596.5, 595.1, 592.7 and 591.3. The scale runs from 615 at y = 30 to 585
+// at y = 290.
+test "the chart follows each bogie's smallest wheel" {
+  tab = open_tab("/trams/2041?show=history")
+  expect tab.texts(css(".tick")).join(" ") == "585 590 595 600 605 610 615"
+  expect tab.attribute(css(".series-3 polyline"), "points")
+    == "70,169 320,190 570,202 820,223 1070,235"
+  expect tab.texts(css(".day")) == ["Apr 20, 2026", "Dec 28, 2026"]
+}
+
+test "a history may be empty, or all on one day" {
+  tab = open_new_tram()
+  tab.click("History")
+  expect tab.is_visible("No sheet has been signed for this tram yet.")
+  tab.click("Readings")
+  for _ in 0..2 {
+    measure(tab, ["620", "620", "620", "620"])
+    sign(tab, "Pass this tram")
+    tab.click("Start an inspection")
+  }
+
+  tab.click("History")
+  expect tab.attribute(css(".chart polyline"), "points") == "570,160 570,160"
+}
+
+test "an address for a sheet that isn't there says so" {
+  tab = open_tab("/trams/2041/visits/{each(0, 6)}")
+  expect tab.is_visible("There's no such sheet here")
+}

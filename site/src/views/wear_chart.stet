@@ -1,0 +1,56 @@
+// A line for each bogie, which shows its wheels shrinking from visit to visit.
+import locale
+import time
+import ../rules/measure { Measure }
+import ../rules/reading { Mm }
+import ../rules/tram { Tram }
+import ../rules/visit { Visit }
+import ./scale { Gridlines, Scale, chart_width, plot_bottom }
+
+const first_x = 70
+const last_x = 1070
+
+pub view WearChart(tram: Tram, scrap: Mm) {
+  live scale = Scale.around(tram.visits.flat_map(smallest_by_bogie))
+  live days = tram.visits.map(visit => visit.day).sorted()
+
+  first = @days.first() else return
+  last = @days.last() else return
+
+  <div class="chart" tabindex="0">
+    <svg
+      viewBox="0 0 {chart_width} 320"
+      role="img"
+      aria-label="Each bogie's smallest wheel at each visit"
+    >
+      <Gridlines scale={@scale} scrap={scrap}/>
+      for bogie in 0..tram.bogies {
+        points = tram.visits.map(
+          visit => (x_for(visit.day, first, last), @scale.y(smallest_by_bogie(visit)[bogie]))
+        )
+        <g class="series-{bogie + 1}">
+          <polyline points={points.map(((x, y)) => "{x},{y}").join(" ")}/>
+          for index, point in points key index { <circle cx={point.0} cy={point.1} r="5"/> }
+        </g>
+      }
+      <text class="day" x={first_x} y={plot_bottom + 22}>{locale.date(first)}</text>
+      <text class="day" x={last_x} y={plot_bottom + 22} text-anchor="end">{locale.date(last)}</text>
+    </svg>
+  </div>
+  <ul class="legend">
+    for bogie in 1..=tram.bogies { <li class="series-{bogie}">"Bogie {bogie}"</li> }
+  </ul>
+}
+
+fn smallest_by_bogie(visit: Visit) -> List<Mm> {
+  readings = visit.survey.readings
+  List.filled_by(
+    readings.size / 4,
+    bogie => Measure.diameter.least_in(readings[bogie * 4..bogie * 4 + 4]),
+  )
+}
+
+fn x_for(day: time.Date, first: time.Date, last: time.Date) -> Int {
+  if first == last { return (first_x + last_x) / 2 }
+  first_x + (last_x - first_x) * time.days_between(first, day) / time.days_between(first, last)
+}
