@@ -1,5 +1,6 @@
 // The depot's trams and limits, which are saved in the browser. Other files can read them, and can
 // change them only by calling the functions here.
+import json { Json }
 import locale
 import storage
 import time
@@ -9,6 +10,9 @@ import ./rules/measure { Field }
 import ./rules/sheet { Sheet }
 import ./rules/tram { Tram, TramNumber }
 import ./samples { sample_trams }
+
+pub data Backup { limits: Limits, trams: List<Tram> }
+pub Backup is Json
 
 // The default is none, so that saving the example limits still replaces damaged ones.
 live saved_limits = storage.slot<Limits?>("limits", none, area: :unsent)
@@ -105,3 +109,11 @@ pub fn discard_sheet(number: Str) { @records.change(number, tram => tram.discard
 pub fn reopen(number: Str) { @records.change(number, tram => tram.reopen()) }
 
 pub fn remove_tram(number: Str) { @records.remove(number) }
+
+pub fn backup() -> Backup { Backup { limits: @limits, trams: @trams } }
+
+// A tram that isn't in the backup stays as it is.
+pub fn restore(saved: Backup) {
+  set_limits(saved.limits)
+  for tram in saved.trams { @records.set(tram.number, tram) }
+}

@@ -8,6 +8,7 @@ import ../rules/plan { Plan }
 import ../rules/sheet { Sheet }
 import ../rules/tram { Tram }
 import ./add_tram { AddTram }
+import ./backup { BackupButtons }
 import ./status_badge { StatusBadge }
 import ./tram_drawing { TramDrawing }
 import ./tram_page { Stage }
@@ -48,6 +49,7 @@ pub view Fleet() {
   }
   <footer class="row">
     <p class="muted">"Everything is kept in this browser, and nothing is sent anywhere."</p>
+    <BackupButtons/>
     if depot.trams.any(tram => tram.is_sample) {
       <button class="small" on.click={remove_samples()}>"Remove the samples"</button>
     }
