@@ -1,10 +1,10 @@
 @import "stet/look";
 
-@palette { color: #1f4e79; gray: warm }
+@palette { color: #1f4e79 }
 
 :root {
   --radius: 8px;
-  --paper: light-dark(#f5f2ea, #14171b);
+  --paper: light-dark(#f5f2ea, #0c0f13);
   --navy: #14304d;
   --cream: #f6efdc;
   --brass: #f4c04e;
@@ -30,7 +30,8 @@ h1 { font-size: clamp(1.6rem, 4vw, 2.25rem); letter-spacing: -0.02em }
 h1, h2, h3, p { margin-block: 0 }
 hgroup p { margin-top: 0.25rem }
 #top { scroll-margin-top: 10rem; outline: none }
-.card { background: var(--card) }
+.card { border: 1px solid var(--border); background: var(--card) }
+section.card:not(.empty) { padding: 1.25rem }
 .empty { --tram-height: 9rem }
 [role="tab"] { font-size: 1rem }
 [role="tabpanel"] { margin: 0; padding: 0 }

@@ -18,7 +18,7 @@ pub fn enter(tab: BrowserTab, box: Str, text: Str) {
 }
 
 // Enters sound wheels of these diameters, from the front.
-pub fn measure(tab: BrowserTab, diameters: [Str]) {
+pub fn measure(tab: BrowserTab, diameters: [Text]) {
   for wheel, diameter in diameters {
     enter(tab, "{wheel_name(wheel)} diameter", diameter)
     enter(tab, "{wheel_name(wheel)} flange", "20")

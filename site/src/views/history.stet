@@ -25,7 +25,8 @@ VisitRow is fields.Fields
 
 pub view History(tram: Tram) {
   live columns = [
-    column("number", "Signed"),
+    column("day", "Signed"),
+    column("number", "Sheet", hidden: true),
     column("fitter", "Fitter"),
     column("smallest", "Smallest wheel", numeric: true),
     column("thinnest", "Thinnest flange", numeric: true),
@@ -49,7 +50,7 @@ pub view History(tram: Tram) {
     >
       view cell(row, field) {
         match field {
-          "number" => <a class="row-link" href="/trams/{tram.number}/visits/{row.number}">
+          "day" => <a class="row-link" href="/trams/{tram.number}/visits/{row.number}">
             {locale.date(row.day)}
           </a>
           "fitter" => "{row.fitter}"

@@ -90,7 +90,7 @@ view LimitBox(setting: Setting, text: Text, problem: Text?, on.enter: Text) {
         value={text}
         on.input={on.enter(value)}
       />
-      "mm"
+      <span>"mm"</span>
     </span>
     if problem is some(message) { <small class="danger" role="alert">{message}</small> }
   </label>

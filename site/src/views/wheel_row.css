@@ -10,6 +10,6 @@ input.questioned { border-color: var(--questioned); box-shadow: 0 0 0 1px var(--
 .question { margin-block: 0.25rem 0.5rem }
 
 @container (width < 32rem) {
-  .wheel { grid-template-columns: repeat(3, minmax(0, 1fr)); gap: 0.25rem 0.5rem }
+  .wheel { grid-template-columns: repeat(3, minmax(0, 1fr)); gap: 0.25rem 0.5rem; padding-block: 0.5rem }
   .outcome { grid-area: 1 / 2 / 2 / 4 }
 }

@@ -1,0 +1,36 @@
+import test_tabs { css, open_tab }
+import ./views/fitter { measure }
+
+with test_tabs
+
+const screens: List<Text> = [
+  "/", "/limits", "/trams/2057", "/trams/2041?show=plan", "/trams/3108?show=plan",
+  "/trams/3108?show=history",
+]
+
+test "every screen fits a phone" {
+  set_time_limit(120s)
+  tab = open_tab("/")
+  tab.resize(360, 740)
+  for screen in screens {
+    tab.visit(screen)
+    expect not tab.overflows_horizontally(css("html"))
+  }
+}
+
+test "the longest tram has a target for each of its 24 wheels" {
+  set_time_limit(120s)
+  tab = open_tab("/")
+  tab.click("Add a tram")
+  tab.type("Fleet number", "9")
+  tab.type("Bogies (wheel assemblies)", "6 bogies, 24 wheels")
+  tab.click("Add and inspect")
+  measure(tab, List.filled_by(24, wheel => if wheel == 23 { "600" } else { "640" }))
+  tab.click("Plan")
+  expect tab.texts(css(".target")).join(" ") == "612.0 ".repeat(20) + "604.0 604.0 601.0 600.0"
+}
+
+test "clicking and typing at random never breaks the page" {
+  set_time_limit(120s)
+  open_tab(screens[each(0..6)]).run_random_steps(60)
+}
