@@ -3,7 +3,7 @@ import time
 import ../rules/limits { Limits }
 import ../rules/marks { Mark, sheet_marks }
 import ../rules/measure { Field }
-import ../rules/plan { Plan }
+import ../rules/plan { Job, Plan }
 import ../rules/questions { Baseline, Question }
 import ../rules/reading { Mm }
 import ../rules/sheet { Sheet }
@@ -50,4 +50,9 @@ pub fn Inspection.next_to_do(self) -> Field? {
 pub fn Inspection.target(self, wheel: Int) -> Mm? {
   plan = try @plan
   if plan.jobs[wheel] == :cut { plan.sizes[wheel] } else { none }
+}
+
+// What the last visit ordered for a wheel.
+pub fn Inspection.last_job(self, wheel: Int) -> Job {
+  if @baseline is some(last) { last.plan.jobs[wheel] } else { :leave }
 }

@@ -8,7 +8,7 @@ import ./inspection { Inspection }
 
 pub fn question_text(question: Question, field: Field, inspection: Inspection) -> Text {
   value = inspection.sheet.value(field) else panic("only a number is questioned")
-  last_job = if inspection.baseline is some(last) { last.plan.jobs[field.wheel] } else { Job.leave }
+  last_job = inspection.last_job(field.wheel)
   source = if last_job == :leave {
     "at the last visit"
   } else {

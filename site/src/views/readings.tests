@@ -69,3 +69,13 @@ test "two tabs can fill in one sheet" {
   left.type("1L flange", "20")
   expect (left.value("1R diameter"), right.value("1L diameter")) == ("621", "620")
 }
+
+test "a sheet that follows a work order says what was ordered" {
+  tab = open_tab("/trams/3108")
+  tab.click("Start an inspection")
+  expect tab.texts(css(".ordered"))
+    == ["Check that the order of Feb 27, 2027 was carried out: cut 4 wheels."]
+  expect tab.texts(css("#hint-0-diameter, #hint-8-diameter")) == ["last 618.0", "expect 614.7"]
+  tab.visit("/trams/2041")
+  expect tab.count(css(".ordered")) == 0
+}

@@ -1,8 +1,11 @@
 // One tram's screen.
+import icons { Icon }
+import locale
 import widgets/tabs
 import ../depot
 import ../rules/marks { tram_marks }
 import ../rules/tram { Tram }
+import ../rules/visit { is_pass }
 import ./draft_plan { DraftPlan }
 import ./history { History }
 import ./readings { Readings }
@@ -10,6 +13,7 @@ import ./signed { Signed }
 import ./status_badge { StatusBadge }
 import ./tram_drawing { TramDrawing }
 import ./tram_menu { TramMenu }
+import ./wording { work_summary }
 
 pub table Stage | label: Str {
   readings      | "Readings"
@@ -39,6 +43,7 @@ pub view TramPage(tram: Tram, edit stage: Stage) {
     view label(tab) { {tab.label} }
   </tabs.Tabs>
   <tabs.Panel id="stages" class="screen">
+    if tram.sheet is not none and @stage != :history { <OrderedWork tram={tram}/> }
     match (@stage, tram.sheet) {
       (:readings, some(sheet)) => <Readings
         tram={tram}
@@ -60,6 +65,22 @@ pub view TramPage(tram: Tram, edit stage: Stage) {
       else => <NoSheet tram={tram} on.start={start()}/>
     }
   </tabs.Panel>
+}
+
+// Readings can't show that a cracked axle is still on the tram, so the next fitter is told.
+view OrderedWork(tram: Tram) {
+  if tram.visits.last() is some(last) and not is_pass(last.survey) {
+    <p class="notice ordered" data-mark="cut">
+      <Icon name={icons.wrench}/>
+      <span>
+        "Check that the order of {locale.date(last.day)} was carried out: "
+        <a href="/trams/{tram.number}/visits/{tram.visits.size}">
+          {work_summary(last.plan()).lower_ascii()}
+        </a>
+        "."
+      </span>
+    </p>
+  }
 }
 
 view NoSheet(tram: Tram, on.start) {

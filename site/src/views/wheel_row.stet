@@ -106,7 +106,7 @@ view EntryBox(
       } else if entry.is_rechecked {
         "✓ rechecked"
       } else if inspection.baseline?.expected(field) is some(last) {
-        "last {last}"
+        if inspection.last_job(field.wheel) == :leave { "last {last}" } else { "expect {last}" }
       }
     </small>
   </label>
