@@ -31,7 +31,8 @@ h1, h2, h3, p { margin-block: 0 }
 hgroup p { margin-top: 0.25rem }
 #top { scroll-margin-top: 10rem; outline: none }
 .card { border: 1px solid var(--border); background: var(--card) }
-section.card:not(.empty) { padding: 1.25rem }
+section.card { padding: 1.25rem }
+.card.empty { padding-block: 3rem }
 .empty { --tram-height: 9rem }
 [role="tab"] { font-size: 1rem }
 [role="tabpanel"] { margin: 0; padding: 0 }

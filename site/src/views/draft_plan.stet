@@ -22,7 +22,7 @@ pub view DraftPlan(tram: Tram, sheet: Sheet, on.back) {
       <h2 class="verdict">{work_summary(plan)}</h2>
       <p>"This plan isn't signed yet."</p>
     </hgroup>
-    <Report plan={plan}><Choices number={tram.number} plan={plan}/></Report>
+    <Report number={tram.number} plan={plan}><Choices number={tram.number} plan={plan}/></Report>
     <SignOff number={tram.number} plan={plan} remarks={sheet.remarks}/>
   } else {
     <Unfinished inspection={@inspection} on.back={on.back()}/>

@@ -19,3 +19,4 @@ footer p { flex: 1 1 20rem }
 /* The link covers its whole card. */
 h2 a { color: inherit; font-size: 1.2rem; text-decoration: none }
 h2 a::after { content: ""; position: absolute; inset: 0 }
+footer :global(button) { border: 1px solid var(--border); background: var(--card) }

@@ -84,7 +84,7 @@ pub view PastVisit(tram: Tram, position: Int, visit: Visit) {
       if position < tram.visits.size { " A later one has taken its place." }
     </p>
   </hgroup>
-  <Signed visit={visit}>
+  <Signed number={tram.number} visit={visit}>
     <a class="button" href="/trams/{tram.number}?show=history">"Back to the history"</a>
   </Signed>
 }

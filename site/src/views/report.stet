@@ -7,7 +7,7 @@ import ./cut_chart { CutChart }
 import ./targets { Targets }
 
 // The children go after the axles to replace.
-pub view Report(plan: Plan, children: view()) {
+pub view Report(number: Str, plan: Plan, children: view()) {
   <dl class="figures">
     <div class="card">
       <dt>"Diameter to cut, in all"</dt>
@@ -31,7 +31,8 @@ pub view Report(plan: Plan, children: view()) {
     <CutChart plan={plan}/>
   </section>
   <section class="card stack">
-    <h2>"Target diameters, in mm"</h2>
+    // It names the tram, since it may be printed on a page by itself.
+    <h2>"Target diameters for tram {number}, in mm"</h2>
     <Targets plan={plan}/>
   </section>
 }

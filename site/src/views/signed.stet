@@ -10,7 +10,7 @@ import ./wheel_row { field_name }
 import ./wording { listed, work_summary }
 
 // The children go beside the Print button.
-pub view Signed(visit: Visit, children: view()) {
+pub view Signed(number: Str, visit: Visit, children: view()) {
   live plan = visit.plan()
   live has_passed = is_pass(visit.survey)
 
@@ -32,7 +32,7 @@ pub view Signed(visit: Visit, children: view()) {
     </div>
     <TramDrawing marks={@plan.jobs.map(job_mark)}/>
   </section>
-  <Report plan={@plan}/>
+  <Report number={number} plan={@plan}/>
   <small class="muted limits">{describe(visit.survey.limits)}</small>
 }
 
