@@ -9,7 +9,7 @@ import ./views/history { PastVisit }
 import ./views/limits_form { LimitsForm }
 import ./views/tram_page { Stage, TramPage }
 
-// Nothing that a fitter has entered is thrown away without a yes.
+// No sheet or tram is thrown away without a yes.
 claim before depot.discard_sheet(_) { dialog.confirm returned true }
 claim before depot.remove_tram(_) { dialog.confirm returned true }
 claim before depot.restore(_) { dialog.confirm returned true }

@@ -70,6 +70,7 @@ pub fn Tram.sign(edit self, fitter: Str, today: time.Date, limits: Limits) {
       and is_measured(written)
       and @visits.last() is some(visit)
       and is_copy_of(visit.survey, written)
+      and visit.survey.limits == limits
       and @visits == old @visits + [visit]
   }
 
