@@ -56,3 +56,12 @@ test "a number that's blank or taken is refused" {
   tab.click("Add and inspect")
   expect tab.is_visible("There's already a tram 2041.")
 }
+
+test "a tram that's awaiting work is drawn with the axles that are to be cut" {
+  tab = open_tab("/")
+  tab.type("Find a tram", "3108")
+  for axle in 1..=8 {
+    mark = tab.attribute(css(".tram > g:nth-last-of-type({9 - axle})"), "data-mark")
+    expect mark == if axle is 5 | 6 { "cut" } else { "sound" }
+  }
+}

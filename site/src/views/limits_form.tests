@@ -1,4 +1,5 @@
 import test_tabs { css, open_tab, role }
+import ./fitter { sign }
 
 with test_tabs
 
@@ -31,4 +32,14 @@ test "damaged limits aren't swapped for the examples in silence" {
   expect tab.has_text(css(".damage"), "The saved limits can't be read")
   tab.click("Save the limits")
   expect tab.count(css(".damage")) == 0
+}
+
+test "a sheet is signed under the depot's own limits" {
+  tab = open_tab("/limits")
+  tab.type("Scrap size", "586")
+  tab.click("Save the limits")
+  tab.visit("/trams/2041")
+  sign(tab, "Order the work")
+  expect tab.texts(css(".certificate .verdict")) == ["Cut 2 wheels and replace axles 3 and 6"]
+  expect tab.has_text(css(".limits"), "scrap size 586.0, longest flat 25.0, thinnest flange 18.0,")
 }

@@ -1,5 +1,5 @@
 import test_tabs { css, open_tab }
-import ./fitter { enter }
+import ./fitter { enter, measure, open_new_tram }
 
 with test_tabs
 
@@ -65,4 +65,12 @@ test "a double click on the advice doesn't take it back" {
   tab = open_tab("/trams/2041?show=plan")
   tab.double_click("Replace axle 3")
   expect tab.is_visible("Keep axle 3")
+}
+
+test "only a mismatch that's over its limit is marked" {
+  tab = open_new_tram()
+  measure(tab, ["624", "620", "620", "620"])
+  tab.click("Plan")
+  expect tab.count(css(".before")) == 3
+  expect tab.texts(css(".figures .card:has(.danger) dt")) == ["Widest axle mismatch"]
 }
