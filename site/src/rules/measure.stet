@@ -24,7 +24,7 @@ pub fn Measure.least_in(self, readings: [Reading]) -> Mm {
 
 // Gives none unless the text is a length that a wheel could have.
 pub fn Measure.read(self, text: Str) -> Mm? {
-  claim if result is some(value) { @least <= value <= @most }
+  claim if result is some(value) { @least <= value <= @most and read_length(text) == value }
   claim if text.is_blank() { result is none }
 
   if text.is_blank() { return none }
@@ -32,15 +32,21 @@ pub fn Measure.read(self, text: Str) -> Mm? {
   if @least <= value <= @most { value } else { none }
 }
 
-// Many keypads have a comma for the decimal mark.
-pub fn read_length(text: Str) -> Mm? { Mm.read(text.trim().replace(",", ".")) }
+// Many keypads have a comma for the decimal mark. Mm.read would also take a sign or an exponent,
+// which on this form can only be a slip.
+pub fn read_length(text: Str) -> Mm? {
+  claim if result is not none {
+    every byte in text.trim().bytes { byte is '0'..='9' | '.' | ',' }
+  }
 
-test "a length may have a point or a comma" {
-  expect Measure.diameter.read(each("612.4", " 612,4 ", "612.40")) == 612.4
-  expect Measure.flat.read("0") == 0
+  typed = text.trim()
+  if not typed.bytes.all(byte => byte.is_digit() or byte is '.' | ',') { return none }
+  Mm.read(typed.replace(",", "."))
 }
 
-test "a slip isn't rounded or guessed at" {
-  expect Measure.diameter.read(each("", " ", "6124", "61.2", "612.45", "6l2", "-612", "6.1.2"))
-    is none
+// Every length that a wheel could have can be entered, by typing it as the page shows it.
+pub proof fn a_shown_length_reads_back(measure: Measure, value: Mm) {
+  require measure.least <= value <= measure.most
+
+  claim measure.read("{value}") == value
 }

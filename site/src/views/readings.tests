@@ -40,6 +40,13 @@ test "a slip over a good reading leaves the wheel unmeasured, even after a reloa
   expect tab.is_visible("10 of 12 wheels measured")
 }
 
+test "a diameter with an exponent leaves the wheel unmeasured" {
+  tab = open_tab("/trams/2041")
+  enter(tab, "1L diameter", "5.984e2")
+  expect tab.texts(css("small.danger")) == ["A number, to 0.1"]
+  expect tab.is_visible("11 of 12 wheels measured")
+}
+
 test "a question goes when the reading is corrected or rechecked, and returns if it changes" {
   tab = open_tab("/trams/2057")
   expect tab.texts(css(".question p"))
