@@ -11,11 +11,19 @@ const days_in_month = 30
 pub type Question = larger_than_new | grew(from: Mm) | shrank(from: Mm) | flat_gone(from: Mm)
 
 // The last visit's plan, and the months of wear since. A month that has begun counts in full.
-pub data Baseline { plan: Plan, months: Int }
+pub data Baseline { plan: Plan, months: Int } where months >= 1
 
 pub fn Baseline.new(last: Visit, today: time.Date) -> Baseline {
+  claim is_baseline_from(result, last, today)
+
   months = time.days_between(last.day, today).ceil_div(days_in_month)
   Baseline { plan: last.plan(), months: max(1, months) }
+}
+
+// Whether it has this visit's plan, and a month for each 30 days begun since, or else just one.
+pub spec fn is_baseline_from(baseline: Baseline, last: Visit, today: time.Date) -> Bool {
+  days = max(1, time.days_between(last.day, today))
+  baseline.plan == last.plan() and (baseline.months - 1) * 30 < days <= baseline.months * 30
 }
 
 // What a field should have read once the last visit's work was done. A replacement's flange isn't
@@ -32,7 +40,62 @@ pub fn Baseline.expected(self, field: Field) -> Mm? {
   }
 }
 
+// Whether a reading can go unquestioned. It uses none of the code's helpers, so it checks them too.
+// `limits` are the depot's present ones. The last visit's own only say what its work should do.
+pub spec fn is_believable(field: Field, value: Mm, baseline: Baseline?, limits: Limits) -> Bool {
+  error = limits.gauge_error.units
+  if field.measure == :diameter and value.units > limits.new_diameter.units + error { return false }
+
+  last = baseline else return true
+  (was, job) = (last.plan.survey.readings[field.wheel], last.plan.jobs[field.wheel])
+  (left_at, then) = (last.plan.sizes[field.wheel].units, last.plan.survey.limits)
+  match field.measure {
+    :diameter => {
+      wear = limits.monthly_tread_wear.units * last.months
+      left_at - wear - error <= value.units <= left_at + error
+    }
+    :flange => {
+      wear = limits.monthly_flange_wear.units * last.months
+      expected = if was.flange < then.thinnest_flange { then.restored_flange } else { was.flange }
+
+      // A cut may add a tenth for each tenth that it paid for, even in part.
+      gain = value.units - error - was.flange.units
+      is_from_cut = (gain - 1) * then.flange_cost.units < (was.diameter.units - left_at) * 10
+      job == :replace
+        or (value.units >= expected.units - wear - error
+          and (value.units <= expected.units + error or is_from_cut))
+    }
+    :flat => value != 0 or was.flat == 0 or job != :leave
+  }
+}
+
 pub fn question_for(field: Field, value: Mm, baseline: Baseline?, limits: Limits) -> Question? {
+  claim (result is none) == is_believable(field, value, baseline, limits)
+
+  // A question is true to the reading, and quotes the number that the form shows under its box.
+  claim match result {
+    some(:larger_than_new) => field.measure == :diameter and value > limits.new_diameter
+    some(:grew(from)) => baseline?.expected(field) == from and value > from
+    some(:shrank(from)) => baseline?.expected(field) == from and value < from
+    some(:flat_gone(from)) => baseline?.expected(field) == from and value == 0 < from
+    none => true
+  }
+
+  // However long it's been, a wheel that has grown is never taken on trust. It would be cut to a
+  // target that's worked out from steel that isn't there.
+  claim if baseline is some(last) and field.measure == :diameter and result is none {
+    last.plan.jobs[field.wheel] == :replace
+      or value <= last.plan.survey.readings[field.wheel].diameter + limits.gauge_error
+  }
+
+  // Nor is a fitter taught to wave questions through: a wheel that was left alone, and reads just
+  // as it did, is never said to have changed.
+  claim if baseline is some(last)
+      and last.plan.jobs[field.wheel] == :leave
+      and value == field.measure.in_reading(last.plan.survey.readings[field.wheel]) {
+    result is none or result == :larger_than_new
+  }
+
   if baseline?.question(field, value, limits) is some(question) { return question }
   is_oversize = field.measure == :diameter and value > limits.new_diameter + limits.gauge_error
   if is_oversize { :larger_than_new } else { none }

@@ -3,12 +3,18 @@ import ./surveys { day, sound_survey }
 
 // On January 1st, 1L was left at 613 with a short flat, 2L was to be cut to 610 for its flange, 2R
 // to 611 to match it, and axle 4 was to be replaced at 622.
-fn ask(wheel: Size, measure: Measure, value: Mm, on_day: Str = "2027-01-31") -> Question? {
+fn ask(
+  wheel: Size,
+  measure: Measure,
+  value: Mm,
+  on_day: Str = "2027-01-31",
+  limits: Limits = Limits {},
+) -> Question? {
   var survey = sound_survey([613, 613, 620, 621, 620, 620, 570, 570])
   survey.readings[0].flat = 15
   survey.readings[2].flange = 17
   last = Visit { day: day("2027-01-01"), fitter: "Ana", survey }
-  question_for(Field { wheel, measure }, value, Baseline(last, day(on_day)), Limits {})
+  question_for(Field { wheel, measure }, value, Baseline(last, day(on_day)), limits)
 }
 
 test "a wheel can only grow by the gauge's error" {
@@ -61,4 +67,21 @@ test "on a first visit, only a wheel that's larger than new is questioned" {
   field = Field { wheel: 0, measure: :diameter }
   expect question_for(field, 660.5, none, Limits {}) is none
   expect question_for(field, 660.6, none, Limits {}) == :larger_than_new
+}
+
+test "the depot's own gauge error and wear decide what's questioned" {
+  limits = Limits { gauge_error: 0.2, monthly_tread_wear: 3, monthly_flange_wear: 0.1 }
+  expect ask(0, :diameter, each(609.8, 613.2), limits: limits) is none
+  expect ask(0, :diameter, 613.3, limits: limits) == :grew(613)
+  expect ask(0, :diameter, 609.7, limits: limits) == :shrank(613)
+  expect ask(0, :flange, each(19.7, 20.2), limits: limits) is none
+  expect ask(0, :flange, 20.3, limits: limits) == :grew(20)
+  expect ask(0, :flange, 19.6, limits: limits) == :shrank(20)
+}
+
+test "new limits don't change what the last work order should have left" {
+  limits = Limits { restored_flange: 25, flange_cost: 5, new_diameter: 612 }
+  expect ask(2, :flange, 21, limits: limits) is none
+  expect ask(3, :flange, 24.5, limits: limits) is none
+  expect ask(0, :diameter, 613, limits: limits) == :larger_than_new
 }

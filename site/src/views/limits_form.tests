@@ -1,5 +1,7 @@
+import json
 import test_tabs { css, open_tab, role }
-import ./fitter { sign }
+import ../rules/limits { Limits }
+import ./fitter { enter, measure, open_new_tram, sign }
 
 with test_tabs
 
@@ -42,4 +44,54 @@ test "a sheet is signed under the depot's own limits" {
   sign(tab, "Order the work")
   expect tab.texts(css(".certificate .verdict")) == ["Cut 2 wheels and replace axles 3 and 6"]
   expect tab.has_text(css(".limits"), "scrap size 586.0, longest flat 25.0, thinnest flange 18.0,")
+}
+
+test "the form, the fleet and the signature all question by the depot's own limits" {
+  tab = open_new_tram()
+  measure(tab, ["620", "620", "620", "620"])
+  sign(tab, "Pass this tram")
+  tab.click("Start an inspection")
+  measure(tab, ["620.3", "620", "616.8", "616.8"])
+  expect tab.count(css(".question")) == 2
+
+  tab.click("Depot limits")
+  tab.type("Gauge error", "0.2")
+  tab.type("Diameter lost in a month", "3")
+  for target in ["Save the limits", "Fleet"] { tab.click(target) }
+  expect tab.texts(css(".summary"))[0] == "4 of 4 wheels measured, 1 reading questioned"
+  tab.click("Tram 7")
+  expect tab.texts(css(".question p"))
+    == ["620.3 is 0.3 mm larger than the 620.0 at the last visit. Steel doesn't grow back."]
+
+  enter(tab, "1L diameter", "620.2")
+  sign(tab, "Pass this tram")
+  expect tab.texts(css(".stamp")) == ["Passed"]
+}
+
+test "each box of the form sets the limit that it names" {
+  tab = open_tab("/limits")
+  for (label, text) in [
+    ("On one axle", "1.1"), ("On one bogie", "2.2"), ("On the whole tram", "3.3"),
+    ("New diameter", "700"), ("Scrap size", "500"), ("Longest flat", "30"),
+    ("Thinnest flange", "16"), ("Restored flange", "22"), ("Cut per mm of flange", "4.4"),
+    ("Gauge error", "0.1"), ("Diameter lost in a month", "5.5"), ("Flange lost in a month", "0.6"),
+  ] {
+    tab.type(label, text)
+  }
+
+  tab.click("Save the limits")
+  expect json.try_decode<Limits>(tab.stored(:unsent, "limits") else "") == Limits {
+    axle: 1.1,
+    bogie: 2.2,
+    tram: 3.3,
+    new_diameter: 700,
+    scrap_diameter: 500,
+    longest_flat: 30,
+    thinnest_flange: 16,
+    restored_flange: 22,
+    flange_cost: 4.4,
+    gauge_error: 0.1,
+    monthly_tread_wear: 5.5,
+    monthly_flange_wear: 0.6,
+  }
 }
