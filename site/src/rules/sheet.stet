@@ -4,7 +4,7 @@ import ./layout { is_whole_tram }
 import ./limits { Limits }
 import ./measure { Field, Measure }
 import ./plan { Survey }
-import ./questions { Baseline, Question, question_for }
+import ./questions { Baseline, Question, is_believable, question_for }
 import ./reading { Mm, Reading }
 import ./visit { Visit }
 
@@ -32,6 +32,16 @@ pub fn Row.reading(self) -> Reading? {
     result is none
   }
 
+  // Each number comes from its own box, and three good boxes are enough.
+  claim match (
+    Measure.diameter.read(@diameter.text),
+    Measure.flange.read(@flange.text),
+    Measure.flat.read(@flat.text),
+  ) {
+    (some(diameter), some(flange), some(flat)) => result == Reading { diameter, flange, flat }
+    else => result is none
+  }
+
   Reading {
     diameter: try Measure.diameter.read(@diameter.text),
     flange: try Measure.flange.read(@flange.text),
@@ -43,12 +53,25 @@ pub fn Sheet.blank(wheel_count: Size) -> Sheet { Sheet { rows: List.filled(wheel
 
 // Every box, in the order that they're filled in.
 pub fn Sheet.fields(self) -> List<Field> {
+  claim every field: Field { result.has(field) == (field.wheel < @rows.size) }
+
   var fields = List<Field>()
   for wheel in 0..@rows.size {
     for measure in Measure.all { fields.push(Field { wheel, measure }) }
   }
 
   fields
+}
+
+// What's in a box, or none if the sheet has no such wheel. Claims use this in place of `entry`, so
+// that they'd notice two boxes being mixed up.
+pub spec fn box_at(sheet: Sheet, field: Field) -> Entry? {
+  row = try sheet.rows.get(field.wheel)
+  match field.measure {
+    :diameter => row.diameter
+    :flange => row.flange
+    :flat => row.flat
+  }
 }
 
 pub fn Sheet.entry(self, field: Field) -> Entry { @rows[field.wheel].entry(field.measure) }
@@ -74,12 +97,38 @@ pub fn Sheet.question(self, field: Field, baseline: Baseline?, limits: Limits) -
   question_for(field, try @value(field), baseline, limits)
 }
 
+pub spec fn is_in_doubt(sheet: Sheet, field: Field, baseline: Baseline?, limits: Limits) -> Bool {
+  box_at(sheet, field) is some(entry)
+    and field.measure.read(entry.text) is some(value)
+    and not is_believable(field, value, baseline, limits)
+}
+
+pub spec fn is_vouched_for(sheet: Sheet, field: Field) -> Bool {
+  box_at(sheet, field) is some(entry) and entry.is_rechecked
+}
+
+// Whether each reading that's hard to believe has been measured again.
+pub spec fn is_beyond_doubt(sheet: Sheet, baseline: Baseline?, limits: Limits) -> Bool {
+  every field: Field {
+    if is_in_doubt(sheet, field, baseline, limits) { is_vouched_for(sheet, field) }
+  }
+}
+
 // The readings that are hard to believe, whether or not they've been rechecked.
 fn Sheet.questioned(self, baseline: Baseline?, limits: Limits) -> List<Field> {
+  claim every field: Field { result.has(field) == is_in_doubt(self, field, baseline, limits) }
+
   @fields().filter(field => @question(field, baseline, limits) is not none)
 }
 
 pub fn Sheet.open_questions(self, baseline: Baseline?, limits: Limits) -> List<Field> {
+  claim every field: Field {
+    result.has(field)
+      == (is_in_doubt(self, field, baseline, limits) and not is_vouched_for(self, field))
+  }
+
+  claim result.is_empty() == is_beyond_doubt(self, baseline, limits)
+
   @questioned(baseline, limits).filter(field => not @entry(field).is_rechecked)
 }
 
@@ -117,11 +166,22 @@ pub fn Sheet.signed(
   limits: Limits,
 ) -> Visit {
   claim succeeds
-    == (is_measured(self)
-      and @open_questions(baseline, limits).is_empty()
-      and not fitter.is_blank())
+    == (is_measured(self) and is_beyond_doubt(self, baseline, limits) and not fitter.is_blank())
   claim if succeeds {
     is_copy_of(result.survey, self) and result.survey.limits == limits
+  }
+
+  claim if succeeds {
+    result.day == day and result.fitter == fitter.trim() and result.remarks == @remarks.trim()
+  }
+
+  // It lists each reading that was questioned, and never says of one that it was measured again
+  // unless the fitter did.
+  claim if succeeds {
+    every field: Field {
+      result.rechecked.has(field) == is_in_doubt(self, field, baseline, limits)
+        and if result.rechecked.has(field) { is_vouched_for(self, field) }
+    }
   }
 
   survey = @survey(limits) else fail Refusal.unmeasured

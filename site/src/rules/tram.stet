@@ -3,8 +3,8 @@ import json { Json }
 import time
 import ./layout { BogieCount }
 import ./limits { Limits }
-import ./questions { Baseline }
-import ./sheet { Refusal, Sheet, is_copy_of, is_measured }
+import ./questions { Baseline, is_baseline_from }
+import ./sheet { Refusal, Sheet, is_beyond_doubt, is_copy_of, is_measured }
 import ./visit { Visit, is_pass }
 
 // A tram's number is also part of its address and of its files' names.
@@ -45,7 +45,13 @@ pub fn Tram.status(self) -> Status {
   if is_pass(latest.survey) { :passed } else { :work_ordered }
 }
 
-pub fn Tram.baseline(self, today: time.Date) -> Baseline? { Baseline(try @visits.last(), today) }
+// The latest visit is the one that was signed last, even if the clock was wrong on an earlier one.
+pub fn Tram.baseline(self, today: time.Date) -> Baseline? {
+  claim (result is none) == @visits.is_empty()
+  claim if result is some(baseline) { is_baseline_from(baseline, @visits[@visits.size - 1], today) }
+
+  Baseline(try @visits.last(), today)
+}
 
 pub fn Tram.open_sheet(edit self) {
   if @sheet is none { @sheet = Sheet.blank(@wheel_count()) }
@@ -64,6 +70,13 @@ pub fn Tram.discard_sheet(edit self) {
 }
 
 pub fn Tram.sign(edit self, fitter: Str, today: time.Date, limits: Limits) {
+  // A good sheet is accepted, and no other. It's judged against the latest visit.
+  claim succeeds
+    == (old @sheet is some(written)
+      and is_measured(written)
+      and is_beyond_doubt(written, (old self).baseline(today), limits)
+      and not fitter.is_blank())
+
   // A tram with an unmeasured wheel can't be signed off, and what's signed is what was written.
   claim if succeeds {
     old @sheet is some(written)
@@ -71,8 +84,13 @@ pub fn Tram.sign(edit self, fitter: Str, today: time.Date, limits: Limits) {
       and @visits.last() is some(visit)
       and is_copy_of(visit.survey, written)
       and visit.survey.limits == limits
+      and visit.day == today
+      and visit.fitter == fitter.trim()
       and @visits == old @visits + [visit]
   }
+
+  // The sheet is closed, and a visit that it was reopened from can't come back over it.
+  claim if succeeds { @sheet is none and @reopened is none }
 
   claim if fails { identical(self, old self) }
 

@@ -8,10 +8,10 @@ fn filled_sheet(diameters: [Diameter]) -> Sheet {
   Sheet.from_visit(Visit { day: day("2027-01-01"), fitter: "", survey: sound_survey(diameters) })
 }
 
-fn Tram.sign_sheet(edit self, written: Sheet, fitter: Str = "Ana") {
+fn Tram.sign_sheet(edit self, written: Sheet, fitter: Str = "Ana", on_day: Str = "2027-01-01") {
   @open_sheet()
   @update_sheet(written)
-  @sign(fitter, day("2027-01-01"), Limits {})
+  @sign(fitter, day(on_day), Limits {})
 }
 
 test "any one box that's blank or unreadable stops the signature" {
@@ -44,6 +44,21 @@ test "a recheck answers a question until the number changes" {
   written.enter(first_diameter, "622.0")
   tram.sign_sheet(written)
   expect tram.visits[1].rechecked == [first_diameter]
+}
+
+test "a sheet is judged against the visit that was signed last, whatever the dates say" {
+  var tram = Tram("1", 1)
+  tram.sign_sheet(filled_sheet([620, 620, 620, 620]), on_day: each("2026-12-01", "2099-01-01"))
+  tram.sign_sheet(filled_sheet([618, 618, 618, 618]))
+  expect tram.sign_sheet(filled_sheet([620, 620, 620, 620])) fails :questioned
+  expect tram.sign_sheet(filled_sheet([616, 616, 616, 616])) succeeds
+}
+
+test "a sheet can't be signed twice" {
+  var tram = Tram("1", 1)
+  tram.sign_sheet(filled_sheet([620, 620, 620, 620]))
+  expect tram.sign("Bo", day("2027-01-01"), Limits {}) fails :unmeasured
+  expect tram.visits.map(visit => visit.fitter) == ["Ana"]
 }
 
 test "reopening brings back the latest sheet, and doing it twice loses nothing" {

@@ -6,7 +6,7 @@ import ../rules/measure { Field }
 import ../rules/plan { Job, Plan }
 import ../rules/questions { Baseline, Question }
 import ../rules/reading { Mm }
-import ../rules/sheet { Sheet }
+import ../rules/sheet { Sheet, is_beyond_doubt, is_copy_of, is_measured }
 import ../rules/tram { Tram }
 
 pub data Inspection {
@@ -21,6 +21,13 @@ pub data Inspection {
 }
 
 pub fn Inspection.new(tram: Tram, sheet: Sheet, today: time.Date, limits: Limits) -> Inspection {
+  // The screens get a plan for just the sheets that could be signed, and it's the one that would be.
+  claim (result.plan is not none)
+    == (is_measured(sheet) and is_beyond_doubt(sheet, tram.baseline(today), limits))
+  claim if result.plan is some(plan) {
+    is_copy_of(plan.survey, sheet) and plan.survey.limits == limits and plan == Plan(plan.survey)
+  }
+
   baseline = tram.baseline(today)
   questions = sheet.open_questions(baseline, limits)
   Inspection {
