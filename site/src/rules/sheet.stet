@@ -80,15 +80,41 @@ pub fn Sheet.value(self, field: Field) -> Mm? { field.measure.read(@entry(field)
 
 // A recheck vouches for one number, so it lapses when the number changes.
 pub fn Sheet.enter(edit self, field: Field, text: Str) {
+  claim box_at(old self, field) is some(was)
+    and box_at(self, field) is some(now)
+    and now.text == text
+    and now.is_rechecked
+      == (was.is_rechecked and field.measure.read(text) == field.measure.read(was.text))
+  claim differs_only_at(field, self, old self)
+
   is_rechecked = @entry(field).is_rechecked and field.measure.read(text) == @value(field)
   @rows[field.wheel].entry(field.measure) = Entry { text, is_rechecked }
 }
 
 pub fn Sheet.recheck(edit self, field: Field) {
+  claim box_at(old self, field) is some(was)
+    and box_at(self, field) == Entry { text: was.text, is_rechecked: true }
+  claim differs_only_at(field, self, old self)
+
   @rows[field.wheel].entry(field.measure).is_rechecked = true
 }
 
+spec fn differs_only_at(field: Field, sheet: Sheet, earlier: Sheet) -> Bool {
+  sheet.rows.size == earlier.rows.size
+    and sheet.condemned == earlier.condemned
+    and sheet.remarks == earlier.remarks
+    and every other: Field {
+      other == field or box_at(sheet, other) == box_at(earlier, other)
+    }
+}
+
 pub fn Sheet.condemn(edit self, axle: Int, is_condemned: Bool) {
+  claim every other: Int {
+    @condemned.has(other) == if other == axle { is_condemned } else { (old @condemned).has(other) }
+  }
+
+  claim @rows == old @rows and @remarks == old @remarks
+
   @condemned.retain(other => other != axle)
   if is_condemned { @condemned.push(axle) }
 }
@@ -116,7 +142,9 @@ pub spec fn is_beyond_doubt(sheet: Sheet, baseline: Baseline?, limits: Limits) -
 
 // The readings that are hard to believe, whether or not they've been rechecked.
 fn Sheet.questioned(self, baseline: Baseline?, limits: Limits) -> List<Field> {
-  claim every field: Field { result.has(field) == is_in_doubt(self, field, baseline, limits) }
+  claim every field: Field {
+    result.has(field) == is_in_doubt(self, field, baseline, limits)
+  }
 
   @fields().filter(field => @question(field, baseline, limits) is not none)
 }
@@ -191,13 +219,30 @@ pub fn Sheet.signed(
   Visit { day, fitter: fitter.trim(), survey, rechecked, remarks: @remarks.trim() }
 }
 
+// Whether the sheet has what was signed, and vouches for just the readings that were measured
+// again.
+pub spec fn is_reopened_from(sheet: Sheet, visit: Visit) -> Bool {
+  is_copy_of(visit.survey, sheet) and sheet.remarks == visit.remarks and every field: Field {
+    is_vouched_for(sheet, field) == (field.wheel < sheet.rows.size and visit.rechecked.has(field))
+  }
+}
+
 // The sheet that a visit was signed from.
 pub fn Sheet.from_visit(visit: Visit) -> Sheet {
-  var sheet = Sheet.blank(visit.survey.readings.size)
-  for field in sheet.fields() {
-    sheet.enter(field, "{field.measure.in_reading(visit.survey.readings[field.wheel])}")
-    if visit.rechecked.has(field) { sheet.recheck(field) }
-  }
+  claim is_reopened_from(result, visit)
 
-  Sheet { ..sheet, condemned: visit.survey.condemned, remarks: visit.remarks }
+  rows = List.filled_by(visit.survey.readings.size, wheel => {
+    Row {
+      diameter: signed_entry(visit, Field { wheel, measure: :diameter }),
+      flange: signed_entry(visit, Field { wheel, measure: :flange }),
+      flat: signed_entry(visit, Field { wheel, measure: :flat }),
+    }
+  })
+
+  Sheet { rows, condemned: visit.survey.condemned, remarks: visit.remarks }
+}
+
+fn signed_entry(visit: Visit, field: Field) -> Entry {
+  value = field.measure.in_reading(visit.survey.readings[field.wheel])
+  Entry { text: "{value}", is_rechecked: visit.rechecked.has(field) }
 }

@@ -4,7 +4,7 @@ import time
 import ./layout { BogieCount }
 import ./limits { Limits }
 import ./questions { Baseline, is_baseline_from }
-import ./sheet { Refusal, Sheet, is_beyond_doubt, is_copy_of, is_measured }
+import ./sheet { Refusal, Sheet, is_beyond_doubt, is_copy_of, is_measured, is_reopened_from }
 import ./visit { Visit, is_pass }
 
 // A tram's number is also part of its address and of its files' names.
@@ -101,6 +101,12 @@ pub fn Tram.sign(edit self, fitter: Str, today: time.Date, limits: Limits) {
 
 // Takes back the latest signature, so that a mistake can be put right.
 pub fn Tram.reopen(edit self) {
+  claim if old @sheet is none and (old @visits).last() is some(latest) {
+    @sheet is some(open) and is_reopened_from(open, latest) and @visits + [latest] == old @visits
+  } else {
+    identical(self, old self)
+  }
+
   if @sheet is none and @visits.pop() is some(visit) {
     @sheet = Sheet.from_visit(visit)
     @reopened = visit

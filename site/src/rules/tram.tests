@@ -72,6 +72,18 @@ test "reopening brings back the latest sheet, and doing it twice loses nothing" 
   expect tram.sheet == written and tram.visits.size == 1
 }
 
+test "a reopened sheet vouches only for the reading that was measured again" {
+  var tram = Tram("1", 1), written = filled_sheet([621, 620, 620, 620])
+  tram.sign_sheet(filled_sheet([620, 620, 620, 620]))
+  written.recheck(first_diameter)
+  tram.sign_sheet(written)
+  tram.reopen()
+  expect tram.sheet == written
+
+  tram.sign("Bo", day("2027-01-02"), Limits {})
+  expect tram.visits.map(visit => visit.rechecked) == [[], [first_diameter]]
+}
+
 test "a saved tram whose visit misses some wheels isn't loaded" {
   var tram = Tram("1", 1)
   tram.sign_sheet(filled_sheet([620, 620, 620, 620]))

@@ -71,6 +71,21 @@ test "a sheet that's opened by mistake can be discarded, and a signed one reopen
   expect tab.value("5L flat") == "84.0"
 }
 
+test "tighter limits question a reopened reading that was never measured again" {
+  tab = open_new_tram()
+  measure(tab, ["661", "660.4", "660", "660"])
+  tab.click("I measured it again: 1L diameter")
+  sign(tab, "Pass this tram")
+  tab.click("Depot limits")
+  tab.type("Gauge error", "0.2")
+  tab.click("Save the limits")
+  tab.visit("/trams/7")
+  choose(tab, "Reopen the last sheet", "Reopen")
+  expect tab.texts(css("#hint-0-diameter")) == ["✓ rechecked"]
+  expect tab.count(css("label small", text: "✓ rechecked")) == 1
+  expect tab.texts(css(".question p")) == ["660.4 is larger than a new wheel's 660.0."]
+}
+
 test "discarding a reopened work order doesn't bring back an older pass" {
   tab = open_tab("/trams/3108")
   choose(tab, "Reopen the last sheet", "Reopen")
