@@ -4,7 +4,7 @@ import time
 import ./layout { BogieCount }
 import ./limits { Limits }
 import ./questions { Baseline, is_baseline_from }
-import ./sheet { Refusal, Sheet, is_beyond_doubt, is_copy_of, is_measured, is_reopened_from }
+import ./sheet { Refusal, Row, Sheet, is_beyond_doubt, is_copy_of, is_measured, is_reopened_from }
 import ./visit { Visit, is_pass }
 
 // A tram's number is also part of its address and of its files' names.
@@ -29,8 +29,16 @@ pub type Tram {
   claim if @reopened is some(visit) {
     @sheet is not none and visit.survey.readings.size == @bogies * 4
   }
+  // Nothing but a signature changes what has been signed, whatever is done to the open sheet.
+  claim every method except [sign] {
+    all_signed(@visits, @reopened) == all_signed(old @visits, old @reopened)
+  }
 
 pub Tram is Json
+
+spec fn all_signed(visits: [Visit], reopened: Visit?) -> [Visit] {
+  if reopened is some(visit) { visits + [visit] } else { visits }
+}
 
 pub fn Tram.new(number: TramNumber, bogies: BogieCount) -> Tram { Tram { number, bogies } }
 
@@ -54,6 +62,14 @@ pub fn Tram.baseline(self, today: time.Date) -> Baseline? {
 }
 
 pub fn Tram.open_sheet(edit self) {
+  // A sheet that's open is kept. A new one is blank, so no old reading can stand in for a new one.
+  claim @sheet is some(open)
+    and if old @sheet is some(kept) {
+      open == kept
+    } else {
+      every row in open.rows { row == Row {} }
+    }
+
   if @sheet is none { @sheet = Sheet.blank(@wheel_count()) }
 }
 
@@ -65,6 +81,8 @@ pub fn Tram.update_sheet(edit self, take updated: Sheet) {
 }
 
 pub fn Tram.discard_sheet(edit self) {
+  claim @sheet is none and @visits == all_signed(old @visits, old @reopened)
+
   if @reopened.take() is some(visit) { @visits.push(visit) }
   @sheet = none
 }
