@@ -39,6 +39,12 @@ pub type Plan {
       :replace => @sizes[wheel] <= @survey.limits.new_diameter
     }
   }
+  // An axle is replaced whole, and one size does for both of its new wheels.
+  claim every wheel, job in @jobs {
+    left = wheel / 2 * 2
+    (job == :replace) == (@jobs[left] == :replace)
+      and (job != :replace or @sizes[wheel] == @sizes[left])
+  }
 
 // Whether a wheel is too far gone: even a cut to the scrap size wouldn't restore it.
 spec fn is_beyond_saving(wheel: Reading, limits: Limits) -> Bool {
@@ -103,15 +109,42 @@ fn Survey.job_for(self, wheel: Int, size: Diameter) -> Job {
   if size < @readings[wheel].diameter { :cut } else { :leave }
 }
 
+// The tenths between a wheel's diameter and its target. A wheel that's replaced has no target.
+spec fn tenths_lost(plan: Plan, wheel: Int) -> Int {
+  if plan.jobs[wheel] == :replace { return 0 }
+  plan.survey.readings[wheel].diameter.units - plan.sizes[wheel].units
+}
+
 // The diameter that the lathe takes off a wheel.
 pub fn Plan.cut(self, wheel: Int) -> Mm {
+  claim result.units == tenths_lost(self, wheel)
+
+  // Someone who works from the cut, and not the target, doesn't take a wheel below scrap either.
+  claim result == 0
+    or 0 < result <= @survey.readings[wheel].diameter - @survey.limits.scrap_diameter
+
   if @jobs[wheel] == :cut { @survey.readings[wheel].diameter - @sizes[wheel] } else { 0 }
 }
 
-pub fn Plan.total_cut(self) -> Mm { List.filled_by(@jobs.size, wheel => @cut(wheel)).sum() }
+pub fn Plan.total_cut(self) -> Mm {
+  claim result.units == range_list(0, @jobs.size).sum(wheel => tenths_lost(self, wheel))
 
-pub fn Plan.wheels_cut(self) -> Int { @jobs.count(job => job == :cut) }
+  List.filled_by(@jobs.size, wheel => @cut(wheel)).sum()
+}
 
+pub fn Plan.wheels_cut(self) -> Int {
+  claim result == range_list(0, @jobs.size).count(wheel => tenths_lost(self, wheel) > 0)
+
+  @jobs.count(job => job == :cut)
+}
+
+// Each is listed once, from the front.
 pub fn Plan.replaced_axles(self) -> List<Int> {
+  claim every axle: Int {
+    result.has(axle) == (0 <= axle < @jobs.size / 2 and @jobs[axle * 2] == :replace)
+  }
+
+  claim every at in 1..result.size { result[at - 1] < result[at] }
+
   List.filled_by(@jobs.size / 2, axle => axle).filter(axle => @jobs[axle * 2] == :replace)
 }

@@ -30,6 +30,14 @@ pub fn reason_for(plan: Plan, wheel: Int) -> Reason {
 
 // The largest difference between two wheels on any one axle, on any one bogie, or on the tram.
 pub fn widest_gap(sizes: [Diameter], scope: Scope) -> Mm {
+  claim every a, larger in sizes {
+    every b, smaller in sizes { not share(scope, a, b) or larger - smaller <= result }
+  }
+
+  claim result == 0 or any a, larger in sizes {
+    any b, smaller in sizes { share(scope, a, b) and larger - smaller == result }
+  }
+
   var widest: Mm = 0
   for a, larger in sizes {
     for b, smaller in sizes {
@@ -38,4 +46,12 @@ pub fn widest_gap(sizes: [Diameter], scope: Scope) -> Mm {
   }
 
   widest
+}
+
+spec fn share(scope: Scope, wheel: Int, other: Int) -> Bool {
+  match scope {
+    :axle => wheel / 2 == other / 2
+    :bogie => wheel / 4 == other / 4
+    :tram => true
+  }
 }
