@@ -52,6 +52,7 @@ spec fn is_beyond_saving(wheel: Reading, limits: Limits) -> Bool {
 }
 
 pub fn Plan.new(survey: Survey) -> Plan {
+  claim never panics
   claim result.survey == survey
 
   // An axle is replaced whole, and only if it's condemned or has a wheel that can't be saved.

@@ -88,6 +88,8 @@ pub fn Tram.discard_sheet(edit self) {
 }
 
 pub fn Tram.sign(edit self, fitter: Str, today: time.Date, limits: Limits) {
+  claim never panics
+
   // A good sheet is accepted, and no other. It's judged against the latest visit.
   claim succeeds
     == (old @sheet is some(written)
