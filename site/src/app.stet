@@ -4,16 +4,22 @@ import router
 import widgets/dialog
 import widgets/toasts
 import ./depot
+import ./rules/tram { Tram }
 import ./views/fleet { Fleet }
 import ./views/history { PastVisit }
 import ./views/limits_form { LimitsForm }
 import ./views/tram_page { Stage, TramPage }
 
-// No sheet or tram is thrown away without a yes.
+// No sheet, signature or tram is thrown away without a yes.
 claim before depot.discard_sheet(_) { dialog.confirm returned true }
 claim before depot.remove_tram(_) { dialog.confirm returned true }
 claim before depot.restore(_) { dialog.confirm returned true }
 claim before depot.remove_samples() { dialog.confirm returned true }
+claim before depot.reopen(_) { dialog.confirm returned true }
+
+// Nor can other code discard a sheet or take back a signature.
+claim never uses Tram.discard_sheet except [depot.discard_sheet]
+claim never uses Tram.reopen except [depot.reopen]
 
 view Frame(children: view()) {
   <header class="bar">
