@@ -1,5 +1,5 @@
 import test_tabs { BrowserTab, css, open_tab }
-import ./fitter { measure, open_new_tram, sign }
+import ./fitter { choose, measure, open_new_tram, sign }
 
 with test_tabs
 
@@ -24,6 +24,43 @@ test "a backup takes the trams and the limits to another browser" {
   expect tablet.texts(css(".fleet h2, .summary"))[..2] == ["Tram 7", "Cut 1 wheel"]
   tablet.click("Depot limits")
   expect tablet.value("Scrap size") == "575.0"
+}
+
+test "a restore puts back the trams that are in the backup, and leaves the others alone" {
+  tab = open_tab("/")
+  tab.click("Save a backup")
+  backup = tab.downloads()[0].body
+
+  // Since the backup, one tram has been signed, one removed and one added.
+  tab.visit("/trams/2041")
+  sign(tab, "Order the work")
+  tab.visit("/trams/3112")
+  choose(tab, "Remove this tram", "Remove")
+  other = open_new_tram()
+  measure(other, ["623", "620", "620", "620"])
+  sign(other, "Order the work")
+  added = tab.stored_file("trams/7") else panic("the new tram wasn't saved")
+
+  offer(tab, backup)
+  expect tab.has_text(css("dialog"), "and 3 of the trams")
+  tab.click("Restore")
+  tab.reload()
+  expect tab.texts(css(".fleet h2, .fleet .badge")) == [
+    "Tram 7", "Awaiting work", "Tram 2041", "Sheet open", "Tram 2057", "Sheet open",
+    "Tram 3108", "Awaiting work", "Tram 3112", "Passed",
+  ]
+  expect tab.stored_file("trams/7")?.body == added.body
+}
+
+test "a restore that's declined, or that has no trams, loses none" {
+  tab = open_tab("/")
+  offer(tab, `{"limits":{"scrap_diameter":575},"trams":[]}`)
+  answer = each("Cancel", "Restore")
+  tab.click(answer)
+  tab.reload()
+  expect tab.count(css(".fleet li")) == 4
+  tab.click("Depot limits")
+  expect tab.value("Scrap size") == if answer == "Cancel" { "580.0" } else { "575.0" }
 }
 
 test "a file that isn't a backup changes nothing" {
