@@ -2,12 +2,12 @@
 import test_tabs { BrowserTab, open_tab }
 import ../rules/layout { wheel_name }
 
-// Opens the blank sheet of a new tram, number 7, which has one bogie.
-pub fn open_new_tram() -> BrowserTab {
+// Opens the blank sheet of a new tram, number 7.
+pub fn open_new_tram(length: Str = "1 bogie, 4 wheels") -> BrowserTab {
   tab = open_tab("/")
   tab.click("Add a tram")
   tab.type("Fleet number", "7")
-  tab.type("Bogies (wheel assemblies)", "1 bogie, 4 wheels")
+  tab.type("Bogies (wheel assemblies)", length)
   tab.click("Add and inspect")
   tab
 }

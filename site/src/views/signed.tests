@@ -1,0 +1,82 @@
+// What's printed for the lathe. These run in Chromium, with the page's print styles.
+import test_tabs { BrowserTab, css, open_tab }
+import ./fitter { measure, open_new_tram, sign }
+
+with test_tabs
+
+// An A4 page has about this many pixels between its margins.
+const paper_width = 700
+
+fn print(tab: BrowserTab) {
+  tab.resize(paper_width, 1000)
+  tab.set_printing(true)
+}
+
+// Paper doesn't scroll, so a cell that's outside its card is lost.
+fn fits_on_paper(tab: BrowserTab) -> Bool {
+  card = tab.bounding_box(css(".card:has(.targets)"))
+  not tab.overflows_horizontally(css("html"))
+    and tab.bounding_boxes(css(".targets td")).all(cell => {
+      card.x <= cell.x
+        and cell.x + cell.width <= card.x + card.width
+        and cell.y + cell.height <= card.y + card.height
+    })
+}
+
+// The figures are worked out in report.tests.
+test "a printed work order has the tram, the signature, each target and the axle to replace" {
+  set_time_limit(120s)
+  tab = open_tab("/trams/2041?show=plan")
+  tab.type("Remarks", "Bogie 2 first")
+  sign(tab, "Order the work")
+  expect tab.is_visible("Print") and tab.is_visible("Depot limits")
+  print(tab)
+
+  expect tab.texts(css("h1, .stamp, .verdict, .certificate p, .replacement")) == [
+    "Tram 2041",
+    "Work order",
+    "Cut 8 wheels and replace axle 6",
+    "Signed by Ana on Mar 1, 2027.",
+    "Bogie 2 first",
+    "Replace axle 6, on bogie 3. Fit one with both wheels at 593.7 mm.",
+  ]
+  expect tab.is_visible("Target diameters for tram 2041, in mm")
+  expect tab.texts(css(".targets th")).join(" ") == "Wheel Flange Flat Diameter Cut Target Why"
+  expect tab.texts(css(".targets td")).chunks(7).map(row => row.join(" ")) == [
+    "1L 19.0 42.0 598.4 −1.5 596.9 To remove its flat",
+    "1R 19.7 0.0 598.9 −1.9 597.0 To match 3R, within the tram's 12.0 mm",
+    "2L 19.2 0.0 600.2 −3.2 597.0 To match 3R, within the tram's 12.0 mm",
+    "2R 19.9 0.0 599.6 −2.6 597.0 To match 3R, within the tram's 12.0 mm",
+    "3L 19.4 0.0 594.1 −8.1 586.0 To match 3R, within the axle's 1.0 mm",
+    "3R 17.6 0.0 593.5 −8.5 585.0 To restore its flange",
+    "4L 19.6 0.0 592.8 −3.8 589.0 To match 3R, within the bogie's 4.0 mm",
+    "4R 19.1 0.0 593.3 −4.3 589.0 To match 3R, within the bogie's 4.0 mm",
+    "5L 19.8 0.0 589.7 – 589.7 Sound and matched, so leave it",
+    "5R 19.3 0.0 590.2 – 590.2 Sound and matched, so leave it",
+    "6L 20.0 0.0 589.3 – Replace On the same axle as 6R",
+    "6R 17.1 0.0 588.9 – Replace To restore its flange would leave 579.1, and scrap is 580.0",
+  ]
+  expect tab.has_text(css(".limits"), "scrap size 580.0")
+  expect fits_on_paper(tab)
+  expect not tab.is_visible("Print") and not tab.is_visible("Depot limits")
+}
+
+test "the longest tram's order is printed whole" {
+  set_time_limit(120s)
+  tab = open_new_tram(length: "6 bogies, 24 wheels")
+  measure(tab, List.filled_by(24, wheel => if wheel == 23 { "600" } else { "640" }))
+  sign(tab, "Order the work")
+  print(tab)
+  expect tab.texts(css(".target")).join(" ") == "612.0 ".repeat(20) + "604.0 604.0 601.0 600.0"
+  expect fits_on_paper(tab)
+}
+
+test "a plan that's unsigned, or has been superseded, says so on paper" {
+  set_time_limit(120s)
+  tab = open_tab("/trams/2041?show=plan")
+  print(tab)
+  expect tab.is_visible("This plan isn't signed yet.") and tab.count(css(".stamp")) == 0
+  tab.visit("/trams/3108/visits/5")
+  expect not tab.is_visible("Print")
+  expect tab.is_visible("Sheet 5 of 6. A later one has taken its place.")
+}
