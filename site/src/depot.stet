@@ -12,7 +12,7 @@ import ./rules/tram { Tram, TramNumber }
 import ./samples { sample_trams }
 
 pub data Backup { limits: Limits, trams: List<Tram> }
-pub Backup is Json
+pub Backup is Json { is_saved = true }
 
 // The default is none, so that saving the example limits still replaces damaged ones.
 live saved_limits = storage.slot<Limits?>("limits", none, area: :unsent)

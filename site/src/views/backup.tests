@@ -1,12 +1,7 @@
-import test_tabs { BrowserTab, css, open_tab }
-import ./fitter { choose, measure, open_new_tram, sign }
+import test_tabs { css, open_tab }
+import ./fitter { choose, measure, offer, open_new_tram, sign }
 
 with test_tabs
-
-fn offer(tab: BrowserTab, bytes: [u8]) {
-  tab.add_file("backup.json", "application/json", bytes)
-  tab.type(css("input[type=file]"), "backup.json")
-}
 
 test "a backup takes the trams and the limits to another browser" {
   tab = open_new_tram()

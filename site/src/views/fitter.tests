@@ -1,5 +1,5 @@
 // Steps that the page tests share.
-import test_tabs { BrowserTab, open_tab }
+import test_tabs { BrowserTab, css, open_tab }
 import ../rules/layout { wheel_name }
 
 // Opens the blank sheet of a new tram, number 7.
@@ -35,4 +35,10 @@ pub fn sign(tab: BrowserTab, button: Str) {
 // Picks an item from the tram's menu, and answers its question.
 pub fn choose(tab: BrowserTab, item: Str, answer: Str) {
   for target in ["More", item, answer] { tab.click(target) }
+}
+
+// Picks a file to restore.
+pub fn offer(tab: BrowserTab, bytes: [u8]) {
+  tab.add_file("backup.json", "application/json", bytes)
+  tab.type(css("input[type=file]"), "backup.json")
 }
