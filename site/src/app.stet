@@ -36,6 +36,7 @@ view Frame(children: view()) {
   <main class="screen" aria-busy={depot.is_loading}>
     if not depot.is_loading {
       <Damage/>
+      <Unsaved/>
       children()
     }
   </main>
@@ -51,6 +52,21 @@ view Damage() {
   }
   for number in depot.unreadable_trams {
     <p class="alert danger damage">"What's saved for tram {number} can't be read."</p>
+  }
+}
+
+// Stet's own notice of a failed save doesn't come back once it's dismissed. These stay.
+view Unsaved() {
+  if depot.are_limits_unsaved {
+    <p class="alert danger unsaved">
+      "The new limits aren't saved, and only apply until this page is closed or reloaded. "
+      "Make room on this device, and save them again."
+    </p>
+  }
+  if depot.are_trams_unsaved {
+    <p class="alert danger unsaved">
+      "The latest changes to the trams aren't saved. Save a backup before you close this page."
+    </p>
   }
 }
 

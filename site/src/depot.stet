@@ -24,6 +24,8 @@ pub var today = local_today()
 pub live limits = @saved_limits.value else Limits {}
 pub live are_limits_unreadable = @saved_limits.is_unreadable
 pub live unreadable_trams = @records.unreadable
+pub live are_limits_unsaved = @saved_limits.has_failed
+pub live are_trams_unsaved = @records.has_failed
 pub live is_loading = @records.is_loading
 
 // Shorter numbers come first, so that 99 is before 100.

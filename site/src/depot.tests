@@ -5,7 +5,7 @@
 // The sheets were signed with limits of 0.5, 3 and 8, a scrap size of 600, flats to 30, and flanges
 // restored from below 17 to 20 at a cost of 1.7. The axle's limit was then cut to 0.2, and the
 // scrap size raised to 605.
-import test_tabs { BrowserTab, css, open_blank_tab }
+import test_tabs { BrowserTab, css, open_blank_tab, open_tab }
 import ./rules/settings { Setting }
 import ./views/fitter { choose, offer }
 
@@ -104,4 +104,78 @@ test "an old order that was reopened stands again when its sheet is discarded" {
     "Replace axle 1, on bogie 1. Fit one with both wheels at 613.0 mm.",
   ]
   expect tab.texts(css(".why"))[0] == "Worn below the scrap size of 600.0"
+}
+
+const failure_notice = "Your changes couldn't be saved on this device."
+
+test "a signature that can't be saved says so, and the saved sheet isn't harmed" {
+  tab = open_tab("/trams/2041")
+  tab.set_storage_full(true)
+  fitter.sign(tab, "Order the work")
+  expect tab.screen().contains(failure_notice)
+  tab.click("Dismiss")
+  expect tab.has_text(css(".unsaved"), "The latest changes to the trams aren't saved.")
+
+  tab.reload()
+  expect tab.browser_messages() == ["Leave site?"]
+  expect tab.texts(css("header .badge, .verdict"))
+    == ["Sheet open", "Cut 8 wheels and replace axle 6"]
+}
+
+test "what couldn't be saved goes in a backup, and is saved with the next change that has room" {
+  tab = open_tab("/trams/2041")
+  tab.set_storage_full(true)
+  fitter.sign(tab, "Order the work")
+  for target in ["Fleet", "Save a backup"] { tab.click(target) }
+
+  tablet = open_tab("/", browser: "tablet")
+  offer(tablet, tab.downloads()[0].body)
+  tablet.click("Restore")
+  expect tablet.texts(css(".fleet .badge"))[0] == "Awaiting work"
+
+  tab.set_storage_full(false)
+  tab.click("Tram 2057")
+  expect tab.count(css(".unsaved")) == 1
+  fitter.enter(tab, "4R flat", "0")
+  expect tab.count(css(".unsaved")) == 0
+  tab.visit("/")
+  expect tab.texts(css(".fleet .badge"))[0] == "Awaiting work"
+}
+
+test "limits that can't be saved aren't reported as a success" {
+  tab = open_tab("/limits")
+  tab.set_storage_full(true)
+  tab.type("Scrap size", "586")
+  tab.click("Save the limits")
+  expect tab.screen().contains(failure_notice) and not tab.is_visible("The new limits apply.")
+  tab.click("Dismiss")
+  expect tab.has_text(css(".unsaved"), "The new limits aren't saved")
+
+  tab.set_storage_full(false)
+  tab.click("Save the limits")
+  expect tab.is_visible("The new limits apply.") and tab.count(css(".unsaved")) == 0
+  tab.reload()
+  expect tab.value("Scrap size") == "586.0"
+}
+
+test "a restore that can't be saved says so, and loses nothing that was" {
+  tab = open_tab("/")
+  tab.set_storage_full(true)
+  offer(tab, old_backup)
+  tab.click("Restore")
+  expect tab.count(css(".unsaved")) == 2
+  tab.reload()
+  expect tab.texts(css(".fleet h2")) == ["Tram 2041", "Tram 2057", "Tram 3108", "Tram 3112"]
+}
+
+test "a tram that can't be read is reported, and isn't written over" {
+  tab = open_tab("/")
+  tab.store_file("trams/7", `{"number":"7","bogies":1,"visits":[{`)
+  tab.reload()
+  expect tab.texts(css(".damage")) == ["What's saved for tram 7 can't be read."]
+  tab.click("Add a tram")
+  tab.type("Fleet number", "7")
+  tab.click("Add and inspect")
+  expect tab.is_visible("There's already a tram 7.")
+  expect tab.stored_file("trams/7")?.text() == `{"number":"7","bogies":1,"visits":[{`
 }

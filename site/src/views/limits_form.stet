@@ -42,7 +42,7 @@ pub view LimitsForm() {
 
     depot.set_limits(limits)
     start_over()
-    toasts.show("The new limits apply.", kind: :success)
+    if not depot.are_limits_unsaved { toasts.show("The new limits apply.", kind: :success) }
   }
 
   <hgroup>
