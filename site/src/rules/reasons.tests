@@ -17,3 +17,33 @@ test "a gap on one axle counts for its bogie and the tram too" {
   sizes: List<Diameter> = [600, 601, 603, 602, 610, 610, 611, 611]
   expect Scope.all.map(scope => widest_gap(sizes, scope)) == [1, 3, 11]
 }
+
+// The reason is worked out apart from the job, and they're printed side by side.
+test "a reason never contradicts the job or the target beside it" (
+  wear: [(u8, u8, u8); 8],
+  condemned: u8,
+) {
+  var survey = sound_survey(wear.map(((tenths, _, _)) => Mm.units(6040 - Int(tenths))))
+  for wheel, (_, flange, flat) in wear {
+    survey.readings[wheel].flange = Mm.units(220 - Int(flange) / 5)
+    survey.readings[wheel].flat = Mm.units(Int(flat) * 2)
+  }
+
+  survey.condemned = [Int(condemned) % 8]
+  plan = Plan(survey)
+  for wheel, job in plan.jobs {
+    (reading, size) = (survey.readings[wheel], plan.sizes[wheel])
+    expect match reason_for(plan, wheel) {
+      :sound => job == :leave
+      :restoring(:flat_spot) => job == :cut and reading.flat > 25
+      :restoring(:thin_flange) => job == :cut and reading.flange < 18
+      :matching(other) => {
+        gap: Mm = if wheel / 2 == other / 2 { 1 } else if wheel / 4 == other / 4 { 4 } else { 12 }
+        job == :cut and plan.jobs[other] != :replace and size == plan.sizes[other] + gap
+      }
+      :worn_out => job == :replace and reading.diameter < 580
+      :no_room_for(_) | :with_partner => job == :replace
+      :condemned => job == :replace and survey.condemned.has(wheel / 2)
+    }
+  }
+}
