@@ -27,33 +27,59 @@ The brief is silent on these, so a depot should check the answers.
 
 ## What's proved
 
-These hold for all readings and limits that the page accepts. A proof says nothing of a call that panics.
+These hold for all readings and limits that the page accepts. They're about the rules in site/src/rules. That the screens hand those rules the right tram, day and limits, and show their answers, is only tested. Planning and signing are proved never to panic. The other proofs say nothing of a call that panics.
+
+**The plan**
 
 - The targets satisfy the axle, bogie and tram limits at once, counting any replacements.
 - No wheel's target exceeds its present diameter, and none is below the scrap size.
 - Every wheel that stays is cut enough to restore it, by the rule above.
 - The cuts are the smallest. With the same axles replaced, no other targets that keep these rules leave any wheel larger.
-- An axle is replaced exactly when the fitter condemns it, or one of its wheels can't be restored at or above the scrap size.
-- A sheet with an unmeasured wheel can't be signed, and a wheel with a blank box is unmeasured. Reading the numbers out of the boxes is only tested.
-- A full sheet is accepted exactly when it has a name and no open question. Deciding what to question is only tested.
+- An axle is replaced exactly when the fitter condemns it, or one of its wheels can't be restored at or above the scrap size. One size does for both of its new wheels, and the list of axles to replace has each such axle once, and no other.
+- Each cut is the wheel's diameter less its target. The total, the number of wheels to cut and the widest mismatches are right.
+
+**Readings and questions**
+
+- A wheel is measured exactly when all three of its boxes can be read. A box can't be read if it's blank, or has anything but digits, points and commas between any outer spaces. A length that's in range is read correctly if it's typed as the page shows it, like 612.4. Other spellings, like 612 and 612,4, are only tested.
+- A reading is questioned in just these cases, by the depot's present limits:
+  - A diameter or a flange has grown by more than the gauge error, or shrunk by more than that plus the wear allowed for each 30 days begun. At least one month's wear is allowed.
+  - A flat has vanished from a wheel that wasn't to be cut or replaced.
+  - A wheel is larger than new by more than the gauge error. On a first visit, that's the only question.
+- Readings are compared with the sheet that was signed last. After a work order, that means what the work should have left: the target diameter, and a flange that's restored, and may be as much thicker as the cut could make it. A replaced wheel's flange isn't questioned.
+- "I measured it again" vouches for one box, and lapses if its number changes.
+- An open sheet has targets exactly when every wheel is measured and every question answered.
+
+**Signing**
+
+- A sheet can be signed exactly when every wheel is measured, every questioned reading has been measured again, and a name is given.
+- What's signed is what was written, with the name, day and limits that were given. It lists as measured again just the readings that were questioned.
 - A tram is passed exactly when it has no open sheet, and its latest signed sheet has every wheel sound and matched, and no axle condemned.
-- Reopening a signed sheet and then discarding it leaves the history as it was.
-- The page asks before it discards a sheet, removes trams or restores a backup. This rests on Stet's experimental model of pages.
+- A new sheet is blank. A reopened one has the readings that were signed, and vouches only for those that were listed as measured again.
+- Short of removing a tram or restoring a backup, only a signature changes its signed sheets. So discarding a reopened sheet puts the old one back, whatever was typed meanwhile.
+- A signed sheet's jobs, targets and verdict are those that the rules of January 2027 give for its readings and limits.
+- The page asks before it discards or reopens a sheet, removes trams or restores a backup. This rests on Stet's experimental model of pages. It covers the functions in depot.stet that do those things today, and wouldn't notice a new one there that removed or overwrote a tram by itself.
 
 ## What's only tested
 
-Everything that's drawn or worded is only tested: the tables, charts, totals, reasons and advice. So are saving, backups, the limits form, use from two tabs, and these rules.
+Everything that's drawn or worded is only tested: the tables, charts, reasons and advice. So are saving, the limits form, use from two tabs, and these rules.
 
-- Readings are in tenths of a millimeter, with a point or a comma. Anything else leaves the wheel unmeasured.
-- A diameter or a flange is questioned if it has grown by more than the gauge error, or shrunk by more than that plus the wear allowed for each 30 days begun. After a work order, it's compared with what the work should have left. A flat that has vanished without a cut is questioned, and so is a wheel that's larger than new.
-- "I measured it again" lapses if the number changes. No targets are shown while a reading is missing or questioned.
-- Changing the limits replans open sheets, and leaves signed ones as they were.
+- Readings and limits are in tenths of a millimeter, with a point or a comma. "612", "612.", "612.40" and ".5" are read too. A finer number is refused, and never rounded.
+- Changing the limits replans open sheets and questions them afresh, and leaves signed ones as they were.
 - The page suggests replacing an axle if that would spare the other wheels at least 10 mm of cuts in all.
+- A printed work order has the tram, the signature, every target and the axles to replace, and fits the width of A4. A plan that's unsigned or superseded says so on paper. That's tested with Chromium's print styles, which don't show where pages break.
+- Restoring a backup replaces the limits and the trams that are in it, and leaves other trams alone.
+- Trams, limits and a backup that were saved in January 2027 still load, and show the targets and verdicts that were signed.
+- If the device is full, the page says so until a save succeeds, and what was saved before isn't harmed. Changes to trams stay on the page, go in a backup, and are saved with the next change that has room. Limits have to be saved again.
+- A saved tram that can't be read is reported, and a new tram can't take its number.
 
-The printed layout has only been looked at, in Chromium. A signature is just a typed name, and a backup is trusted if it's well formed. If two tabs change one tram at the same instant, the later save wins.
+## What's checked at run time
+
+A saved tram, the saved limits and a backup are checked as they're read, and refused if a reading is out of range, the limits contradict each other or a sheet has the wrong number of wheels. Beyond that a backup is trusted, and a signature is just a typed name. If two tabs change one tram at the same instant, the later save wins.
 
 ## The code
 
-In site/src, rules/ has the rules and their claims, with no vars or views, and plan.stet is the place to start. depot.stet has the saved state, and views/ has the screens. A signed sheet stores its readings and limits, and its plan is worked out again from those, so a change to the planning rules would change old sheets too.
+In site/src, rules/ has the rules and their claims, with no vars or views, and plan.stet is the place to start. depot.stet has the saved state, and views/ has the screens.
+
+A signed sheet stores its readings and limits, and its plan is worked out again from those, so a change to the planning rules would change old sheets too. Two checks would then fail, and neither should be edited to match: rules/as_signed.stet is a record of the rules that sheets were signed under, and golden/ has data as the page saved it, which depot.tests loads. To change the rules, have each visit save which ones it was signed under.
 
 The page uses Stet's look, data table, tabs, dialogs, menus, toasts, file button and icons. It leaves out the data table's editable grid, because each reading needs a box that's always open, with its last value and any question beneath it. The fleet is cards and not a table, so that each tram has room for its drawing.
