@@ -54,7 +54,7 @@ These hold for all readings and limits that the page accepts. They're about the 
 - A sheet can be signed exactly when every wheel is measured, every questioned reading has been measured again, and a name is given.
 - What's signed is what was written, with the name, day and limits that were given. It lists as measured again just the readings that were questioned.
 - A tram is passed exactly when it has no open sheet, and its latest signed sheet has every wheel sound and matched, and no axle condemned.
-- A new sheet is blank. A reopened one has the readings that were signed, and vouches only for those that were listed as measured again.
+- A new sheet's boxes are blank. A reopened one has the readings that were signed, and vouches only for those that were listed as measured again.
 - Short of removing a tram or restoring a backup, only a signature changes its signed sheets. So discarding a reopened sheet puts the old one back, whatever was typed meanwhile.
 - A signed sheet's jobs, targets and verdict are those that the rules of January 2027 give for its readings and limits.
 - The page asks before it discards or reopens a sheet, removes trams or restores a backup. This rests on Stet's experimental model of pages. It covers the functions in depot.stet that do those things today, and wouldn't notice a new one there that removed or overwrote a tram by itself.
