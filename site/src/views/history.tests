@@ -1,5 +1,5 @@
 import test_tabs { css, open_tab }
-import ./fitter { measure, open_new_tram, sign }
+import ./fitter { choose, measure, open_new_tram, sign }
 
 with test_tabs
 
@@ -44,4 +44,12 @@ test "a history may be empty, or all on one day" {
 test "an address for a sheet that isn't there says so" {
   tab = open_tab("/trams/2041/visits/{each(0, 6)}")
   expect tab.is_visible("There's no such sheet here")
+}
+
+test "an older pass doesn't look like the latest sheet while a work order is reopened" {
+  tab = open_tab("/trams/3108")
+  choose(tab, "Reopen the last sheet", "Reopen")
+  tab.visit("/trams/3108/visits/5")
+  expect tab.texts(css("main > hgroup p, .stamp"))
+    == ["Sheet 5 of 6. A later one has taken its place.", "Passed"]
 }
