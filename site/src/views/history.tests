@@ -1,4 +1,8 @@
+import json
 import test_tabs { css, open_tab }
+import ../rules/limits { Limits }
+import ../rules/sheet { Sheet }
+import ../rules/surveys { day, sound_survey }
 import ./fitter { choose, measure, open_new_tram, sign }
 
 with test_tabs
@@ -52,4 +56,48 @@ test "an older pass doesn't look like the latest sheet while a work order is reo
   tab.visit("/trams/3108/visits/5")
   expect tab.texts(css("main > hgroup p, .stamp"))
     == ["Sheet 5 of 6. A later one has taken its place.", "Passed"]
+}
+
+type Step = start | sign | reopen | discard
+
+test "a signed sheet goes without a caution only if nothing has been signed or opened since" (
+  steps: [Step; 6],
+) {
+  set_time_limit(120s)
+  today = day("2027-03-01")
+  written = Sheet.from_visit(Visit { day: today, fitter: "", survey: sound_survey([620; 4]) })
+  var tram = Tram("7", 1), signatures = 0, is_correction = false
+  for step in [Step.start, Step.sign][..] + steps[..] {
+    is_open = tram.sheet is not none
+    match step {
+      :start if not is_open => {
+        tram.open_sheet()
+        is_correction = false
+      }
+      :reopen if not is_open => {
+        tram.reopen()
+        is_correction = true
+      }
+      :sign if is_open => {
+        tram.update_sheet(written)
+        tram.sign("Ana", today, Limits {})
+        if not is_correction { signatures += 1 }
+      }
+      :discard => tram.discard_sheet()
+      else => {}
+    }
+  }
+
+  tab = open_tab("/")
+  tab.store_file("trams/7", json.encode(tram))
+  for position in 1..=tram.visits.size {
+    caution = match (position < signatures, tram.sheet) {
+      (true, _) => " A later one has taken its place."
+      (false, some(_)) => " A later one is open."
+      (false, none) => ""
+    }
+
+    tab.visit("/trams/7/visits/{position}")
+    expect tab.texts(css("main > hgroup p")) == ["Sheet {position} of {signatures}.{caution}"]
+  }
 }
