@@ -44,6 +44,13 @@ pub fn Tram.new(number: TramNumber, bogies: BogieCount) -> Tram { Tram { number,
 
 pub fn Tram.wheel_count(self) -> Size { @bogies * 4 }
 
+// A sheet that has been reopened still counts, so the one before it doesn't become the latest.
+pub fn Tram.sheets_signed(self) -> Int {
+  claim result == all_signed(@visits, @reopened).size
+
+  @visits.size + if @reopened is none { 0 } else { 1 }
+}
+
 pub fn Tram.status(self) -> Status {
   claim (result == :passed)
     == (@sheet is none and @visits.last() is some(last) and is_pass(last.survey))

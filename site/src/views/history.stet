@@ -80,8 +80,12 @@ pub view PastVisit(tram: Tram, position: Int, visit: Visit) {
   <hgroup>
     <h1>"Tram {tram.number}"</h1>
     <p>
-      "Sheet {position} of {tram.visits.size}."
-      if position < tram.visits.size { " A later one has taken its place." }
+      "Sheet {position} of {tram.sheets_signed()}."
+      if position < tram.sheets_signed() {
+        " A later one has taken its place."
+      } else if tram.sheet is not none {
+        " A later one is open."
+      }
     </p>
   </hgroup>
   <Signed number={tram.number} visit={visit}>
