@@ -95,3 +95,17 @@ test "each box of the form sets the limit that it names" {
     monthly_flange_wear: 0.6,
   }
 }
+
+test "a sheet can't be signed until damaged limits have been set again" {
+  tab = open_tab("/trams/2041")
+  tab.store(:unsent, "limits", `{"scrap_diameter":586,`)
+  sign(tab, "Order the work")
+  expect tab.texts(css("header .badge")) == ["Sheet open"]
+  expect tab.has_text(css(".signature + p"), "Set the depot's limits again first.")
+
+  tab.click("Depot limits")
+  tab.type("Scrap size", "586")
+  for target in ["Save the limits", "Fleet", "Tram 2041"] { tab.click(target) }
+  sign(tab, "Order the work")
+  expect tab.texts(css(".certificate .verdict")) == ["Cut 2 wheels and replace axles 3 and 6"]
+}
