@@ -1,7 +1,8 @@
 import json
 import test_tabs { css, open_tab, role }
 import ../rules/limits { Limits }
-import ./fitter { enter, measure, open_new_tram, sign }
+import ../rules/tram { Tram }
+import ./fitter { choose, enter, measure, open_new_tram, sign }
 
 with test_tabs
 
@@ -108,4 +109,25 @@ test "a sheet can't be signed until damaged limits have been set again" {
   for target in ["Save the limits", "Fleet", "Tram 2041"] { tab.click(target) }
   sign(tab, "Order the work")
   expect tab.texts(css(".certificate .verdict")) == ["Cut 2 wheels and replace axles 3 and 6"]
+}
+
+test "whatever is left of the saved limits, a sheet is signed by them or not at all" {
+  set_time_limit(120s)
+  limits = Limits { scrap_diameter: 586 }
+  whole = json.encode(limits)
+  saved = each(
+    whole,
+    whole.first_bytes(whole.size * each(0..4) / 4),
+    whole.replace("586.0", each("660.0", "58.6", `"x"`)),
+  )
+  (number, button) = each(("2041", "Order the work"), ("3112", "Pass this tram"))
+
+  tab = open_tab("/trams/{number}")
+  if number == "3112" { choose(tab, "Reopen the last sheet", "Reopen") }
+  tab.store(:unsent, "limits", saved)
+  sign(tab, button)
+
+  file = tab.stored_file("trams/{number}") else panic("the tram isn't saved")
+  new_visit = json.decode<Tram>(file.text()).visits.get(5)
+  expect new_visit.map(visit => visit.survey.limits) == if saved == whole { limits } else { none }
 }
