@@ -70,6 +70,7 @@ Everything that's drawn or worded is only tested: the tables, charts, reasons an
 - Restoring a backup replaces the limits and the trams that are in it, and leaves other trams alone.
 - Trams, limits and a backup that were saved in January 2027 still load, and show the targets and verdicts that were signed.
 - If the device is full, the page says so until a save succeeds, and what was saved before isn't harmed. Changes to trams stay on the page, go in a backup, and are saved with the next change that has room. Limits have to be saved again.
+- While the saved limits can't be read, the page says so, and no sheet can be signed.
 - A saved tram that can't be read is reported, and a new tram can't take its number.
 
 ## What's checked at run time

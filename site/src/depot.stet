@@ -7,7 +7,7 @@ import time
 import ./rules/layout { BogieCount }
 import ./rules/limits { Limits }
 import ./rules/measure { Field }
-import ./rules/sheet { Sheet }
+import ./rules/sheet { Refusal, Sheet }
 import ./rules/tram { Tram, TramNumber }
 import ./samples { sample_trams }
 
@@ -101,6 +101,9 @@ pub fn set_remarks(number: Str, remarks: Str) {
 }
 
 pub fn sign(number: Str, fitter: Str) {
+  // The examples stand in for damaged limits, and their scrap size may be below the depot's.
+  if @are_limits_unreadable { fail Refusal.no_limits }
+
   @today = local_today()
   (day, current_limits) = (@today, @limits)
   @records.change(number, tram => tram.sign(fitter, day, current_limits))

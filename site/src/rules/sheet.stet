@@ -16,7 +16,7 @@ pub data Row { diameter: Entry = Entry {}, flange: Entry = Entry {}, flat: Entry
 pub data Sheet { rows: List<Row>, condemned: List<Int> = [], remarks: Text = "" }
   where is_whole_tram(rows.size)
 
-pub type Refusal = unmeasured | questioned | unsigned
+pub type Refusal = unmeasured | questioned | unsigned | no_limits
 
 pub fn Row.entry(self, measure: Measure) -> edit Entry {
   match measure {

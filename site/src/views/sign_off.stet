@@ -51,4 +51,5 @@ table explain(refusal: Refusal) -> Str {
   :unmeasured => "Every wheel has to be measured first."
   :questioned => "A reading is still questioned."
   :unsigned   => "Write your name to sign."
+  :no_limits  => "Set the depot's limits again first."
 }
