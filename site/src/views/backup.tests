@@ -64,3 +64,23 @@ test "a file that isn't a backup changes nothing" {
   expect tab.is_visible("That file can't be read as a backup, so nothing has changed.")
   expect tab.count(css(".fleet li")) == 4
 }
+
+test "a backup that's made while the limits are damaged doesn't spread the examples" {
+  tab = open_tab("/")
+  tab.store(:unsent, "limits", `{"scrap_diameter":586,`)
+  tab.click("Save a backup")
+
+  tablet = open_tab("/limits", browser: "tablet")
+  tablet.type("Scrap size", "586")
+  for target in ["Save the limits", "Fleet"] { tablet.click(target) }
+  offer(tablet, tab.downloads()[0].body)
+  for target in ["Restore", "Depot limits"] { tablet.click(target) }
+  expect tablet.value("Scrap size") == "586.0"
+}
+
+test "a backup that leaves out a damaged tram says so" {
+  tab = open_tab("/")
+  tab.store_file("trams/7", `{"number":"7","bogies":1,"visits":[{`)
+  tab.click("Save a backup")
+  expect tab.is_visible("This backup leaves out what can't be read: tram 7.")
+}
