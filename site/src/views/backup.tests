@@ -84,3 +84,31 @@ test "a backup that leaves out a damaged tram says so" {
   tab.click("Save a backup")
   expect tab.is_visible("This backup leaves out what can't be read: tram 7.")
 }
+
+type Saved = nothing | sound | damaged
+
+test "a backup carries just what was saved and can be read, and names what can't" {
+  (limits, tram) = (Saved.all[each(0..3)], Saved.all[each(0..3)])
+  tab = open_tab("/")
+  if limits == :sound { tab.store(:unsent, "limits", `{"scrap_diameter":575}`) }
+  if limits == :damaged { tab.store(:unsent, "limits", `{"scrap_diameter":575`) }
+  if tram == :sound { tab.store_file("trams/7", `{"number":"7","bogies":1}`) }
+  if tram == :damaged { tab.store_file("trams/7", `{"number":"7","bogies":1`) }
+  tab.click("Save a backup")
+  file = tab.downloads()[0]
+
+  tablet = open_tab("/", browser: "tablet")
+  tablet.store(:unsent, "limits", `{"scrap_diameter":586}`)
+  offer(tablet, file.body)
+  question = tablet.texts(css("dialog")).join("")
+  tablet.click("Restore")
+  expect tablet.count(css(".fleet li")) == if tram == :sound { 5 } else { 4 }
+  tablet.click("Depot limits")
+  expect tablet.value("Scrap size") == if limits == :sound { "575.0" } else { "586.0" }
+  expect question.contains("It replaces the limits") == (limits == :sound)
+
+  warning = tab.screen().lines().first_where(line => line.contains("leaves out")) else ""
+  expect warning.contains("the limits") == (limits == :damaged)
+  expect warning.contains("tram 7") == (tram == :damaged)
+  expect file.name.contains("incomplete") == (limits == :damaged or tram == :damaged)
+}
