@@ -11,7 +11,8 @@ import ./rules/sheet { Refusal, Sheet }
 import ./rules/tram { Tram, TramNumber }
 import ./samples { sample_trams }
 
-pub data Backup { limits: Limits, trams: List<Tram> }
+// It has no limits unless the depot has set some, so that the examples never replace real ones.
+pub data Backup { limits: Limits?, trams: List<Tram> }
 pub Backup is Json { is_saved = true }
 
 // The default is none, so that saving the example limits still replaces damaged ones.
@@ -115,10 +116,10 @@ pub fn reopen(number: Str) { @records.change(number, tram => tram.reopen()) }
 
 pub fn remove_tram(number: Str) { @records.remove(number) }
 
-pub fn backup() -> Backup { Backup { limits: @limits, trams: @trams } }
+pub fn backup() -> Backup { Backup { limits: @saved_limits.value, trams: @trams } }
 
 // A tram that isn't in the backup stays as it is.
 pub fn restore(saved: Backup) {
-  set_limits(saved.limits)
+  if saved.limits is some(restored) { set_limits(restored) }
   for tram in saved.trams { @records.set(tram.number, tram) }
 }

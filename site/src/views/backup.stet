@@ -6,6 +6,7 @@ import uploads
 import widgets/dialog
 import widgets/toasts
 import ../depot { Backup }
+import ./wording { listed }
 
 pub view BackupButtons() {
   var opened: Backup? = none
@@ -40,13 +41,22 @@ pub view BackupButtons() {
 }
 
 fn download() {
-  Files.download(File([json.encode(depot.backup())], "wheel-sheets-{depot.today}.json"))
+  var left_out = depot.unreadable_trams.map(number => "tram {number}")
+  if depot.are_limits_unreadable { left_out.push("the limits") }
+
+  // The file's name still gives the warning on the day that it's restored.
+  name = "wheel-sheets-{depot.today}{if left_out.is_empty() { "" } else { "-incomplete" }}.json"
+  Files.download(File([json.encode(depot.backup())], name))
+  if not left_out.is_empty() {
+    toasts.show("This backup leaves out what can't be read: {listed(left_out)}.", kind: :error)
+  }
 }
 
 fn ask_to_restore(backup: Backup) {
   question = "Restore {backup.trams.size.with_noun("tram")}?"
   replaced = backup.trams.count(tram => depot.is_taken(tram.number))
-  detail = "It replaces the limits, and {replaced} of the trams here with all their sheets."
+  limits = if backup.limits is none { "none of the limits" } else { "the limits" }
+  detail = "It replaces {limits}, and {replaced} of the trams here with all their sheets."
   if await dialog.confirm(question, detail: detail, accept: "Restore", is_destructive: true) {
     depot.restore(backup)
   }
