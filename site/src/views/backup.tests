@@ -112,3 +112,20 @@ test "a backup carries just what was saved and can be read, and names what can't
   expect warning.contains("tram 7") == (tram == :damaged)
   expect file.name.contains("incomplete") == (limits == :damaged or tram == :damaged)
 }
+
+test "a restore says so before it puts an old pass over a later work order" {
+  tab = open_new_tram()
+  measure(tab, ["620", "620", "620", "620"])
+  sign(tab, "Pass this tram")
+  for target in ["Fleet", "Save a backup", "Tram 7", "Start an inspection"] { tab.click(target) }
+  measure(tab, ["620", "620", "620", "620"])
+  tab.click("Condemn axle 1")
+  sign(tab, "Order the work")
+
+  tab.click("Fleet")
+  offer(tab, tab.downloads()[0].body)
+  expect tab.has_text(
+    css("dialog"),
+    "Signed sheets that aren't in the backup will be lost from tram 7.",
+  )
+}
