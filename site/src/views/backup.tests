@@ -1,4 +1,9 @@
 import test_tabs { css, open_tab }
+import ../rules/limits { Limits }
+import ../rules/sheet { Sheet }
+import ../rules/surveys { day, sound_survey }
+import ../rules/tram { Tram }
+import ../rules/visit { Visit }
 import ./fitter { choose, measure, offer, open_new_tram, sign }
 
 with test_tabs
@@ -128,4 +133,31 @@ test "a restore says so before it puts an old pass over a later work order" {
     css("dialog"),
     "Signed sheets that aren't in the backup will be lost from tram 7.",
   )
+}
+
+// Each letter is a sheet that a fitter of that name signed, and a star reopens the last one.
+fn tram_with(history: Str) -> Tram {
+  today = day("2027-03-01")
+  written = Sheet.from_visit(Visit { day: today, fitter: "", survey: sound_survey([620; 4]) })
+  var tram = Tram("7", 1)
+  for name in history.replace("*", "").chars {
+    tram.open_sheet()
+    tram.update_sheet(written)
+    tram.sign("{name}", today, Limits {})
+  }
+
+  if history.ends_with("*") { tram.reopen() }
+  tram
+}
+
+test "a restore names a tram exactly when it would lose a signed sheet" {
+  set_time_limit(120s)
+  histories: List<Text> = ["", "A", "A*", "AA", "AB", "AB*", "AC"]
+  (here, saved) = (histories[each(0..7)], histories[each(0..7)])
+  tab = open_tab("/")
+  tab.store_file("trams/7", json.encode(tram_with(here)))
+  offer(tab, json.encode(Backup { limits: none, trams: [tram_with(saved)] }))
+
+  is_lost = not saved.replace("*", "").starts_with(here.replace("*", ""))
+  expect tab.has_text(css("dialog"), "will be lost from tram 7.") == is_lost
 }
