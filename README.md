@@ -68,7 +68,7 @@ Everything that's drawn or worded is only tested: the tables, charts, reasons an
 - The page suggests replacing an axle if that would spare the other wheels at least 10 mm of cuts in all.
 - A printed work order has the tram, the signature, every target and the axles to replace, and fits the width of A4. A plan that's unsigned or superseded says so on its first page, and so does a signed sheet while a later one is open or reopened. That's tested with Chromium's print styles, which don't show where pages break.
 - A backup has the limits only if they've been set. If it leaves out limits or a tram that can't be read, the page says so, and the file's name ends in "incomplete".
-- Restoring a backup replaces the limits and the trams that are in it, and leaves other trams alone.
+- Restoring a backup replaces the limits and the trams that are in it, and leaves other trams alone. It first names each tram that would lose a signed sheet.
 - Trams, limits and a backup that were saved in January 2027 still load, and show the targets and verdicts that were signed.
 - If the device is full, the page says so until a save succeeds, and what was saved before isn't harmed. Changes to trams stay on the page, go in a backup, and are saved with the next change that has room. Limits have to be saved again.
 - While the saved limits can't be read, the page says so, and no sheet can be signed.

@@ -45,10 +45,12 @@ pub fn Tram.new(number: TramNumber, bogies: BogieCount) -> Tram { Tram { number,
 pub fn Tram.wheel_count(self) -> Size { @bogies * 4 }
 
 // A sheet that has been reopened still counts, so the one before it doesn't become the latest.
-pub fn Tram.sheets_signed(self) -> Int {
-  claim result == all_signed(@visits, @reopened).size
+pub fn Tram.signed_sheets(self) -> List<Visit> {
+  claim result == all_signed(@visits, @reopened)
 
-  @visits.size + if @reopened is none { 0 } else { 1 }
+  var signed = copy @visits
+  if @reopened is some(visit) { signed.push(visit) }
+  signed
 }
 
 pub fn Tram.status(self) -> Status {

@@ -6,6 +6,7 @@ import uploads
 import widgets/dialog
 import widgets/toasts
 import ../depot { Backup }
+import ../rules/tram { Tram }
 import ./wording { listed }
 
 pub view BackupButtons() {
@@ -56,8 +57,19 @@ fn ask_to_restore(backup: Backup) {
   question = "Restore {backup.trams.size.with_noun("tram")}?"
   replaced = backup.trams.count(tram => depot.is_taken(tram.number))
   limits = if backup.limits is none { "none of the limits" } else { "the limits" }
-  detail = "It replaces {limits}, and {replaced} of the trams here with all their sheets."
+  var detail = "It replaces {limits}, and {replaced} of the trams here with all their sheets."
+  losing = backup.trams.filter(would_lose_signatures).map(tram => "tram {tram.number}")
+  if not losing.is_empty() {
+    detail.add(" Signed sheets that aren't in the backup will be lost from {listed(losing)}.")
+  }
+
   if await dialog.confirm(question, detail: detail, accept: "Restore", is_destructive: true) {
     depot.restore(backup)
   }
+}
+
+// Without its latest work order, a tram could go back to an older pass.
+fn would_lose_signatures(saved: Tram) -> Bool {
+  depot.find(saved.number) is some(here)
+    and not saved.signed_sheets().starts_with(here.signed_sheets())
 }

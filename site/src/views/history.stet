@@ -77,11 +77,13 @@ fn visit_row(number: Int, visit: Visit) -> VisitRow {
 }
 
 pub view PastVisit(tram: Tram, position: Int, visit: Visit) {
+  signed = tram.signed_sheets().size
+
   <hgroup>
     <h1>"Tram {tram.number}"</h1>
     <p>
-      "Sheet {position} of {tram.sheets_signed()}."
-      if position < tram.sheets_signed() {
+      "Sheet {position} of {signed}."
+      if position < signed {
         " A later one has taken its place."
       } else if tram.sheet is not none {
         " A later one is open."
