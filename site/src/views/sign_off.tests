@@ -99,3 +99,18 @@ test "a removed tram is gone from the fleet, and from another tab" {
   expect tab.count(css(".fleet li")) == 3
   expect other.is_visible("There's no tram 2041 here")
 }
+
+test "a condemned axle that reads just as it did isn't passed without a question" {
+  tab = open_new_tram()
+  measure(tab, ["624", "624", "620", "620"])
+  tab.click("Condemn axle 1")
+  sign(tab, "Order the work")
+  tab.click("Measure after the work")
+  measure(tab, ["624", "624", "620", "620"])
+  question = "624.0 could be the old wheel, which measured 624.0. Was its axle replaced?"
+  expect tab.texts(css(".question p")) == [question, question]
+
+  for wheel in ["1L", "1R"] { tab.click("I measured it again: {wheel} diameter") }
+  sign(tab, "Pass this tram")
+  expect tab.is_visible("Questioned and measured again: 1L diameter and 1R diameter.")
+}
