@@ -88,6 +88,14 @@ pub fn question_for(field: Field, value: Mm, baseline: Baseline?, limits: Limits
       or value <= last.plan.survey.readings[field.wheel].diameter + limits.gauge_error
   }
 
+  // Nor is a wheel that was to be replaced, and reads as it did. Its axle may be cracked, which no
+  // reading shows.
+  claim if baseline is some(last) and field.measure == :diameter and result is none {
+    was = last.plan.survey.readings[field.wheel].diameter
+    last.plan.jobs[field.wheel] != :replace
+      or not (was - limits.gauge_error <= value <= was + limits.gauge_error)
+  }
+
   // Nor is a fitter taught to wave questions through: a wheel that was left alone, and reads just
   // as it did, is never said to have changed.
   claim if baseline is some(last)
