@@ -22,7 +22,7 @@ The brief is silent on these, so a depot should check the answers.
 
 - **How deep is a restoring cut?** A flat that's over the limit is cut out completely, as a chord of the tread. A thin flange costs a set amount of diameter for each millimeter that it lacks of the restored thickness. The deeper cut counts. There's no least cut and no margin, so a cut may be 0.1 mm, and targets often sit right on a limit.
 - **What replaces an axle?** One whose wheels match the rest. The plan gives the largest size that does, up to a new wheel's. The old wheels get no target.
-- **Can a tram that needs work pass?** No. Its sheet is a work order, and it takes a new sheet to pass. That sheet reminds the fitter of the order, but can't tell whether a condemned axle was really changed.
+- **Can a tram that needs work pass?** No. Its sheet is a work order, and it takes a new sheet to pass. That sheet reminds the fitter of the order, and questions a wheel that could be the one that was to be replaced. "I measured it again" answers that, so it rests on the fitter's word that a condemned axle was changed. The alternative is to record the new axle's serial number.
 - **Do limits differ between trams?** No. The depot has one set, and they can't get tighter from axle to bogie to tram. A tram has one to six bogies (wheel assemblies), each with two axles.
 
 ## What's proved
@@ -44,6 +44,7 @@ These hold for all readings and limits that the page accepts. They're about the 
 - A reading is questioned in just these cases, by the depot's present limits:
   - A diameter or a flange has grown by more than the gauge error, or shrunk by more than that plus the wear allowed for each 30 days begun. At least one month's wear is allowed.
   - A flat has vanished from a wheel that wasn't to be cut or replaced.
+  - A wheel was to be replaced, and has a diameter that the old one could have.
   - A wheel is larger than new by more than the gauge error. On a first visit, that's the only question.
 - Readings are compared with the sheet that was signed last. After a work order, that means what the work should have left: the target diameter, and a flange that's restored, and may be as much thicker as the cut could make it. A replaced wheel's flange isn't questioned.
 - "I measured it again" vouches for one box, and lapses if its number changes.

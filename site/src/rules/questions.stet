@@ -8,7 +8,12 @@ import ./visit { Visit }
 
 const days_in_month = 30
 
-pub type Question = larger_than_new | grew(from: Mm) | shrank(from: Mm) | flat_gone(from: Mm)
+pub type Question =
+  | larger_than_new
+  | grew(from: Mm)
+  | shrank(from: Mm)
+  | flat_gone(from: Mm)
+  | not_replaced(old_diameter: Mm)
 
 // The last visit's plan, and the months of wear since. A month that has begun counts in full.
 pub data Baseline { plan: Plan, months: Int } where months >= 1
@@ -52,7 +57,9 @@ pub spec fn is_believable(field: Field, value: Mm, baseline: Baseline?, limits: 
   match field.measure {
     :diameter => {
       wear = limits.monthly_tread_wear.units * last.months
+      could_be_old = was.diameter.units - wear - error <= value.units <= was.diameter.units + error
       left_at - wear - error <= value.units <= left_at + error
+        and not (job == :replace and could_be_old)
     }
     :flange => {
       wear = limits.monthly_flange_wear.units * last.months
@@ -72,12 +79,15 @@ pub spec fn is_believable(field: Field, value: Mm, baseline: Baseline?, limits: 
 pub fn question_for(field: Field, value: Mm, baseline: Baseline?, limits: Limits) -> Question? {
   claim (result is none) == is_believable(field, value, baseline, limits)
 
-  // A question is true to the reading, and quotes the number that the form shows under its box.
+  // A question is true to the reading. It quotes the number under its box, or the old wheel's.
   claim match result {
     some(:larger_than_new) => field.measure == :diameter and value > limits.new_diameter
     some(:grew(from)) => baseline?.expected(field) == from and value > from
     some(:shrank(from)) => baseline?.expected(field) == from and value < from
     some(:flat_gone(from)) => baseline?.expected(field) == from and value == 0 < from
+    some(:not_replaced(old_diameter)) => baseline is some(last)
+      and last.plan.jobs[field.wheel] == :replace
+      and last.plan.survey.readings[field.wheel].diameter == old_diameter
     none => true
   }
 
@@ -117,9 +127,14 @@ fn Baseline.question(self, field: Field, value: Mm, limits: Limits) -> Question?
     :flat => return if value == 0 and expected > 0 { :flat_gone(expected) } else { none }
   }
 
+  most_loss = monthly_wear * @months + limits.gauge_error
   if value > expected + most_gain + limits.gauge_error { return :grew(expected) }
-  if value < expected - monthly_wear * @months - limits.gauge_error { return :shrank(expected) }
-  none
+  if value < expected - most_loss { return :shrank(expected) }
+
+  // A replacement may be ordered at much the same size as the wheel that it's to replace.
+  if field.measure != :diameter or @plan.jobs[field.wheel] != :replace { return none }
+  was = @plan.survey.readings[field.wheel].diameter
+  if was - most_loss <= value <= was + limits.gauge_error { :not_replaced(was) } else { none }
 }
 
 // Any cut may thicken a flange past what was expected, even one that was only made for matching.

@@ -1,4 +1,5 @@
 import ./measure { Measure }
+import ./plan { Survey }
 import ./surveys { day, sound_survey }
 
 // On January 1st, 1L was left at 613 with a short flat, 2L was to be cut to 610 for its flange, 2R
@@ -50,6 +51,14 @@ test "a wheel that was to be cut or replaced is compared with its target" {
   expect ask(2, :flange, 17) == :shrank(21)
   expect ask(6, :diameter, 570) == :shrank(622)
   expect ask(6, :flange, 26) is none
+}
+
+test "a replacement is questioned only while the old wheel could give the same reading" {
+  survey = Survey { ..sound_survey([621, 621, 620, 620]), condemned: [0] }
+  last = Visit { day: day("2027-01-01"), fitter: "Ana", survey }
+  (field, baseline) = (Field { wheel: 0, measure: :diameter }, Baseline(last, day("2027-04-01")))
+  expect question_for(field, each(621.6, 624), baseline, Limits {}) is none
+  expect question_for(field, each(619, 621.5), baseline, Limits {}) == :not_replaced(621)
 }
 
 test "a matching cut of 10 mm may thicken a flange by 4 mm" {

@@ -25,6 +25,8 @@ pub fn question_text(question: Question, field: Field, inspection: Inspection) -
     :larger_than_new =>
       return "{value} is larger than a new wheel's {inspection.limits.new_diameter}."
     :flat_gone(last) => return "This wheel had a {last} mm flat, and wasn't to be cut. Has it gone?"
+    :not_replaced(last) =>
+      return "{value} could be the old wheel, which measured {last}. Was its axle replaced?"
     :grew(last) => ("{value - last} mm {more} than the {last}", "Steel doesn't grow back.")
     :shrank(last) => ("{last - value} mm {less} than the {last}", "That's more than wear explains.")
   }
