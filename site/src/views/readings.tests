@@ -1,5 +1,5 @@
 import test_tabs { css, open_tab, wait }
-import ./fitter { enter, measure, open_new_tram }
+import ./fitter { enter, measure, offer, open_new_tram }
 
 with test_tabs
 
@@ -85,4 +85,13 @@ test "a sheet that follows a work order says what was ordered" {
   expect tab.texts(css("#hint-0-diameter, #hint-8-diameter")) == ["last 618.0", "expect 614.7"]
   tab.visit("/trams/2041")
   expect tab.count(css(".ordered")) == 0
+}
+
+test "the form survives a shorter tram being restored in another tab" {
+  tab = open_tab("/trams/2041")
+  enter(tab, "6L diameter", "589.3")
+  other = open_tab("/")
+  offer(other, `{"trams":[{"number":"2041","bogies":1,"sheet":{"rows":[{},{},{},{}]}}]}`)
+  other.click("Restore")
+  expect tab.is_visible("0 of 4 wheels measured") and tab.is_visible("Axle 1, left wheel")
 }
