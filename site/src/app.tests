@@ -1,4 +1,6 @@
+import json
 import test_tabs { css, open_tab }
+import ./rules/layout { BogieCount }
 import ./views/fitter { measure }
 
 with test_tabs
@@ -33,4 +35,20 @@ test "the longest tram has a target for each of its 24 wheels" {
 test "clicking and typing at random never breaks the page" {
   set_time_limit(120s)
   open_tab(screens[each(0..6)]).run_random_steps(60)
+}
+
+test "when another tab changes a tram's length, each screen shows what a reload would" {
+  set_time_limit(120s)
+  var tram = Tram("2041", each(BogieCount(1), 6))
+  if each(true, false) { tram.open_sheet() }
+
+  tab = open_tab("/trams/2041")
+  tab.type("6R flat", "0")
+  stage = Stage.all[each(0..3)]
+  if stage != :readings { tab.click(stage.label) }
+  tab.store_file("trams/2041", json.encode(tram))
+
+  shown = tab.screen()
+  tab.reload()
+  expect shown == tab.screen()
 }
