@@ -46,6 +46,8 @@ pub view TramPage(tram: Tram, edit stage: Stage) {
     if tram.sheet is not none and @stage != :history { <OrderedWork tram={tram}/> }
     match (@stage, tram.sheet) {
       (:readings, some(sheet)) => <Readings
+        // It remembers a wheel, which a restore in another tab may take away.
+        key={tram.bogies}
         tram={tram}
         sheet={sheet}
         on.finish={
