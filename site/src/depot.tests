@@ -142,6 +142,27 @@ test "what couldn't be saved goes in a backup, and is saved with the next change
   expect tab.texts(css(".fleet .badge"))[0] == "Awaiting work"
 }
 
+// Its change to tram 2041 couldn't be saved, and the device now has room again.
+fn open_unsaved_tab() -> BrowserTab {
+  tab = open_tab("/trams/2041")
+  tab.set_storage_full(true)
+  fitter.enter(tab, "1L flat", "43")
+  tab.set_storage_full(false)
+  tab
+}
+
+test "a change that couldn't be saved doesn't later undo another tab's signature" {
+  (tab, other) = (open_unsaved_tab(), open_tab("/trams/2041"))
+  fitter.sign(other, "Order the work")
+  if tab.is_visible("1R flat") { fitter.enter(tab, "1R flat", "5") }
+  other.reload()
+  expect other.texts(css("header .badge")) == ["Awaiting work"]
+
+  expect tab.has_text(css(".unsaved"), "Another tab has saved since")
+  tab.click("Save a backup")
+  expect tab.downloads()[0].text().contains(`"text":"43"`)
+}
+
 test "limits that can't be saved aren't reported as a success" {
   tab = open_tab("/limits")
   tab.set_storage_full(true)
