@@ -163,6 +163,34 @@ test "a change that couldn't be saved doesn't later undo another tab's signature
   expect tab.downloads()[0].text().contains(`"text":"43"`)
 }
 
+test "whatever a tab with unsaved changes does next, what another tab has saved stays" {
+  set_time_limit(120s)
+  steps: List<Text> = each(
+    ["Condemn axle 1"],
+    ["More", "Discard the open sheet", "Discard"],
+    ["More", "Remove this tram", "Remove"],
+    ["Fleet", "Tram 3112", "Start an inspection"],
+    ["Fleet", "Remove the samples", "Remove"],
+  )
+  (tab, other) = (open_unsaved_tab(), open_tab("/trams/2041"))
+
+  // The other tab saves before the first step, or else just before the last.
+  pause = each(0, steps.size - 1)
+  for step in steps[..pause] { tab.click(step) }
+  if each(true, false) {
+    fitter.sign(other, "Order the work")
+  } else {
+    fitter.enter(other, "2L flat", "9")
+  }
+
+  saved = other.stored_file("trams/2041")
+  for step in steps[pause..] {
+    if tab.is_visible(step) { tab.click(step) }
+  }
+
+  expect other.stored_file("trams/2041") == saved
+}
+
 test "limits that can't be saved aren't reported as a success" {
   tab = open_tab("/limits")
   tab.set_storage_full(true)
