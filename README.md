@@ -71,7 +71,7 @@ Everything that's drawn or worded is only tested: the tables, charts, reasons an
 - A backup has the limits only if they've been set. If it leaves out limits or a tram that can't be read, the page says so, and the file's name ends in "incomplete".
 - Restoring a backup replaces the limits and the trams that are in it, and leaves other trams alone. It first names each tram that would lose a signed sheet.
 - Trams, limits and a backup that were saved in January 2027 still load, and show the targets and verdicts that were signed.
-- If the device is full, the page says so until a save succeeds, and what was saved before isn't harmed. Changes to trams stay on the page, go in a backup, and are saved with the next change that has room. Limits have to be saved again.
+- If the device is full, the page says so until a save succeeds, and what was saved before isn't harmed. Changes to trams stay on the page, go in a backup, and are saved with the next change that has room. Limits have to be saved again. If another tab saves a tram first, the tab with unsaved changes stops until it's reloaded, and offers only a backup.
 - While the saved limits can't be read, the page says so, and no sheet can be signed.
 - A saved tram that can't be read is reported, and a new tram can't take its number.
 

@@ -5,6 +5,7 @@ import widgets/dialog
 import widgets/toasts
 import ./depot
 import ./rules/tram { Tram }
+import ./views/backup { SaveBackup }
 import ./views/fleet { Fleet }
 import ./views/history { PastVisit }
 import ./views/limits_form { LimitsForm }
@@ -34,7 +35,9 @@ view Frame(children: view()) {
     </nav>
   </header>
   <main class="screen" aria-busy={depot.is_loading}>
-    if not depot.is_loading {
+    if depot.is_overtaken {
+      <Overtaken/>
+    } else if not depot.is_loading {
       <Damage/>
       <Unsaved/>
       children()
@@ -68,6 +71,14 @@ view Unsaved() {
       "The latest changes to the trams aren't saved. Save a backup before you close this page."
     </p>
   }
+}
+
+view Overtaken() {
+  <p class="alert danger unsaved" role="alert">
+    "This tab's latest changes aren't saved. Another tab has saved since, so this one has stopped. "
+    "To keep its changes, save a backup. Then reload the page."
+  </p>
+  <p><SaveBackup/></p>
 }
 
 view FleetScreen() at "/" in Frame {

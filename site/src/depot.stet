@@ -18,9 +18,13 @@ pub Backup is Json { is_saved = true }
 // The default is none, so that saving the example limits still replaces damaged ones.
 live saved_limits = storage.slot<Limits?>("limits", none, area: :unsent)
 live has_had_samples = storage.slot("has-had-samples", false)
-live records = storage.records<Tram>("trams")
+live records = storage.records<Tram>("trams", on.outside_change: note_outside_change())
 
 pub var today = local_today()
+
+// Whether another tab has saved while this one had changes that it couldn't. Those would go out
+// with its next change, over the other tab's work, so it makes no more.
+pub var is_overtaken = false
 
 pub live limits = @saved_limits.value else Limits {}
 pub live are_limits_unreadable = @saved_limits.is_unreadable
@@ -52,6 +56,23 @@ task offer_samples {
   if @trams.is_empty() { add_samples() }
 }
 
+fn note_outside_change() {
+  if @records.has_failed { @is_overtaken = true }
+}
+
+// Every write to the trams goes through these three.
+fn put(take tram: Tram) {
+  if not @is_overtaken { @records.set(tram.number, tram) }
+}
+
+fn change_tram<E>(number: Str, change: fn(edit Tram) fails E) {
+  if not @is_overtaken { @records.change(number, change) }
+}
+
+fn remove(number: Str) {
+  if not @is_overtaken { @records.remove(number) }
+}
+
 pub fn set_limits(revised: Limits) { @saved_limits.set(revised) }
 
 pub fn find(number: Str) -> Tram? { @records.all.get(number) }
@@ -60,7 +81,7 @@ pub fn find(number: Str) -> Tram? { @records.all.get(number) }
 pub fn is_taken(number: Str) -> Bool { @records.all.has(number) or @records.unreadable.has(number) }
 
 fn add(take tram: Tram) {
-  if not is_taken(tram.number) { @records.set(tram.number, tram) }
+  if not is_taken(tram.number) { put(tram) }
 }
 
 pub fn add_tram(number: TramNumber, bogies: BogieCount) {
@@ -74,13 +95,13 @@ pub fn add_samples() {
 }
 
 pub fn remove_samples() {
-  for tram in @trams.filter(tram => tram.is_sample) { @records.remove(tram.number) }
+  for tram in @trams.filter(tram => tram.is_sample) { remove(tram.number) }
 }
 
-pub fn open_sheet(number: Str) { @records.change(number, tram => tram.open_sheet()) }
+pub fn open_sheet(number: Str) { change_tram(number, tram => tram.open_sheet()) }
 
 fn change_sheet(number: Str, change: fn(edit Sheet)) {
-  @records.change(number, tram => {
+  change_tram(number, tram => {
     var sheet = tram.sheet else return
     change(edit sheet)
     tram.update_sheet(sheet)
@@ -107,19 +128,19 @@ pub fn sign(number: Str, fitter: Str) {
 
   @today = local_today()
   (day, current_limits) = (@today, @limits)
-  @records.change(number, tram => tram.sign(fitter, day, current_limits))
+  change_tram(number, tram => tram.sign(fitter, day, current_limits))
 }
 
-pub fn discard_sheet(number: Str) { @records.change(number, tram => tram.discard_sheet()) }
+pub fn discard_sheet(number: Str) { change_tram(number, tram => tram.discard_sheet()) }
 
-pub fn reopen(number: Str) { @records.change(number, tram => tram.reopen()) }
+pub fn reopen(number: Str) { change_tram(number, tram => tram.reopen()) }
 
-pub fn remove_tram(number: Str) { @records.remove(number) }
+pub fn remove_tram(number: Str) { remove(number) }
 
 pub fn backup() -> Backup { Backup { limits: @saved_limits.value, trams: @trams } }
 
 // A tram that isn't in the backup stays as it is.
 pub fn restore(saved: Backup) {
   if saved.limits is some(restored) { set_limits(restored) }
-  for tram in saved.trams { @records.set(tram.number, tram) }
+  for tram in saved.trams { put(tram) }
 }

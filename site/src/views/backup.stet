@@ -30,7 +30,7 @@ pub view BackupButtons() {
     @opened = none
   }
 
-  <button class="small" on.click={download()}><Icon name={icons.download}/>"Save a backup"</button>
+  <SaveBackup/>
   <uploads.FileButton
     class="small"
     accept=".json"
@@ -39,6 +39,10 @@ pub view BackupButtons() {
   >
     <Icon name={icons.upload}/>"Restore a backup"
   </uploads.FileButton>
+}
+
+pub view SaveBackup() {
+  <button class="small" on.click={download()}><Icon name={icons.download}/>"Save a backup"</button>
 }
 
 fn download() {
