@@ -79,12 +79,15 @@ class Tab:
         self.wait_until(f"!!{button}")
         self.run(f"{button}.click()")
 
-    def add_tram(self, number):
-        box = "document.querySelector('dialog input')"
-        self.click("Add a tram")
+    def type(self, selector, text):
+        box = f"document.querySelector('{selector}')"
         self.wait_until(f"!!{box}")
-        self.run(f"{box}.value = '{number}'")
+        self.run(f"{box}.value = '{text}'")
         self.run(f"{box}.dispatchEvent(new Event('input', {{ bubbles: true }}))")
+
+    def add_tram(self, number):
+        self.click("Add a tram")
+        self.type("dialog input", number)
         self.click("Add and inspect")
 
     def wait_until_saved(self):
@@ -135,15 +138,34 @@ def main():
     url = f"http://127.0.0.1:{server.server_port}/"
 
     with open_tab() as tab:
+        # The depot's own tram has a sample's number, so that the samples could land on it too.
         tab.visit(url)
-        tab.expect("Tram 3108")
+        tab.click("Remove the samples")
+        tab.click("Remove")
+        tab.expect("There are no trams yet.")
+        tab.add_tram("3108")
+        tab.expect("0 of 12 wheels measured")
+        for box, text in [("diameter", "620"), ("flange", "20"), ("flat", "0")]:
+            tab.type(f"#box-0-{box}", text)
+        tab.expect("1 of 12 wheels measured")
         tab.wait_until_saved()
+        tab.visit(url)
         fleet = tab.text()
+        assert "1 of 12 wheels measured" in fleet, fleet
 
-        with refused_read(tab, url):
-            if "Add a tram" in tab.text():
-                tab.add_tram("3108")
-        assert tab.text() == fleet, f"A saved tram was written over:\n{tab.text()}"
+        for button, steps in [
+            ("Add a tram", lambda: tab.add_tram("3108")),
+            ("Show me some samples", lambda: tab.click("Show me some samples")),
+        ]:
+            with refused_read(tab, url):
+                shown = tab.text()
+                if button in shown:
+                    steps()
+            assert tab.text() == fleet, f"{button} wrote over a saved tram:\n{tab.text()}"
+
+        # Nor does it take the fleet to be empty, on the screen, in a backup or in a restore.
+        assert "wouldn't read the saved trams" in shown, shown
+        assert "no trams" not in shown and "backup" not in shown, shown
 
 
 main()
