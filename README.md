@@ -3,7 +3,7 @@
 A depot inspection form that turns wheel measurements into the smallest cuts that restore worn wheels while keeping the whole tram matched. It runs in the browser with no server, and keeps its data there. It's written in Stet, whose pages are experimental.
 
     stet run --watch    # serves it at http://127.0.0.1:8080
-    stet test           # needs Node 22.15 or later, and Chromium
+    stet test --scripts # needs Node 22.15 or later, Python 3.10 or later, and Chromium
     stet prove
     stet release        # writes site/dist, for a host that answers unknown paths with index.html
 
@@ -73,6 +73,7 @@ Everything that's drawn or worded is only tested: the tables, charts, reasons an
 - Trams, limits and a backup that were saved in January 2027 still load, and show the targets and verdicts that were signed.
 - If the device is full, the page says so until a save succeeds, and what was saved before isn't harmed. Changes to trams stay on the page, go in a backup, and are saved with the next change that has room. Limits have to be saved again. If another tab saves a tram first, the tab with unsaved changes stops until it's reloaded, and offers only a backup.
 - While the saved limits can't be read, the page says so, and no sheet can be signed.
+- If the browser refuses to read the saved trams, the page says so in place of its screens, and writes none. So it can't be used where a site may store nothing.
 - A saved tram that can't be read is reported, and a new tram can't take its number.
 
 ## What's checked at run time

@@ -37,6 +37,8 @@ view Frame(children: view()) {
   <main class="screen" aria-busy={depot.is_loading}>
     if depot.is_overtaken {
       <Overtaken/>
+    } else if depot.are_trams_unavailable {
+      <Unavailable/>
     } else if not depot.is_loading {
       <Damage/>
       <Unsaved/>
@@ -79,6 +81,15 @@ view Overtaken() {
     "To keep its changes, save a backup. Then reload the page."
   </p>
   <p><SaveBackup/></p>
+}
+
+view Unavailable() {
+  <p class="alert danger" role="alert">
+    "This browser wouldn't read the saved trams. "
+    "Check that it lets this site store data, and reload the page."
+  </p>
+  <Unsaved/>
+  if depot.are_trams_unsaved { <p><SaveBackup/></p> }
 }
 
 view FleetScreen() at "/" in Frame {

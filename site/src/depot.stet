@@ -32,6 +32,10 @@ pub live unreadable_trams = @records.unreadable
 pub live are_limits_unsaved = @saved_limits.has_failed
 pub live are_trams_unsaved = @records.has_failed
 pub live is_loading = @records.is_loading
+pub live are_trams_unavailable = @records.is_unavailable
+
+// A tab that doesn't know what's saved could write over it.
+live can_write = not @is_loading and not @are_trams_unavailable and not @is_overtaken
 
 // Shorter numbers come first, so that 99 is before 100.
 pub live trams = @records.all.values().sorted_by(tram => (tram.number.size, tram.number[..]))
@@ -49,7 +53,7 @@ task follow_the_date {
 }
 
 task offer_samples {
-  run while not @records.is_loading and not @records.is_unavailable
+  run while @can_write
 
   if @has_had_samples.value { return }
   @has_had_samples.set(true)
@@ -62,15 +66,15 @@ fn note_outside_change() {
 
 // Every write to the trams goes through these three.
 fn put(take tram: Tram) {
-  if not @is_overtaken { @records.set(tram.number, tram) }
+  if @can_write { @records.set(tram.number, tram) }
 }
 
 fn change_tram<E>(number: Str, change: fn(edit Tram) fails E) {
-  if not @is_overtaken { @records.change(number, change) }
+  if @can_write { @records.change(number, change) }
 }
 
 fn remove(number: Str) {
-  if not @is_overtaken { @records.remove(number) }
+  if @can_write { @records.remove(number) }
 }
 
 pub fn set_limits(revised: Limits) { @saved_limits.set(revised) }

@@ -47,6 +47,7 @@ pub view SaveBackup() {
 
 fn download() {
   var left_out = depot.unreadable_trams.map(number => "tram {number}")
+  if depot.are_trams_unavailable { left_out.push("any trams that haven't loaded") }
   if depot.are_limits_unreadable { left_out.push("the limits") }
 
   // The file's name still gives the warning on the day that it's restored.
