@@ -1,6 +1,12 @@
-import json
+import json { Json }
 import test_tabs { css, open_tab }
+import time
 import ./rules/layout { BogieCount }
+import ./rules/limits { Limits }
+import ./rules/plan { Survey }
+import ./rules/reading { Reading }
+import ./rules/sheet { Sheet }
+import ./rules/visit { Visit }
 import ./views/fitter { measure }
 
 with test_tabs
@@ -51,4 +57,28 @@ test "when another tab changes a tram's length, each screen shows what a reload 
   shown = tab.screen()
   tab.reload()
   expect shown == tab.screen()
+}
+
+data SavedTram { number: Text = "7", bogies: Int = 1, visits: List<Visit>, sheet: Sheet }
+SavedTram is Json
+
+// A backup may hold any of these. The screens' indexes and sums are only guarded, not proved.
+test "any tram that can be loaded can be shown" (
+  readings: ([Reading; 4], [Reading; 4]),
+  limits: Limits,
+  condemned: List<Int>,
+  days: (time.Date, time.Date),
+) {
+  set_time_limit(300s)
+  survey = Survey { readings: readings.0, condemned, limits }
+  first = Visit { day: days.0, fitter: "Ana", survey }
+  second = Visit { ..first, day: days.1, survey: Survey { ..survey, readings: readings.1 } }
+  saved = SavedTram { visits: [first, second], sheet: Sheet.from_visit(first) }
+
+  tab = open_tab("/trams/7")
+  tab.store(:unsent, "limits", json.encode(limits))
+  tab.store_file("trams/7", json.encode(saved))
+  for stage in Stage.all { tab.click(stage.label) }
+  tab.visit("/trams/7/visits/1")
+  expect tab.count(css(".target")) == 4
 }
