@@ -60,32 +60,29 @@ test "an older pass doesn't look like the latest sheet while a work order is reo
 
 type Step = start | sign | reopen | discard
 
-test "a signed sheet goes without a caution only if nothing has been signed or opened since" (
-  steps: [Step; 6],
-) {
+test "a signed sheet goes without a caution only if nothing has been signed or opened since" {
   set_time_limit(120s)
   today = day("2027-03-01")
   written = Sheet.from_visit(Visit { day: today, fitter: "", survey: sound_survey([620; 4]) })
   var tram = Tram("7", 1), signatures = 0, is_correction = false
-  for step in [Step.start, Step.sign][..] + steps[..] {
-    is_open = tram.sheet is not none
+  for count in 0..each(6, 7) {
+    step: Step = match tram.sheet {
+      none => if count == 0 { :start } else { each(:start, :reopen) }
+      some(_) => if count == 1 { :sign } else { each(:sign, :discard) }
+    }
+
     match step {
-      :start if not is_open => {
-        tram.open_sheet()
-        is_correction = false
-      }
-      :reopen if not is_open => {
-        tram.reopen()
-        is_correction = true
-      }
-      :sign if is_open => {
+      :start => tram.open_sheet()
+      :reopen => tram.reopen()
+      :sign => {
         tram.update_sheet(written)
         tram.sign("Ana", today, Limits {})
         if not is_correction { signatures += 1 }
       }
       :discard => tram.discard_sheet()
-      else => {}
     }
+
+    is_correction = step == :reopen
   }
 
   tab = open_tab("/")
