@@ -2,10 +2,10 @@
 
 A depot inspection form that turns wheel measurements into the smallest cuts that restore worn wheels while keeping the whole tram matched. It runs in the browser with no server, and keeps its data there. It's written in Stet, whose pages are experimental.
 
-    stet run --watch    # serves it at http://127.0.0.1:8080
-    stet test --scripts # needs Node 22.15 or later, Python 3.10 or later, and Chromium
+    stet run --watch      # serves it at http://127.0.0.1:8080
+    stet test --scripts   # needs Node 22.15 or later, Python 3.10 or later, and Chromium
     stet prove
-    stet release        # writes site/dist, for a host that answers unknown paths with index.html
+    stet release          # writes site/dist, for a host that answers unknown paths with index.html
 
 ## Using it
 
@@ -23,6 +23,9 @@ The brief is silent on these, so a depot should check the answers.
 - **How deep is a restoring cut?** A flat that's over the limit is cut out completely, as a chord of the tread. A thin flange costs a set amount of diameter for each millimeter that it lacks of the restored thickness. The deeper cut counts. There's no least cut and no margin, so a cut may be 0.1 mm, and targets often sit right on a limit.
 - **What replaces an axle?** One whose wheels match the rest. The plan gives the largest size that does, up to a new wheel's. The old wheels get no target.
 - **Can a tram that needs work pass?** No. Its sheet is a work order, and it takes a new sheet to pass. That sheet reminds the fitter of the order, and questions a wheel that could be the one that was to be replaced. "I measured it again" answers that, so it rests on the fitter's word that a condemned axle was changed. The alternative is to record the new axle's serial number.
+- **Should a correction keep the first signature?** It doesn't. Signing a reopened sheet replaces the old one, with no trace, and gives it today's date. So last year's readings can be signed as today's pass, and a work order can become a pass by unticking Condemn. The alternative is to keep both sheets and the day of measuring, or to allow reopening only on that day.
+- **Should a restore merge?** It doesn't. A tram in the backup replaces the one here, after a warning if signed sheets would go. The alternative is to keep whichever has the later history.
+- **Can a sheet be signed by the example limits, or on a sample tram?** Yes, and the paper doesn't say so. The alternative is to mark such sheets, or to refuse them.
 - **Do limits differ between trams?** No. The depot has one set, and they can't get tighter from axle to bogie to tram. A tram has one to six bogies (wheel assemblies), each with two axles.
 
 ## What's proved
@@ -44,7 +47,7 @@ These hold for all readings and limits that the page accepts. They're about the 
 - A reading is questioned in just these cases, by the depot's present limits:
   - A diameter or a flange has grown by more than the gauge error, or shrunk by more than that plus the wear allowed for each 30 days begun. At least one month's wear is allowed.
   - A flat has vanished from a wheel that wasn't to be cut or replaced.
-  - A wheel was to be replaced, and has a diameter that the old one could have.
+  - A wheel was to be replaced, and its diameter is one that the old wheel could have, by the same allowances.
   - A wheel is larger than new by more than the gauge error. On a first visit, that's the only question.
 - Readings are compared with the sheet that was signed last. After a work order, that means what the work should have left: the target diameter, and a flange that's restored, and may be as much thicker as the cut could make it. A replaced wheel's flange isn't questioned.
 - "I measured it again" vouches for one box, and lapses if its number changes.
@@ -52,7 +55,7 @@ These hold for all readings and limits that the page accepts. They're about the 
 
 **Signing**
 
-- A sheet can be signed exactly when every wheel is measured, every questioned reading has been measured again, and a name is given.
+- Given the limits, a sheet can be signed exactly when every wheel is measured, every questioned reading has been measured again, and a name is given.
 - What's signed is what was written, with the name, day and limits that were given. It lists as measured again just the readings that were questioned.
 - A tram is passed exactly when it has no open sheet, and its latest signed sheet has every wheel sound and matched, and no axle condemned.
 - A new sheet's boxes are blank. A reopened one has the readings that were signed, and vouches only for those that were listed as measured again.
@@ -67,7 +70,7 @@ Everything that's drawn or worded is only tested: the tables, charts, reasons an
 - Readings and limits are in tenths of a millimeter, with a point or a comma. "612", "612.", "612.40" and ".5" are read too. A finer number is refused, and never rounded.
 - Changing the limits replans open sheets and questions them afresh, and leaves signed ones as they were.
 - The page suggests replacing an axle if that would spare the other wheels at least 10 mm of cuts in all.
-- A printed work order has the tram, the signature, every target and the axles to replace, and fits the width of A4. A plan that's unsigned or superseded says so on its first page, and so does a signed sheet while a later one is open or reopened. That's tested with Chromium's print styles, which don't show where pages break.
+- A printed work order has the tram, the signature, every target and the axles to replace, and fits the width of A4. A plan that's unsigned or superseded says so on its first page, and so does a signed sheet while a later one is open or reopened. That's tested with Chromium's print styles, which don't show where pages break. In a PDF that was checked by hand, the longest tram's targets were whole on a second page.
 - A backup has the limits only if they've been set. If it leaves out limits or a tram that can't be read, the page says so, and the file's name ends in "incomplete".
 - Restoring a backup replaces the limits and the trams that are in it, and leaves other trams alone. It first names each tram that would lose a signed sheet.
 - Trams, limits and a backup that were saved in January 2027 still load, and show the targets and verdicts that were signed.
@@ -78,11 +81,11 @@ Everything that's drawn or worded is only tested: the tables, charts, reasons an
 
 ## What's checked at run time
 
-A saved tram, the saved limits and a backup are checked as they're read, and refused if a reading is out of range, the limits contradict each other or a sheet has the wrong number of wheels. Beyond that a backup is trusted, and a signature is just a typed name. If two tabs change one tram at the same instant, the later save wins.
+A saved tram, the saved limits and a backup are checked as they're read, and refused if a reading is out of range, the limits contradict each other or a sheet has the wrong number of wheels. Beyond that a backup is trusted, a limit that's missing from one gets the example's value, and a signature is just a typed name. If two tabs change one tram at the same instant, the later save wins. A yes to discarding, reopening, removing or restoring applies to the trams as they are then, even if another tab has changed them since the question was asked.
 
 ## The code
 
-In site/src, rules/ has the rules and their claims, with no vars or views, and plan.stet is the place to start. depot.stet has the saved state, and views/ has the screens.
+In site/src, rules/ has the rules and their claims, with no vars or views, and plan.stet is the place to start. depot.stet has the saved state, and views/ has the screens. test/ has a script for the one fault that a page test can't cause, a refused read.
 
 A signed sheet stores its readings and limits, and its plan is worked out again from those, so a change to the planning rules would change old sheets too. Two checks would then fail, and neither should be edited to match: rules/as_signed.stet is a record of the rules that sheets were signed under, and golden/ has data as the page saved it, which depot.tests loads. To change the rules, have each visit save which ones it was signed under.
 
