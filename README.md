@@ -81,7 +81,7 @@ Everything that's drawn or worded is only tested: the tables, charts, reasons an
 
 ## What's checked at run time
 
-A saved tram, the saved limits and a backup are checked as they're read, and refused if a reading is out of range, the limits contradict each other or a sheet has the wrong number of wheels. Beyond that a backup is trusted, a limit that's missing from one gets the example's value, and a signature is just a typed name. If two tabs change one tram at the same instant, the later save wins. A yes to discarding, reopening, removing or restoring applies to the trams as they are then, even if another tab has changed them since the question was asked.
+A saved tram, the saved limits and a backup are checked as they're read, and refused if a reading is out of range, the limits contradict each other or a sheet has the wrong number of wheels. Beyond that a backup is trusted, a set of limits that lacks one gets the example's value for it, and a signature is just a typed name. If two tabs change one tram at the same instant, the later save wins. A yes to discarding, reopening, removing or restoring applies to the trams as they are then, even if another tab has changed them since the question was asked.
 
 ## The code
 
