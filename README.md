@@ -16,17 +16,16 @@ A depot inspection form that turns wheel measurements into the smallest cuts tha
 
 **History** has a tram's signed sheets and a chart of its wear. The fleet's screen can save a backup and restore one.
 
-## Open questions about the spec
+## The depot's rules
 
-The brief is silent on these, so a depot should check the answers.
+The brief is silent on these, and the owner has settled them.
 
-- **How deep is a restoring cut?** A flat that's over the limit is cut out completely, as a chord of the tread. A thin flange costs a set amount of diameter for each millimeter that it lacks of the restored thickness. The deeper cut counts. There's no least cut and no margin, so a cut may be 0.1 mm, and targets often sit right on a limit.
-- **What replaces an axle?** One whose wheels match the rest. The plan gives the largest size that does, up to a new wheel's. The old wheels get no target.
-- **Can a tram that needs work pass?** No. Its sheet is a work order, and it takes a new sheet to pass. That sheet reminds the fitter of the order, and questions a wheel that could be the one that was to be replaced. "I measured it again" answers that, so it rests on the fitter's word that a condemned axle was changed. The alternative is to record the new axle's serial number.
-- **Should a correction keep the first signature?** It doesn't. Signing a reopened sheet replaces the old one, with no trace, and gives it today's date. So last year's readings can be signed as today's pass, and a work order can become a pass by unticking Condemn. The alternative is to keep both sheets and the day of measuring, or to allow reopening only on that day.
-- **Should a restore merge?** It doesn't. A tram in the backup replaces the one here, after a warning if signed sheets would go. The alternative is to keep whichever has the later history.
-- **Can a sheet be signed by the example limits, or on a sample tram?** Yes, and the paper doesn't say so. The alternative is to mark such sheets, or to refuse them.
-- **Do limits differ between trams?** No. The depot has one set, and they can't get tighter from axle to bogie to tram. A tram has one to six bogies (wheel assemblies), each with two axles.
+- **Cut depths.** A flat that's over the limit is cut out completely, as a chord of the tread. A thin flange costs a set amount of diameter for each millimeter that it lacks of the restored thickness. The deeper cut counts. There's no least cut and no margin, so a cut may be 0.1 mm, and targets often sit right on a limit.
+- **Replacements.** An axle is replaced by one whose wheels match the rest. The plan gives the largest size that does, up to a new wheel's. The old wheels get no target.
+- **A tram that needs work passes only on a new sheet or a correction.** Its sheet is a work order, and the next one reminds the fitter of it.
+- **Limits.** The depot has one set, and they can't get tighter from axle to bogie to tram. The examples apply until it saves its own. A tram has one to six bogies (wheel assemblies), each with two axles.
+- **A restore doesn't merge.** A tram in the backup replaces the one here, after a warning if signed sheets would go. Corrected sheets count for that too.
+- **Signed sheets needn't store their targets.** They keep their readings and limits, and the plan is worked out again from those.
 
 ## What's proved
 
