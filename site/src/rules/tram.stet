@@ -29,7 +29,11 @@ pub type Tram {
   claim if @reopened is some(visit) {
     @sheet is not none and visit.survey.readings.size == @bogies * 4
   }
-  // Nothing but a signature changes what has been signed, whatever is done to the open sheet.
+  // No signed sheet is ever lost or altered.
+  claim every method {
+    keeps_all(all_signed(old @visits, old @reopened), all_signed(@visits, @reopened))
+  }
+  // Nothing but a signature adds one, whatever is done to the open sheet.
   claim every method except [sign] {
     all_signed(@visits, @reopened) == all_signed(old @visits, old @reopened)
   }
@@ -38,6 +42,10 @@ pub Tram is Json
 
 spec fn all_signed(visits: [Visit], reopened: Visit?) -> [Visit] {
   if reopened is some(visit) { visits + [visit] } else { visits }
+}
+
+spec fn keeps_all(earlier: [Visit], later: [Visit]) -> Bool {
+  earlier.size <= later.size and every index, visit in earlier { later[index] == visit }
 }
 
 pub fn Tram.new(number: TramNumber, bogies: BogieCount) -> Tram { Tram { number, bogies } }
@@ -117,6 +125,9 @@ pub fn Tram.sign(edit self, fitter: Str, today: time.Date, limits: Limits) {
       and visit.fitter == fitter.trim()
       and @visits == old @visits + [visit]
   }
+
+  // Old readings can't be passed off as today's.
+  claim if succeeds and old @reopened is some(earlier) { @visits.last()?.day == earlier.day }
 
   // The sheet is closed, and a visit that it was reopened from can't come back over it.
   claim if succeeds { @sheet is none and @reopened is none }
