@@ -23,6 +23,7 @@ The brief is silent on these, and the owner has settled them.
 - **Cut depths.** A flat that's over the limit is cut out completely, as a chord of the tread. A thin flange costs a set amount of diameter for each millimeter that it lacks of the restored thickness. The deeper cut counts. There's no least cut and no margin, so a cut may be 0.1 mm, and targets often sit right on a limit.
 - **Replacements.** An axle is replaced by one whose wheels match the rest. The plan gives the largest size that does, up to a new wheel's. The old wheels get no target.
 - **A tram that needs work passes only on a new sheet or a correction.** Its sheet is a work order, and the next one reminds the fitter of it.
+- **Corrections.** The latest sheet can be reopened, and signed again with a reason. The earlier sheet stays in History, whole, and says that it was corrected. It no longer counts for the tram's status, the questions or the wear chart. A correction is planned by the depot's present limits, and keeps its day of measuring, which is the day of the first signature. It shows that day, and who corrected it, when and why. The wear allowance, the chart, History and the fleet's cards go by days of measuring.
 - **Limits.** The depot has one set, and they can't get tighter from axle to bogie to tram. The examples apply until it saves its own. A tram has one to six bogies (wheel assemblies), each with two axles.
 - **A restore doesn't merge.** A tram in the backup replaces the one here, after a warning if signed sheets would go. Corrected sheets count for that too.
 - **Signed sheets needn't store their targets.** They keep their readings and limits, and the plan is worked out again from those.
@@ -48,17 +49,17 @@ These hold for all readings and limits that the page accepts. They're about the 
   - A flat has vanished from a wheel that wasn't to be cut or replaced.
   - A wheel was to be replaced, and its diameter is one that the old wheel could have, by the same allowances.
   - A wheel is larger than new by more than the gauge error. On a first visit, that's the only question.
-- Readings are compared with the sheet that was signed last. After a work order, that means what the work should have left: the target diameter, and a flange that's restored, and may be as much thicker as the cut could make it. A replaced wheel's flange isn't questioned.
+- Readings are compared with the last sheet that wasn't corrected, over the time between the two days of measuring. A reopened sheet isn't compared with itself, or with one that it corrected. After a work order, that means what the work should have left: the target diameter, and a flange that's restored, and may be as much thicker as the cut could make it. A replaced wheel's flange isn't questioned.
 - "I measured it again" vouches for one box, and lapses if its number changes.
 - An open sheet has targets exactly when every wheel is measured and every question answered.
 
 **Signing**
 
-- Given the limits, a sheet can be signed exactly when every wheel is measured, every questioned reading has been measured again, and a name is given.
-- What's signed is what was written, with the name, day and limits that were given. It lists as measured again just the readings that were questioned.
+- Given the limits, a sheet can be signed exactly when every wheel is measured, every questioned reading has been measured again, and a name is given. A correction also needs a reason that isn't blank.
+- What's signed is what was written, with the name and limits that were given. A new sheet has the day that was given. A correction has that day and its reason too, but its day of measuring is the first signature's. It lists as measured again just the readings that were questioned.
 - A tram is passed exactly when it has no open sheet, and its latest signed sheet has every wheel sound and matched, and no axle condemned.
 - A new sheet's boxes are blank. A reopened one has the readings that were signed, and vouches only for those that were listed as measured again.
-- Short of removing a tram or restoring a backup, only a signature changes its signed sheets. So discarding a reopened sheet puts the old one back, whatever was typed meanwhile.
+- Short of removing a tram or restoring over it, no signed sheet is lost or altered, and only a signature adds one. So discarding a reopened sheet leaves the signed one standing, whatever was typed meanwhile.
 - A signed sheet's jobs, targets and verdict are those that the rules of January 2027 give for its readings and limits.
 - The page asks before it discards or reopens a sheet, removes trams or restores a backup. This rests on Stet's experimental model of pages. It covers the functions in depot.stet that do those things today, and wouldn't notice a new one there that removed or overwrote a tram by itself.
 
@@ -80,7 +81,7 @@ Everything that's drawn or worded is only tested: the tables, charts, reasons an
 
 ## What's checked at run time
 
-A saved tram, the saved limits and a backup are checked as they're read, and refused if a reading is out of range, the limits contradict each other or a sheet has the wrong number of wheels. Beyond that a backup is trusted, a set of limits that lacks one gets the example's value for it, and a signature is just a typed name. If two tabs change one tram at the same instant, the later save wins. A yes to discarding, reopening, removing or restoring applies to the trams as they are then, even if another tab has changed them since the question was asked.
+A saved tram, the saved limits and a backup are checked as they're read, and refused if a reading is out of range, the limits contradict each other, a sheet has the wrong number of wheels or a correction has changed its day of measuring. Beyond that a backup is trusted, a set of limits that lacks one gets the example's value for it, and a signature is just a typed name. If two tabs change one tram at the same instant, the later save wins. A yes to discarding, reopening, removing or restoring applies to the trams as they are then, even if another tab has changed them since the question was asked.
 
 ## The code
 

@@ -18,7 +18,7 @@ claim before depot.restore(_) { dialog.confirm returned true }
 claim before depot.remove_samples() { dialog.confirm returned true }
 claim before depot.reopen(_) { dialog.confirm returned true }
 
-// Nor can other code discard a sheet or take back a signature.
+// Nor can other code discard a sheet or reopen one.
 claim never uses Tram.discard_sheet except [depot.discard_sheet]
 claim never uses Tram.reopen except [depot.reopen]
 
@@ -113,7 +113,7 @@ view TramScreen(number: Text, edit show: Stage = :readings) at "/trams/{number}"
 
 view VisitScreen(number: Text, position: u32) at "/trams/{number}/visits/{position}" in Frame {
   <title>"Tram {number}, sheet {position} · Wheel Sheet"</title>
-  if depot.find(number) is some(tram) and tram.visits.get(Int(position) - 1) is some(visit) {
+  if depot.find(number) is some(tram) and tram.signed_sheet(Int(position) - 1) is some(visit) {
     <PastVisit tram={tram} position={position} visit={visit}/>
   } else {
     <NotFound message="There's no such sheet here"/>

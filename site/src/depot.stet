@@ -126,13 +126,13 @@ pub fn set_remarks(number: Str, remarks: Str) {
   change_sheet(number, sheet => sheet.remarks = remarks)
 }
 
-pub fn sign(number: Str, fitter: Str) {
+pub fn sign(number: Str, fitter: Str, reason: Str) {
   // The examples stand in for damaged limits, and their scrap size may be below the depot's.
   if @are_limits_unreadable { fail Refusal.no_limits }
 
   @today = local_today()
   (day, current_limits) = (@today, @limits)
-  change_tram(number, tram => tram.sign(fitter, day, current_limits))
+  change_tram(number, tram => tram.sign(fitter, day, current_limits, reason: reason))
 }
 
 pub fn discard_sheet(number: Str) { change_tram(number, tram => tram.discard_sheet()) }

@@ -7,7 +7,7 @@
 // scrap size raised to 605.
 import test_tabs { BrowserTab, css, open_blank_tab, open_tab }
 import ./rules/settings { Setting }
-import ./views/fitter { choose, offer }
+import ./views/fitter { choose, correct, offer }
 
 with test_tabs
 
@@ -104,6 +104,17 @@ test "an old order that was reopened stands again when its sheet is discarded" {
     "Replace axle 1, on bogie 1. Fit one with both wheels at 613.0 mm.",
   ]
   expect tab.texts(css(".why"))[0] == "Worn below the scrap size of 600.0"
+}
+
+test "an old order that was reopened is kept when it's corrected, by the present limits" {
+  tab = open_old_depot(each(:storage, :backup))
+  tab.click("Tram 14")
+  fitter.enter(tab, "2R diameter", "610.5")
+  correct(tab, "Order the work")
+  expect targets(tab) == "Replace Replace 610.0 610.2"
+  tab.visit("/trams/14/visits/1")
+  expect targets(tab) == "Replace Replace 610.0 610.0"
+  expect tab.has_text(css(".limits"), "scrap size 600.0")
 }
 
 const failure_notice = "Your changes couldn't be saved on this device."

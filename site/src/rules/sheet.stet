@@ -16,7 +16,7 @@ pub data Row { diameter: Entry = Entry {}, flange: Entry = Entry {}, flat: Entry
 pub data Sheet { rows: List<Row>, condemned: List<Int> = [], remarks: Text = "" }
   where is_whole_tram(rows.size)
 
-pub type Refusal = unmeasured | questioned | unsigned | no_limits
+pub type Refusal = unmeasured | questioned | unsigned | no_reason | no_limits
 
 pub fn Row.entry(self, measure: Measure) -> edit Entry {
   match measure {
@@ -202,6 +202,8 @@ pub fn Sheet.signed(
   claim if succeeds {
     result.day == day and result.fitter == fitter.trim() and result.remarks == @remarks.trim()
   }
+
+  claim if succeeds { result.correction is none }
 
   // It lists each reading that was questioned, and never says of one that it was measured again
   // unless the fitter did.

@@ -5,7 +5,7 @@ import ./layout { BogieCount }
 import ./limits { Limits }
 import ./questions { Baseline, is_baseline_from }
 import ./sheet { Refusal, Row, Sheet, is_beyond_doubt, is_copy_of, is_measured, is_reopened_from }
-import ./visit { Visit, is_pass }
+import ./visit { Correction, Visit, is_pass }
 
 // A tram's number is also part of its address and of its files' names.
 pub type TramNumber = Text
@@ -13,7 +13,8 @@ pub type TramNumber = Text
 
 pub type Status = uninspected | in_progress | work_ordered | passed
 
-// Other files can only give a tram a new visit by calling `sign`.
+// Other files can only give a tram a new visit by calling `sign`. The visits are in the order that
+// they were signed, so a correction comes just after the sheet that it corrects.
 pub type Tram {
   pub readonly number: TramNumber,
   pub readonly bogies: BogieCount,
@@ -29,6 +30,11 @@ pub type Tram {
   claim if @reopened is some(visit) {
     @sheet is not none and visit.survey.readings.size == @bogies * 4
   }
+  // A correction has the day of the sheet that it corrects, and so of the first signature.
+  claim every index, visit in @visits {
+    visit.correction is none or (index > 0 and visit.day == @visits[index - 1].day)
+  }
+  claim if @reopened is some(visit) { visit.correction is none or @visits.last()?.day == visit.day }
   // No signed sheet is ever lost or altered.
   claim every method {
     keeps_all(all_signed(old @visits, old @reopened), all_signed(@visits, @reopened))
@@ -61,6 +67,56 @@ pub fn Tram.signed_sheets(self) -> List<Visit> {
   signed
 }
 
+pub fn Tram.signed_sheet(self, index: Int) -> read Visit? {
+  claim result == all_signed(@visits, @reopened).get(index)
+
+  if index == @visits.size and @reopened is some(visit) { return visit }
+  @visits.get(index)
+}
+
+pub fn Tram.signed_count(self) -> Int {
+  claim result == all_signed(@visits, @reopened).size
+
+  if @reopened is none { @visits.size } else { @visits.size + 1 }
+}
+
+pub fn Tram.was_corrected(self, index: Int) -> Bool {
+  claim result
+    == (all_signed(@visits, @reopened).get(index + 1) is some(next) and next.correction is not none)
+
+  @signed_sheet(index + 1) is some(next) and next.correction is not none
+}
+
+// The signed sheets that still count, which is one for each time that the tram was measured.
+pub fn Tram.uncorrected_sheets(self) -> List<Visit> {
+  var kept = List<Visit>()
+  for index, visit in @signed_sheets() {
+    if not @was_corrected(index) { kept.push(visit) }
+  }
+
+  kept
+}
+
+// Which visit the open sheet follows, or the next one will. A reopened sheet follows the same one
+// as when it was first signed.
+pub fn Tram.sheet_before(self) -> Int? {
+  claim if result is some(index) { 0 <= index < @visits.size and not @was_corrected(index) }
+  claim every later in 0..@visits.size { later <= (result else -1) or @was_corrected(later) }
+
+  for index in reverse 0..@visits.size {
+    if not @was_corrected(index) { return index }
+  }
+
+  none
+}
+
+// A reopened sheet's wheels were measured on the day that it was first signed.
+pub fn Tram.day_of_measuring(self, today: time.Date) -> time.Date {
+  claim result == if @reopened is some(visit) { visit.day } else { today }
+
+  @reopened?.day else today
+}
+
 pub fn Tram.status(self) -> Status {
   claim (result == :passed)
     == (@sheet is none and @visits.last() is some(last) and is_pass(last.survey))
@@ -72,10 +128,12 @@ pub fn Tram.status(self) -> Status {
 
 // The latest visit is the one that was signed last, even if the clock was wrong on an earlier one.
 pub fn Tram.baseline(self, today: time.Date) -> Baseline? {
-  claim (result is none) == @visits.is_empty()
-  claim if result is some(baseline) { is_baseline_from(baseline, @visits[@visits.size - 1], today) }
+  claim (result is none) == (@sheet_before() is none)
+  claim if result is some(baseline) and @sheet_before() is some(index) {
+    is_baseline_from(baseline, @visits[index], @day_of_measuring(today))
+  }
 
-  Baseline(try @visits.last(), today)
+  Baseline(@visits[try @sheet_before()], @day_of_measuring(today))
 }
 
 pub fn Tram.open_sheet(edit self) {
@@ -104,15 +162,17 @@ pub fn Tram.discard_sheet(edit self) {
   @sheet = none
 }
 
-pub fn Tram.sign(edit self, fitter: Str, today: time.Date, limits: Limits) {
+// Signing a reopened sheet makes a correction, which needs a reason.
+pub fn Tram.sign(edit self, fitter: Str, today: time.Date, limits: Limits, reason: Str = "") {
   claim never panics
 
-  // A good sheet is accepted, and no other. It's judged against the latest visit.
+  // A good sheet is accepted, and no other. It's judged against the sheet before it.
   claim succeeds
     == (old @sheet is some(written)
       and is_measured(written)
       and is_beyond_doubt(written, (old self).baseline(today), limits)
-      and not fitter.is_blank())
+      and not fitter.is_blank()
+      and (old @reopened is none or not reason.is_blank()))
 
   // A tram with an unmeasured wheel can't be signed off, and what's signed is what was written.
   claim if succeeds {
@@ -121,13 +181,18 @@ pub fn Tram.sign(edit self, fitter: Str, today: time.Date, limits: Limits) {
       and @visits.last() is some(visit)
       and is_copy_of(visit.survey, written)
       and visit.survey.limits == limits
-      and visit.day == today
       and visit.fitter == fitter.trim()
-      and @visits == old @visits + [visit]
+      and @visits == all_signed(old @visits, old @reopened) + [visit]
   }
 
   // Old readings can't be passed off as today's.
-  claim if succeeds and old @reopened is some(earlier) { @visits.last()?.day == earlier.day }
+  claim if succeeds and @visits.last() is some(visit) {
+    match old @reopened {
+      none => visit.day == today and visit.correction is none
+      some(earlier) => visit.day == earlier.day
+        and visit.correction == Correction { day: today, reason: reason.trim() }
+    }
+  }
 
   // The sheet is closed, and a visit that it was reopened from can't come back over it.
   claim if succeeds { @sheet is none and @reopened is none }
@@ -135,11 +200,18 @@ pub fn Tram.sign(edit self, fitter: Str, today: time.Date, limits: Limits) {
   claim if fails { identical(self, old self) }
 
   open = @sheet else fail Refusal.unmeasured
-  @visits.push(open.signed(fitter, today, @baseline(today), limits))
-  (@sheet, @reopened) = (none, none)
+  var visit = open.signed(fitter, @day_of_measuring(today), @baseline(today), limits)
+  if @reopened is not none and reason.is_blank() { fail Refusal.no_reason }
+  if @reopened.take() is some(earlier) {
+    visit.correction = Correction { day: today, reason: reason.trim() }
+    @visits.push(earlier)
+  }
+
+  @visits.push(visit)
+  @sheet = none
 }
 
-// Takes back the latest signature, so that a mistake can be put right.
+// Opens a copy of the latest signed sheet, so that a mistake can be put right.
 pub fn Tram.reopen(edit self) {
   claim if old @sheet is none and (old @visits).last() is some(latest) {
     @sheet is some(open) and is_reopened_from(open, latest) and @visits + [latest] == old @visits

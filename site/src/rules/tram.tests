@@ -80,8 +80,8 @@ test "a reopened sheet vouches only for the reading that was measured again" {
   tram.reopen()
   expect tram.sheet == written
 
-  tram.sign("Bo", day("2027-01-02"), Limits {})
-  expect tram.visits.map(visit => visit.rechecked) == [[], [first_diameter]]
+  tram.sign("Bo", day("2027-01-02"), Limits {}, reason: "A slip")
+  expect tram.visits.map(visit => visit.rechecked) == [[], [first_diameter], [first_diameter]]
 }
 
 test "a saved tram whose visit misses some wheels isn't loaded" {
@@ -90,4 +90,15 @@ test "a saved tram whose visit misses some wheels isn't loaded" {
   saved = json.encode(tram)
   expect json.try_decode<Tram>(saved) == tram
   expect json.try_decode<Tram>(saved.replace(`"bogies":1`, `"bogies":2`)) is none
+}
+
+test "a saved correction isn't loaded unless it has the day of the sheet that it corrects" {
+  var tram = Tram("1", 1)
+  tram.sign_sheet(filled_sheet([620, 620, 620, 620]))
+  tram.reopen()
+  tram.sign("Bo", day("2027-06-09"), Limits {}, reason: "A slip")
+  if each(true, false) { tram.reopen() }
+  saved = json.encode(tram)
+  expect json.try_decode<Tram>(saved) == tram
+  expect json.try_decode<Tram>(saved.replace(`01-01","fitter":"Bo`, `06-09","fitter":"Bo`)) is none
 }

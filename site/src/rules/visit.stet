@@ -4,14 +4,19 @@ import ./matching { is_matched }
 import ./measure { Field }
 import ./plan { Plan, Survey }
 
-// It keeps the limits of its day, so changing the depot's limits doesn't change what was signed.
-// `rechecked` has the readings that were questioned, and that the fitter measured again.
+// When a sheet was signed in place of the one before it, and why.
+pub data Correction { day: time.Date, reason: Text }
+
+// `day` is the day of measuring, and `fitter` is who signed this sheet, even if it's a correction.
+// It keeps the limits that it was signed by, so changing the depot's limits doesn't change what was
+// signed. `rechecked` has the readings that were questioned, and that the fitter measured again.
 pub data Visit {
   day: time.Date,
   fitter: Text,
   survey: Survey,
   rechecked: List<Field> = [],
   remarks: Text = "",
+  correction: Correction? = none,
 }
 
 pub fn Visit.plan(self) -> Plan { Plan(@survey) }

@@ -135,29 +135,34 @@ test "a restore says so before it puts an old pass over a later work order" {
   )
 }
 
-// Each letter is a sheet that a fitter of that name signed, and a star reopens the last one.
+// Each letter is a sheet that a fitter of that name signed. A star reopens the last one, so a
+// letter after a star is a correction.
 fn tram_with(history: Str) -> Tram {
   today = day("2027-03-01")
   written = Sheet.from_visit(Visit { day: today, fitter: "", survey: sound_survey([620; 4]) })
   var tram = Tram("7", 1)
-  for name in history.replace("*", "").chars {
+  for name in history.chars {
+    if name == '*' {
+      tram.reopen()
+      continue
+    }
+
     tram.open_sheet()
     tram.update_sheet(written)
-    tram.sign("{name}", today, Limits {})
+    tram.sign("{name}", today, Limits {}, reason: "A slip")
   }
 
-  if history.ends_with("*") { tram.reopen() }
   tram
 }
 
 test "a restore names a tram exactly when it would lose a signed sheet" {
   set_time_limit(120s)
-  histories: List<Text> = ["", "A", "A*", "AA", "AB", "AB*", "AC"]
-  (here, saved) = (histories[each(0..7)], histories[each(0..7)])
+  histories: List<Text> = ["", "A", "A*", "AA", "AB", "AB*", "AC", "A*B", "C*B"]
+  (here, saved) = (histories[each(0..9)], histories[each(0..9)])
   tab = open_tab("/")
   tab.store_file("trams/7", json.encode(tram_with(here)))
   offer(tab, json.encode(Backup { limits: none, trams: [tram_with(saved)] }))
 
-  is_lost = not saved.replace("*", "").starts_with(here.replace("*", ""))
+  is_lost = not saved.trim_chars("*").starts_with(here.trim_chars("*"))
   expect tab.has_text(css("dialog"), "will be lost from tram 7.") == is_lost
 }

@@ -1,6 +1,6 @@
 // Reopening a signed sheet, and signing it again.
-import test_tabs { BrowserTab, css, wait }
-import ./fitter { choose, measure, open_new_tram, sign }
+import test_tabs { BrowserTab, css, open_tab, wait }
+import ./fitter { choose, correct, enter, measure, open_new_tram, sign }
 
 with test_tabs
 
@@ -8,7 +8,7 @@ with test_tabs
 fn come_back(tab: BrowserTab, days: Int) -> BrowserTab {
   tab.close()
   wait(24h * days)
-  test_tabs.open_tab("/trams/7")
+  open_tab("/trams/7")
 }
 
 fn reopen(tab: BrowserTab) { choose(tab, "Reopen the last sheet", "Reopen") }
@@ -22,7 +22,97 @@ test "a correction leaves the first sheet in the history, and doesn't redate its
   tab = come_back(march, 100)
   reopen(tab)
   tab.click("Condemn axle 1")
-  sign(tab, "Pass this tram")
+  correct(tab, "Pass this tram", reason: "   ")
+  expect tab.is_visible("Give a reason for the correction.") and tab.is_visible("Sheet open")
+  correct(tab, "Pass this tram", reason: "Ticked the wrong axle")
+  expect tab.texts(css("header .badge, .certificate p")) == [
+    "Passed",
+    "Measured on Mar 1, 2027.",
+    "Corrected by Ana on Jun 9, 2027: Ticked the wrong axle",
+  ]
   tab.click("History")
   expect tab.texts(css("td a")) == ["Mar 1, 2027", "Mar 1, 2027"]
+  expect tab.texts(css(".note")) == ["Correction of Jun 9, 2027.", "This sheet was corrected."]
+
+  tab.visit("/trams/7/visits/1")
+  expect tab.texts(css("main > hgroup p, .stamp, .certificate p, .replacement")) == [
+    "Sheet 1 of 2. It was corrected, and a later one has taken its place.",
+    "Work order",
+    "Signed by Ana on Mar 1, 2027.",
+    "Replace axle 1, on bogie 1. Fit one with both wheels at 624.0 mm.",
+  ]
+
+  // The order that was corrected isn't what the next correction follows.
+  later = come_back(tab, 1)
+  reopen(later)
+  expect later.count(css(".question, .ordered")) == 0
+  correct(later, "Pass this tram")
+  expect later.texts(css(".certificate p"))
+    == ["Measured on Mar 1, 2027.", "Corrected by Ana on Jun 10, 2027: A slip"]
+  later.click("History")
+  expect later.texts(css("td a")) == ["Mar 1, 2027", "Mar 1, 2027", "Mar 1, 2027"]
+  later.click("Fleet")
+  expect later.is_visible("Last measured Mar 1, 2027")
+}
+
+fn pass(tab: BrowserTab, diameter: Text) {
+  measure(tab, [diameter, diameter, diameter, diameter])
+  sign(tab, "Pass this tram")
+}
+
+fn is_questioned(tab: BrowserTab, diameter: Str) -> Bool {
+  enter(tab, "2L diameter", diameter)
+  tab.is_visible("I measured it again: 2L diameter")
+}
+
+test "wear is allowed from the day of measuring, and not from that of a correction" {
+  march = open_new_tram()
+  pass(march, "620")
+  tab = come_back(march, 100)
+  reopen(tab)
+  enter(tab, "1L flange", "20.5")
+  correct(tab, "Pass this tram")
+  tab.click("Start an inspection")
+  expect not is_questioned(tab, "613.5") and is_questioned(tab, "613.4")
+  expect tab.texts(css("#hint-0-flange")) == ["last 20.5"]
+}
+
+// It was passed at 620 on March 1st and at 619 on March 21st. It's now June 9th.
+fn open_twice_passed() -> BrowserTab {
+  first = open_new_tram()
+  pass(first, "620")
+  second = come_back(first, 20)
+  second.click("Start an inspection")
+  pass(second, "619")
+  come_back(second, 80)
+}
+
+test "a reopened sheet is allowed the wear up to its own day, and discarding it corrects nothing" {
+  tab = open_twice_passed()
+  reopen(tab)
+  expect not is_questioned(tab, "618.0") and is_questioned(tab, "617.9")
+  choose(tab, "Discard the open sheet", "Discard")
+  tab.click("History")
+  expect tab.texts(css("td a")) == ["Mar 21, 2027", "Mar 1, 2027"]
+  expect tab.count(css(".note")) == 0
+}
+
+// The scale runs from 621 at y = 30 to 617 at y = 290.
+test "the chart has a correction in place of its sheet, on the day of measuring" {
+  tab = open_twice_passed()
+  reopen(tab)
+  enter(tab, "2L diameter", "618")
+  correct(tab, "Pass this tram")
+  tab.click("History")
+  expect tab.texts(css(".day")) == ["Mar 1, 2027", "Mar 21, 2027"]
+  expect tab.attribute(css(".chart polyline"), "points") == "70,95 1070,225"
+}
+
+test "a correction that's reopened still follows the sheet before its first signature" {
+  tab = open_tab("/trams/3108")
+  reopen(tab)
+  correct(tab, "Order the work")
+  reopen(tab)
+  expect tab.count(css(".ordered")) == 0
+  expect tab.texts(css("#hint-8-flat")) == ["last 0.0"]
 }

@@ -23,7 +23,7 @@ pub view DraftPlan(tram: Tram, sheet: Sheet, on.back) {
       <p>"This plan isn't signed yet."</p>
     </hgroup>
     <Report number={tram.number} plan={plan}><Choices number={tram.number} plan={plan}/></Report>
-    <SignOff number={tram.number} plan={plan} remarks={sheet.remarks}/>
+    <SignOff tram={tram} plan={plan} remarks={sheet.remarks}/>
   } else {
     <Unfinished inspection={@inspection} on.back={on.back()}/>
   }

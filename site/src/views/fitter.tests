@@ -32,6 +32,13 @@ pub fn sign(tab: BrowserTab, button: Str) {
   tab.click(button)
 }
 
+// Signs a sheet that has been reopened.
+pub fn correct(tab: BrowserTab, button: Str, reason: Str = "A slip") {
+  tab.click("Plan")
+  tab.type("Reason for the correction", reason)
+  sign(tab, button)
+}
+
 // Picks an item from the tram's menu, and answers its question.
 pub fn choose(tab: BrowserTab, item: Str, answer: Str) {
   for target in ["More", item, answer] { tab.click(target) }

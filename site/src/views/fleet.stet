@@ -83,8 +83,8 @@ view TramCard(tram: Tram) {
     <TramDrawing marks={tram_marks(tram, tram.baseline(depot.today), depot.limits)}/>
     <div class="row">
       <p class="summary">{summary(tram)}</p>
-      if tram.visits.last() is some(last) {
-        <small class="muted end">"Last signed {locale.date(last.day)}"</small>
+      if tram.signed_sheet(tram.signed_count() - 1) is some(last) {
+        <small class="muted end">"Last measured {locale.date(last.day)}"</small>
       }
     </div>
   </li>

@@ -19,26 +19,32 @@ data VisitRow {
   smallest: Mm,
   thinnest: Mm,
   outcome: Text,
+  note: Text,
 }
 
 VisitRow is fields.Fields
 
 pub view History(tram: Tram) {
   live columns = [
-    column("day", "Signed"),
+    column("day", "Measured"),
     column("number", "Sheet", hidden: true),
     column("fitter", "Fitter"),
     column("smallest", "Smallest wheel", numeric: true),
     column("thinnest", "Thinnest flange", numeric: true),
     column("outcome", "Outcome"),
   ]
-  live rows = List.filled_by(tram.visits.size, index => visit_row(index + 1, tram.visits[index]))
+  live signed = tram.signed_sheets()
+  live uncorrected = tram.uncorrected_sheets()
+  live rows = List.filled_by(
+    @signed.size,
+    index => visit_row(index + 1, @signed[index], tram.was_corrected(index)),
+  )
   live table = data_table.table(@rows, row => "{row.number}", @columns, default_sort: "-number")
 
-  if tram.visits.size > 1 {
+  if @uncorrected.size > 1 {
     <section class="card stack">
       <h2>"Each bogie's smallest wheel, in mm"</h2>
-      <WearChart tram={tram} scrap={depot.limits.scrap_diameter}/>
+      <WearChart visits={@uncorrected} bogies={tram.bogies} scrap={depot.limits.scrap_diameter}/>
     </section>
   }
   <section class="card stack">
@@ -56,15 +62,25 @@ pub view History(tram: Tram) {
           "fitter" => "{row.fitter}"
           "smallest" => "{row.smallest}"
           "thinnest" => "{row.thinnest}"
-          else => "{row.outcome}"
+          else => <div>
+            "{row.outcome}"
+            if not row.note.is_empty() { <div><small class="muted note">{row.note}</small></div> }
+          </div>
         }
       }
     </data_table.Table>
-    if tram.visits.size > 10 { <data_table.Footer table={@table}/> }
+    if @signed.size > 10 { <data_table.Footer table={@table}/> }
   </section>
 }
 
-fn visit_row(number: Int, visit: Visit) -> VisitRow {
+fn visit_row(number: Int, visit: Visit, was_corrected: Bool) -> VisitRow {
+  var notes = List<Text>()
+  if visit.correction is some(correction) {
+    notes.push("Correction of {locale.date(correction.day)}.")
+  }
+
+  if was_corrected { notes.push("This sheet was corrected.") }
+
   readings = visit.survey.readings
   VisitRow {
     number,
@@ -73,18 +89,23 @@ fn visit_row(number: Int, visit: Visit) -> VisitRow {
     smallest: Measure.diameter.least_in(readings),
     thinnest: Measure.flange.least_in(readings),
     outcome: if is_pass(visit.survey) { "Passed" } else { work_summary(visit.plan()) },
+    note: notes.join(" "),
   }
 }
 
 pub view PastVisit(tram: Tram, position: Int, visit: Visit) {
-  signed = tram.signed_sheets().size
+  signed = tram.signed_count()
 
   <hgroup>
     <h1>"Tram {tram.number}"</h1>
     <p>
       "Sheet {position} of {signed}."
-      if position < signed {
+      if tram.was_corrected(position - 1) {
+        " It was corrected, and a later one has taken its place."
+      } else if position < signed {
         " A later one has taken its place."
+      } else if tram.reopened is not none {
+        " It has been reopened."
       } else if tram.sheet is not none {
         " A later one is open."
       }

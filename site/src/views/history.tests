@@ -64,7 +64,7 @@ test "a signed sheet goes without a caution only if nothing has been signed or o
   set_time_limit(120s)
   today = day("2027-03-01")
   written = Sheet.from_visit(Visit { day: today, fitter: "", survey: sound_survey([620; 4]) })
-  var tram = Tram("7", 1), signatures = 0, is_correction = false
+  var tram = Tram("7", 1), corrected = List<Bool>(), is_correction = false
   for count in 0..each(6, 7) {
     step: Step = match tram.sheet {
       none => if count == 0 { :start } else { each(:start, :reopen) }
@@ -76,8 +76,9 @@ test "a signed sheet goes without a caution only if nothing has been signed or o
       :reopen => tram.reopen()
       :sign => {
         tram.update_sheet(written)
-        tram.sign("Ana", today, Limits {})
-        if not is_correction { signatures += 1 }
+        tram.sign("Ana", today, Limits {}, reason: "A slip")
+        if is_correction { corrected[corrected.size - 1] = true }
+        corrected.push(false)
       }
       :discard => tram.discard_sheet()
     }
@@ -87,9 +88,12 @@ test "a signed sheet goes without a caution only if nothing has been signed or o
 
   tab = open_tab("/")
   tab.store_file("trams/7", json.encode(tram))
-  for position in 1..=tram.visits.size {
+  signatures = corrected.size
+  for position in 1..=signatures {
     caution = match (position < signatures, tram.sheet) {
+      _ if corrected[position - 1] => " It was corrected, and a later one has taken its place."
       (true, _) => " A later one has taken its place."
+      (false, some(_)) if is_correction => " It has been reopened."
       (false, some(_)) => " A later one is open."
       (false, none) => ""
     }

@@ -2,7 +2,7 @@ import json
 import test_tabs { css, open_tab, role }
 import ../rules/limits { Limits }
 import ../rules/tram { Tram }
-import ./fitter { choose, enter, measure, open_new_tram, sign }
+import ./fitter { choose, correct, enter, measure, open_new_tram, sign }
 
 with test_tabs
 
@@ -125,9 +125,9 @@ test "whatever is left of the saved limits, a sheet is signed by them or not at 
   tab = open_tab("/trams/{number}")
   if number == "3112" { choose(tab, "Reopen the last sheet", "Reopen") }
   tab.store(:unsent, "limits", saved)
-  sign(tab, button)
+  if number == "3112" { correct(tab, button) } else { sign(tab, button) }
 
   file = tab.stored_file("trams/{number}") else panic("the tram isn't saved")
-  new_visit = json.decode<Tram>(file.text()).visits.get(5)
+  new_visit = json.decode<Tram>(file.text()).visits.get(if number == "3112" { 6 } else { 5 })
   expect new_visit.map(visit => visit.survey.limits) == if saved == whole { limits } else { none }
 }

@@ -1,18 +1,21 @@
 // The foot of a finished sheet.
 import icons { Icon }
+import locale
 import ../depot
 import ../rules/plan { Plan }
 import ../rules/sheet { Refusal }
+import ../rules/tram { Tram }
 import ../rules/visit { is_pass }
 
-pub view SignOff(number: Str, plan: Plan, remarks: Str) {
+pub view SignOff(tram: Tram, plan: Plan, remarks: Str) {
   var fitter = ""
+  var reason = ""
   var refusal: Refusal? = none
   live will_pass = is_pass(plan.survey)
 
   fn sign() {
-    depot.sign(number, @fitter) catch reason {
-      @refusal = reason
+    depot.sign(tram.number, @fitter, @reason) catch cause {
+      @refusal = cause
       return
     }
 
@@ -32,8 +35,22 @@ pub view SignOff(number: Str, plan: Plan, remarks: Str) {
     </hgroup>
     <label>
       "Remarks"
-      <textarea value={remarks} on.input={depot.set_remarks(number, value)}></textarea>
+      <textarea value={remarks} on.input={depot.set_remarks(tram.number, value)}></textarea>
     </label>
+    if tram.reopened is some(earlier) {
+      <label>
+        "Reason for the correction"
+        <input
+          aria-label="Reason for the correction"
+          autocomplete="off"
+          value={edit @reason}
+          on.input={@refusal = none}
+        />
+        <small>
+          "The earlier sheet stays in the history, and this one keeps its day of measuring, {locale.date(earlier.day)}."
+        </small>
+      </label>
+    }
     <div class="signature">
       <label>
         "Fitter's name" <input autocomplete="name" value={edit @fitter} on.input={@refusal = none}/>
@@ -43,7 +60,7 @@ pub view SignOff(number: Str, plan: Plan, remarks: Str) {
         if @will_pass { "Pass this tram" } else { "Order the work" }
       </button>
     </div>
-    if @refusal is some(reason) { <p class="danger" role="alert">{explain(reason)}</p> }
+    if @refusal is some(cause) { <p class="danger" role="alert">{explain(cause)}</p> }
   </form>
 }
 
@@ -51,5 +68,6 @@ table explain(refusal: Refusal) -> Str {
   :unmeasured => "Every wheel has to be measured first."
   :questioned => "A reading is still questioned."
   :unsigned   => "Write your name to sign."
+  :no_reason  => "Give a reason for the correction."
   :no_limits  => "Set the depot's limits again first."
 }

@@ -20,7 +20,12 @@ pub view Signed(number: Str, visit: Visit, children: view()) {
         if @has_passed { "Passed" } else { "Work order" }
       </b>
       <h2 class="verdict">{work_summary(@plan)}</h2>
-      <p>"Signed by {visit.fitter} on {locale.date(visit.day)}."</p>
+      if visit.correction is some(correction) {
+        <p>"Measured on {locale.date(visit.day)}."</p>
+        <p>"Corrected by {visit.fitter} on {locale.date(correction.day)}: {correction.reason}"</p>
+      } else {
+        <p>"Signed by {visit.fitter} on {locale.date(visit.day)}."</p>
+      }
       if not visit.rechecked.is_empty() {
         <p>"Questioned and measured again: {listed(visit.rechecked.map(field_name))}."</p>
       }

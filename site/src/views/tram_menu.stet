@@ -12,7 +12,7 @@ pub view TramMenu(tram: Tram, on.reopen) {
 
     if await ask(
       "Reopen the last sheet?",
-      "It keeps its readings, and has to be signed again.",
+      "It keeps its readings, and can be signed again as a correction.",
       "Reopen",
     ) {
       depot.reopen(tram.number)

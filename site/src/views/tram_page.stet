@@ -71,12 +71,15 @@ pub view TramPage(tram: Tram, edit stage: Stage) {
 
 // Readings can't show that a cracked axle is still on the tram, so the next fitter is told.
 view OrderedWork(tram: Tram) {
-  if tram.visits.last() is some(last) and not is_pass(last.survey) {
+  index = tram.sheet_before() else return
+  last = tram.visits[index]
+
+  if not is_pass(last.survey) {
     <p class="notice ordered" data-mark="cut">
       <Icon name={icons.wrench}/>
       <span>
         "Check that the order of {locale.date(last.day)} was carried out: "
-        <a href="/trams/{tram.number}/visits/{tram.visits.size}">
+        <a href="/trams/{tram.number}/visits/{index + 1}">
           {work_summary(last.plan()).lower_ascii()}
         </a>
         "."

@@ -1,18 +1,18 @@
 // A line for each bogie, which shows its wheels shrinking from visit to visit.
 import locale
 import time
+import ../rules/layout { BogieCount }
 import ../rules/measure { Measure }
 import ../rules/reading { Mm }
-import ../rules/tram { Tram }
 import ../rules/visit { Visit }
 import ./scale { Gridlines, Scale, chart_width, plot_bottom }
 
 const first_x = 70
 const last_x = 1070
 
-pub view WearChart(tram: Tram, scrap: Mm) {
-  live scale = Scale.around(tram.visits.flat_map(smallest_by_bogie))
-  live days = tram.visits.map(visit => visit.day).sorted()
+pub view WearChart(visits: [Visit], bogies: BogieCount, scrap: Mm) {
+  live scale = Scale.around(visits.flat_map(smallest_by_bogie))
+  live days = visits.map(visit => visit.day).sorted()
 
   first = @days.first() else return
   last = @days.last() else return
@@ -24,8 +24,8 @@ pub view WearChart(tram: Tram, scrap: Mm) {
       aria-label="Each bogie's smallest wheel at each visit"
     >
       <Gridlines scale={@scale} scrap={scrap}/>
-      for bogie in 0..tram.bogies {
-        points = tram.visits.map(
+      for bogie in 0..bogies {
+        points = visits.map(
           visit => (x_for(visit.day, first, last), @scale.y(smallest_by_bogie(visit)[bogie]))
         )
         <g class="series-{bogie + 1}">
@@ -38,7 +38,7 @@ pub view WearChart(tram: Tram, scrap: Mm) {
     </svg>
   </div>
   <ul class="legend">
-    for bogie in 1..=tram.bogies { <li class="series-{bogie}">"Bogie {bogie}"</li> }
+    for bogie in 1..=bogies { <li class="series-{bogie}">"Bogie {bogie}"</li> }
   </ul>
 }
 
