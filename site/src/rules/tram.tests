@@ -1,4 +1,5 @@
 import ./measure { Field, Measure }
+import ./plan { Survey }
 import ./reading { Diameter }
 import ./surveys { day, sound_survey }
 
@@ -11,7 +12,7 @@ fn filled_sheet(diameters: [Diameter]) -> Sheet {
 fn Tram.sign_sheet(edit self, written: Sheet, fitter: Str = "Ana", on_day: Str = "2027-01-01") {
   @open_sheet()
   @update_sheet(written)
-  @sign(fitter, day(on_day), Limits {})
+  @sign(fitter, day(on_day), Limits {}, reason: "A slip")
 }
 
 test "any one box that's blank or unreadable stops the signature" {
@@ -101,4 +102,34 @@ test "a saved correction isn't loaded unless it has the day of the sheet that it
   saved = json.encode(tram)
   expect json.try_decode<Tram>(saved) == tram
   expect json.try_decode<Tram>(saved.replace(`01-01","fitter":"Bo`, `06-09","fitter":"Bo`)) is none
+}
+
+// Every reading is vouched for, so no question stands in the way.
+fn vouched_sheet(survey: Survey) -> Sheet {
+  var written = Sheet.from_visit(Visit { day: day("2027-01-01"), fitter: "", survey })
+  for field in written.fields() { written.recheck(field) }
+  written
+}
+
+test "whatever an axle was to be replaced for, sound readings alone never pass it" {
+  var faulty = sound_survey([582; 8])
+  wheel = each(0..8)
+  match each(0..4) {
+    0 => faulty.condemned = [wheel / 2]
+    1 => faulty.readings[wheel].diameter = 579.9
+    2 => faulty.readings[wheel].flange = 17
+    else => faulty.readings[wheel].flat = 60
+  }
+
+  var tram = Tram("1", 2)
+  tram.sign_sheet(vouched_sheet(faulty))
+  written = vouched_sheet(sound_survey([each(Diameter(582), 586, 660); 8]))
+
+  // Nor does a second try, whether it's a new sheet or a correction.
+  for _ in 0..2 {
+    tram.sign_sheet(written)
+    expect tram.status() == :work_ordered
+    expect tram.visits.last()?.plan().replaced_axles() == [wheel / 2]
+    if each(true, false) { tram.reopen() }
+  }
 }
