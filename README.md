@@ -11,7 +11,7 @@ A depot inspection form that turns wheel measurements into the smallest cuts tha
 
 1. Set the **Depot limits** from your maintenance manual. The page starts with made-up examples.
 2. Pick a tram or add one. Of the samples, 2041 shows one thin flange forcing cuts on six other wheels, and 2057 has a slip to put right.
-3. Under **Readings**, enter each wheel's diameter, flange thickness and longest flat. Correct any reading that's questioned, or say that you measured it again. Tick Condemn to replace an axle whatever it measures.
+3. Under **Readings**, enter each wheel's diameter, flange thickness and longest flat. Correct any reading that's questioned, or say that you measured it again. Tick Condemn to replace an axle whatever it measures. If an axle was ordered replaced, give the new one's serial number.
 4. **Plan** gives each wheel's target and the reason for it, and the axles to replace. Sign it as a pass or a work order, and print it.
 
 **History** has a tram's signed sheets and a chart of its wear. The fleet's screen can save a backup and restore one.
@@ -24,6 +24,7 @@ The brief is silent on these, and the owner has settled them.
 - **Replacements.** An axle is replaced by one whose wheels match the rest. The plan gives the largest size that does, up to a new wheel's. The old wheels get no target.
 - **A tram that needs work passes only on a new sheet or a correction.** Its sheet is a work order, and the next one reminds the fitter of it.
 - **Corrections.** The latest sheet can be reopened, and signed again with a reason. The earlier sheet stays in History, whole, and says that it was corrected. It no longer counts for the tram's status, the questions or the wear chart. A correction is planned by the depot's present limits, and keeps its day of measuring, which is the day of the first signature. It shows that day, and who corrected it, when and why. The wear allowance, the chart, History and the fleet's cards go by days of measuring.
+- **Serial numbers.** Each axle that the sheet before ordered replaced, for whatever cause, gets a box for the new axle's serial number. While that's blank the axle counts as condemned, on a correction too, and the plan says why. The signed sheet shows the number, and reopening keeps it. The new axle can itself be condemned. A number answers no question about a reading.
 - **Limits.** The depot has one set, and they can't get tighter from axle to bogie to tram. The examples apply until it saves its own. A tram has one to six bogies (wheel assemblies), each with two axles.
 - **A restore doesn't merge.** A tram in the backup replaces the one here, after a warning if signed sheets would go. Corrected sheets count for that too.
 - **Signed sheets needn't store their targets.** They keep their readings and limits, and the plan is worked out again from those.
@@ -38,7 +39,7 @@ These hold for all readings and limits that the page accepts. They're about the 
 - No wheel's target exceeds its present diameter, and none is below the scrap size.
 - Every wheel that stays is cut enough to restore it, by the rule above.
 - The cuts are the smallest. With the same axles replaced, no other targets that keep these rules leave any wheel larger.
-- An axle is replaced exactly when the fitter condemns it, or one of its wheels can't be restored at or above the scrap size. One size does for both of its new wheels, and the list of axles to replace has each such axle once, and no other.
+- An axle is replaced exactly when the fitter condemns it, it lacks a serial number, or one of its wheels can't be restored at or above the scrap size. One size does for both of its new wheels, and the list of axles to replace has each such axle once, and no other.
 - Each cut is the wheel's diameter less its target. The total, the number of wheels to cut and the widest mismatches are right.
 
 **Readings and questions**
@@ -58,7 +59,8 @@ These hold for all readings and limits that the page accepts. They're about the 
 - Given the limits, a sheet can be signed exactly when every wheel is measured, every questioned reading has been measured again, and a name is given. A correction also needs a reason that isn't blank.
 - What's signed is what was written, with the name and limits that were given. A new sheet has the day that was given. A correction has that day and its reason too, but its day of measuring is the first signature's. It lists as measured again just the readings that were questioned.
 - A tram is passed exactly when it has no open sheet, and its latest signed sheet has every wheel sound and matched, and no axle condemned.
-- A new sheet's boxes are blank. A reopened one has the readings that were signed, and vouches only for those that were listed as measured again.
+- No sheet is signed as a pass while an axle that the sheet before it ordered replaced has no serial number. Passes from before serial numbers were asked for still stand.
+- A new sheet's readings are blank. A reopened one has the readings, ticks and serial numbers that were signed, and vouches only for those that were listed as measured again.
 - Short of removing a tram or restoring over it, no signed sheet is lost or altered, and only a signature adds one. So discarding a reopened sheet leaves the signed one standing, whatever was typed meanwhile.
 - A signed sheet's jobs, targets and verdict are those that the rules of January 2027 give for its readings and limits.
 - The page asks before it discards or reopens a sheet, removes trams or restores a backup. This rests on Stet's experimental model of pages. It covers the functions in depot.stet that do those things today, and wouldn't notice a new one there that removed or overwrote a tram by itself.

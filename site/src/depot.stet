@@ -122,6 +122,10 @@ pub fn condemn(number: Str, axle: Int, is_condemned: Bool) {
   change_sheet(number, sheet => sheet.condemn(axle, is_condemned))
 }
 
+pub fn set_serial(number: Str, axle: Int, text: Str) {
+  change_sheet(number, sheet => sheet.serials[axle] = text)
+}
+
 pub fn set_remarks(number: Str, remarks: Str) {
   change_sheet(number, sheet => sheet.remarks = remarks)
 }

@@ -117,6 +117,29 @@ test "an old order that was reopened is kept when it's corrected, by the present
   expect tab.has_text(css(".limits"), "scrap size 600.0")
 }
 
+test "the sheet after an old order asks for a number for each axle that it replaced" {
+  tab = open_old_depot(each(:storage, :backup))
+  for target in ["Tram 12", "Measure after the work"] { tab.click(target) }
+  expect tab.count(css(".serial")) == 2
+  for axle in [4, 6] {
+    expect tab.value("New axle's serial number: axle {axle}") == ""
+  }
+}
+
+// Until serial numbers were asked for, a pass could follow such an order without one.
+test "an old pass with no serial number is still a pass, but a correction of it needs one" {
+  wheels = List.filled(4, `{"diameter":620,"flange":20,"flat":0}`).join(",")
+  start = `{"day":"2027-01-04","fitter":"Ana","survey":{"limits":{},"readings":[` + wheels + "]"
+  tab = open_tab("/trams/7?show=plan")
+  tab.store_file(
+    "trams/7",
+    `{"number":"7","bogies":1,"visits":[` + start + `,"condemned":[0]}},` + start + "}}]}",
+  )
+  expect verdict(tab) == ["Passed", "No work needed"]
+  choose(tab, "Reopen the last sheet", "Reopen")
+  expect tab.value("New axle's serial number: axle 1") == ""
+}
+
 const failure_notice = "Your changes couldn't be saved on this device."
 
 test "a signature that can't be saved says so, and the saved sheet isn't harmed" {

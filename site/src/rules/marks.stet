@@ -29,9 +29,9 @@ pub fn tram_marks(tram: Tram, baseline: Baseline?, limits: Limits) -> List<Mark>
 }
 
 pub fn sheet_marks(sheet: Sheet, baseline: Baseline?, limits: Limits) -> List<Mark> {
-  var marks = match sheet.survey(limits) {
+  var marks = match sheet.survey(baseline, limits) {
     some(survey) => Plan(survey).jobs.map(job_mark)
-    none => List.filled_by(sheet.rows.size, wheel => early_mark(sheet, wheel, limits))
+    none => List.filled_by(sheet.rows.size, wheel => early_mark(sheet, wheel, baseline, limits))
   }
 
   for field in sheet.open_questions(baseline, limits) { marks[field.wheel] = :questioned }
@@ -39,11 +39,12 @@ pub fn sheet_marks(sheet: Sheet, baseline: Baseline?, limits: Limits) -> List<Ma
 }
 
 // What can be said of a wheel while others are unmeasured, and so before it can be matched.
-fn early_mark(sheet: Sheet, wheel: Int, limits: Limits) -> Mark {
+fn early_mark(sheet: Sheet, wheel: Int, baseline: Baseline?, limits: Limits) -> Mark {
   readings = [wheel, partner_of(wheel)].filter_map(end => sheet.rows[end].reading())
   is_scrap = readings.any(end => restored_size(end, limits) < limits.scrap_diameter)
 
   reading = sheet.rows[wheel].reading() else return :unmeasured
-  if is_scrap or sheet.condemned.has(axle_of(wheel)) { return :replace }
+  condemned = sheet.condemned + sheet.axles_without_serial(baseline)
+  if is_scrap or condemned.has(axle_of(wheel)) { return :replace }
   if worst_fault(reading, limits) is none { :sound } else { :cut }
 }

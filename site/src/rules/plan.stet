@@ -5,10 +5,15 @@ import ./matching { fits_under, is_matched, largest_matched }
 import ./reading { Diameter, Mm, Reading }
 import ./wear { is_restored_at, restored_size }
 
-// A reading for every wheel, and the limits to judge them by. `condemned` has the axles that the
-// fitter wants replaced whatever they measure.
-pub data Survey { readings: List<Reading>, condemned: List<Int> = [], limits: Limits }
-  where is_whole_tram(readings.size)
+// A reading for every wheel, and the limits to judge them by. `condemned` has the axles that are
+// to be replaced whatever they measure. The fitter ticked all but those in `without_serial`, which
+// were ordered replaced before, and were given no serial number.
+pub data Survey {
+  readings: List<Reading>,
+  condemned: List<Int> = [],
+  without_serial: List<Int> = [],
+  limits: Limits,
+} where is_whole_tram(readings.size)
 
 pub type Job = leave | cut | replace
 

@@ -31,6 +31,19 @@ pub spec fn is_baseline_from(baseline: Baseline, last: Visit, today: time.Date) 
   baseline.plan == last.plan() and (baseline.months - 1) * 30 < days <= baseline.months * 30
 }
 
+// The axles that the last visit ordered replaced, for whatever cause.
+pub fn new_axles(baseline: Baseline?) -> List<Int> {
+  claim every axle: Int { result.has(axle) == was_ordered_replaced(axle, baseline) }
+
+  if baseline is some(last) { last.plan.replaced_axles() } else { [] }
+}
+
+pub spec fn was_ordered_replaced(axle: Int, baseline: Baseline?) -> Bool {
+  baseline is some(last)
+    and 0 <= axle < last.plan.jobs.size / 2
+    and last.plan.jobs[axle * 2] == :replace
+}
+
 // What a field should have read once the last visit's work was done. A replacement's flange isn't
 // known.
 pub fn Baseline.expected(self, field: Field) -> Mm? {

@@ -1,5 +1,5 @@
 // Explains a plan: why each wheel has its job, and how well the wheels match.
-import ./layout { partner_of }
+import ./layout { axle_of, partner_of }
 import ./matching { Scope, scope_of, tightest_neighbor }
 import ./plan { Plan }
 import ./reading { Diameter, Mm }
@@ -12,6 +12,7 @@ pub type Reason =
   | worn_out
   | no_room_for(Fault)
   | with_partner
+  | no_serial
   | condemned
 
 pub fn reason_for(plan: Plan, wheel: Int) -> Reason {
@@ -21,7 +22,9 @@ pub fn reason_for(plan: Plan, wheel: Int) -> Reason {
   if survey.readings[wheel].diameter < survey.limits.scrap_diameter { return :worn_out }
   if survey.is_scrap(wheel) and fault is some(cause) { return :no_room_for(cause) }
   if survey.is_scrap(partner_of(wheel)) { return :with_partner }
-  if plan.jobs[wheel] == :replace { return :condemned }
+  if plan.jobs[wheel] == :replace {
+    return if survey.without_serial.has(axle_of(wheel)) { :no_serial } else { :condemned }
+  }
 
   other = tightest_neighbor(wheel, survey.ceilings(), survey.limits)
   if other != wheel { return :matching(other) }

@@ -43,6 +43,7 @@ test "a reason never contradicts the job or the target beside it" (
       }
       :worn_out => job == :replace and reading.diameter < 580
       :no_room_for(_) | :with_partner => job == :replace
+      :no_serial => job == :replace and survey.without_serial.has(wheel / 2)
       :condemned => job == :replace and survey.condemned.has(wheel / 2)
     }
   }

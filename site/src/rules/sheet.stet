@@ -4,7 +4,9 @@ import ./layout { is_whole_tram }
 import ./limits { Limits }
 import ./measure { Field, Measure }
 import ./plan { Survey }
-import ./questions { Baseline, Question, is_believable, question_for }
+import ./questions {
+  Baseline, Question, is_believable, new_axles, question_for, was_ordered_replaced,
+}
 import ./reading { Mm, Reading }
 import ./visit { Visit }
 
@@ -13,8 +15,13 @@ pub data Entry { text: Text = "", is_rechecked: Bool = false }
 
 pub data Row { diameter: Entry = Entry {}, flange: Entry = Entry {}, flat: Entry = Entry {} }
 
-pub data Sheet { rows: List<Row>, condemned: List<Int> = [], remarks: Text = "" }
-  where is_whole_tram(rows.size)
+// `serials` has what's typed in each new axle's box.
+pub data Sheet {
+  rows: List<Row>,
+  condemned: List<Int> = [],
+  serials: Map<Int, Text> = Map(),
+  remarks: Text = "",
+} where is_whole_tram(rows.size)
 
 pub type Refusal = unmeasured | questioned | unsigned | no_reason | no_limits
 
@@ -102,6 +109,7 @@ pub fn Sheet.recheck(edit self, field: Field) {
 spec fn differs_only_at(field: Field, sheet: Sheet, earlier: Sheet) -> Bool {
   sheet.rows.size == earlier.rows.size
     and sheet.condemned == earlier.condemned
+    and sheet.serials == earlier.serials
     and sheet.remarks == earlier.remarks
     and every other: Field {
       other == field or box_at(sheet, other) == box_at(earlier, other)
@@ -113,10 +121,34 @@ pub fn Sheet.condemn(edit self, axle: Int, is_condemned: Bool) {
     @condemned.has(other) == if other == axle { is_condemned } else { (old @condemned).has(other) }
   }
 
-  claim @rows == old @rows and @remarks == old @remarks
+  claim @rows == old @rows and @serials == old @serials and @remarks == old @remarks
 
   @condemned.retain(other => other != axle)
   if is_condemned { @condemned.push(axle) }
+}
+
+// Gives none while the axle's box is blank.
+pub fn Sheet.serial(self, axle: Int) -> Text? {
+  claim result
+    == if @serials.get(axle) is some(typed) and not typed.trim().is_blank() {
+      some(typed.trim())
+    } else {
+      none
+    }
+
+  serial = (try @serials.get(axle)).trim()
+  if serial.is_blank() { none } else { serial }
+}
+
+// These count as condemned, since nobody has said that they were changed.
+pub fn Sheet.axles_without_serial(self, baseline: Baseline?) -> List<Int> {
+  claim every axle: Int { result.has(axle) == lacks_serial(self, axle, baseline) }
+
+  new_axles(baseline).filter(axle => @serial(axle) is none)
+}
+
+spec fn lacks_serial(sheet: Sheet, axle: Int, baseline: Baseline?) -> Bool {
+  was_ordered_replaced(axle, baseline) and sheet.serial(axle) is none
 }
 
 pub fn Sheet.question(self, field: Field, baseline: Baseline?, limits: Limits) -> Question? {
@@ -172,18 +204,40 @@ pub spec fn is_measured(sheet: Sheet) -> Bool {
 
 // Whether the survey has just what's written on the sheet, wheel for wheel.
 pub spec fn is_copy_of(survey: Survey, sheet: Sheet) -> Bool {
-  survey.condemned == sheet.condemned
-    and survey.readings.size == sheet.rows.size
+  survey.readings.size == sheet.rows.size
     and every wheel, row in sheet.rows { row.reading() == survey.readings[wheel] }
+    and every axle: Int {
+      sheet.condemned.has(axle)
+        == (survey.condemned.has(axle) and not survey.without_serial.has(axle))
+    }
 }
 
-pub fn Sheet.survey(self, limits: Limits) -> Survey? {
+// Whether it's a copy that condemns the axles that are ticked or lack a serial number, and no
+// others.
+pub spec fn is_survey_of(survey: Survey, sheet: Sheet, baseline: Baseline?) -> Bool {
+  is_copy_of(survey, sheet) and every axle: Int {
+    survey.condemned.has(axle) == (sheet.condemned.has(axle) or lacks_serial(sheet, axle, baseline))
+  }
+}
+
+pub fn Sheet.survey(self, baseline: Baseline?, limits: Limits) -> Survey? {
   claim (result is not none) == is_measured(self)
-  claim if result is some(survey) { is_copy_of(survey, self) and survey.limits == limits }
+  claim if result is some(survey) {
+    is_survey_of(survey, self, baseline) and survey.limits == limits
+  }
 
   var readings = List<Reading>()
   for row in @rows { readings.push(try row.reading()) }
-  Survey { readings, condemned: @condemned, limits }
+  without_serial = @axles_without_serial(baseline).filter(axle => not @condemned.has(axle))
+  Survey { readings, condemned: @condemned + without_serial, without_serial, limits }
+}
+
+// Whether the visit has the serial number that was written for each new axle, and no others.
+pub spec fn has_serials_of(visit: Visit, sheet: Sheet, baseline: Baseline?) -> Bool {
+  every axle: Int {
+    visit.serials.get(axle)
+      == if was_ordered_replaced(axle, baseline) { sheet.serial(axle) } else { none }
+  }
 }
 
 pub fn Sheet.signed(
@@ -196,7 +250,9 @@ pub fn Sheet.signed(
   claim succeeds
     == (is_measured(self) and is_beyond_doubt(self, baseline, limits) and not fitter.is_blank())
   claim if succeeds {
-    is_copy_of(result.survey, self) and result.survey.limits == limits
+    is_survey_of(result.survey, self, baseline)
+      and has_serials_of(result, self, baseline)
+      and result.survey.limits == limits
   }
 
   claim if succeeds {
@@ -214,19 +270,27 @@ pub fn Sheet.signed(
     }
   }
 
-  survey = @survey(limits) else fail Refusal.unmeasured
+  survey = @survey(baseline, limits) else fail Refusal.unmeasured
   if not @open_questions(baseline, limits).is_empty() { fail Refusal.questioned }
   if fitter.is_blank() { fail Refusal.unsigned }
   rechecked = @questioned(baseline, limits)
-  Visit { day, fitter: fitter.trim(), survey, rechecked, remarks: @remarks.trim() }
+  var serials = Map<Int, Text>()
+  for axle in new_axles(baseline) {
+    if @serial(axle) is some(serial) { serials[axle] = serial }
+  }
+
+  Visit { day, fitter: fitter.trim(), survey, rechecked, remarks: @remarks.trim(), serials }
 }
 
 // Whether the sheet has what was signed, and vouches for just the readings that were measured
 // again.
 pub spec fn is_reopened_from(sheet: Sheet, visit: Visit) -> Bool {
-  is_copy_of(visit.survey, sheet) and sheet.remarks == visit.remarks and every field: Field {
-    is_vouched_for(sheet, field) == (field.wheel < sheet.rows.size and visit.rechecked.has(field))
-  }
+  is_copy_of(visit.survey, sheet)
+    and sheet.serials == visit.serials
+    and sheet.remarks == visit.remarks
+    and every field: Field {
+      is_vouched_for(sheet, field) == (field.wheel < sheet.rows.size and visit.rechecked.has(field))
+    }
 }
 
 // The sheet that a visit was signed from.
@@ -241,7 +305,8 @@ pub fn Sheet.from_visit(visit: Visit) -> Sheet {
     }
   })
 
-  Sheet { rows, condemned: visit.survey.condemned, remarks: visit.remarks }
+  condemned = visit.survey.condemned.filter(axle => not visit.survey.without_serial.has(axle))
+  Sheet { rows, condemned, serials: visit.serials, remarks: visit.remarks }
 }
 
 fn signed_entry(visit: Visit, field: Field) -> Entry {

@@ -4,7 +4,9 @@ import time
 import ./layout { BogieCount }
 import ./limits { Limits }
 import ./questions { Baseline, is_baseline_from }
-import ./sheet { Refusal, Row, Sheet, is_beyond_doubt, is_copy_of, is_measured, is_reopened_from }
+import ./sheet {
+  Refusal, Row, Sheet, has_serials_of, is_beyond_doubt, is_measured, is_reopened_from, is_survey_of,
+}
 import ./visit { Correction, Visit, is_pass }
 
 // A tram's number is also part of its address and of its files' names.
@@ -179,10 +181,18 @@ pub fn Tram.sign(edit self, fitter: Str, today: time.Date, limits: Limits, reaso
     old @sheet is some(written)
       and is_measured(written)
       and @visits.last() is some(visit)
-      and is_copy_of(visit.survey, written)
+      and is_survey_of(visit.survey, written, (old self).baseline(today))
+      and has_serials_of(visit, written, (old self).baseline(today))
       and visit.survey.limits == limits
       and visit.fitter == fitter.trim()
       and @visits == all_signed(old @visits, old @reopened) + [visit]
+  }
+
+  // No tram is passed while an axle that was ordered replaced has no serial number.
+  claim if succeeds and @status() == :passed and (old self).sheet_before() is some(before) {
+    every axle in (old @visits)[before].plan().replaced_axles() {
+      @visits.last()?.serials.get(axle) is some(serial) and not serial.is_blank()
+    }
   }
 
   // Old readings can't be passed off as today's.

@@ -17,6 +17,9 @@ pub data Visit {
   rechecked: List<Field> = [],
   remarks: Text = "",
   correction: Correction? = none,
+
+  // The serial number of each axle that was fitted since the sheet before.
+  serials: Map<Int, Text> = Map(),
 }
 
 pub fn Visit.plan(self) -> Plan { Plan(@survey) }

@@ -11,7 +11,7 @@ import ./inspection { Inspection }
 import ./report { Report }
 import ./sign_off { SignOff }
 import ./tram_drawing { TramDrawing }
-import ./wheel_row { field_name, focus_field }
+import ./wheel_row { field_name, focus_field, focus_serial }
 import ./wording { listed, work_summary }
 
 pub view DraftPlan(tram: Tram, sheet: Sheet, on.back) {
@@ -22,11 +22,31 @@ pub view DraftPlan(tram: Tram, sheet: Sheet, on.back) {
       <h2 class="verdict">{work_summary(plan)}</h2>
       <p>"This plan isn't signed yet."</p>
     </hgroup>
-    <Report number={tram.number} plan={plan}><Choices number={tram.number} plan={plan}/></Report>
+    <Report number={tram.number} plan={plan}>
+      for axle in sheet.axles_without_serial(@inspection.baseline) {
+        <NoSerial axle={axle} on.back={on.back()}/>
+      }
+      <Choices number={tram.number} plan={plan}/>
+    </Report>
     <SignOff tram={tram} plan={plan} remarks={sheet.remarks}/>
   } else {
     <Unfinished inspection={@inspection} on.back={on.back()}/>
   }
+}
+
+view NoSerial(axle: Int, on.back) {
+  fn go_back() {
+    on.back()
+    focus_serial(axle)
+  }
+
+  <div class="notice choice">
+    <Icon name={icons.circle_question_mark}/>
+    <p>
+      "Axle {axle + 1} counts as condemned: it was ordered replaced, and no serial number is given for the new one."
+    </p>
+    <button on.click={go_back()}>"Enter axle {axle + 1}'s number"</button>
+  </div>
 }
 
 // The replacements that are up to the fitter.

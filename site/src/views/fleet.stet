@@ -97,12 +97,13 @@ fn summary(tram: Tram) -> Text {
 }
 
 fn progress(tram: Tram, sheet: Sheet) -> Text {
-  questions = sheet.open_questions(tram.baseline(depot.today), depot.limits).size
+  baseline = tram.baseline(depot.today)
+  questions = sheet.open_questions(baseline, depot.limits).size
   measured = "{sheet.wheels_measured()} of {sheet.rows.size} wheels measured"
   if questions > 0 {
     return "{measured}, {questions.with_noun("reading")} questioned"
   }
 
-  survey = sheet.survey(depot.limits) else return measured
+  survey = sheet.survey(baseline, depot.limits) else return measured
   "Ready to sign: {work_summary(Plan(survey)).lower_ascii()}"
 }

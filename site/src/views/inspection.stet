@@ -6,7 +6,7 @@ import ../rules/measure { Field }
 import ../rules/plan { Job, Plan }
 import ../rules/questions { Baseline, Question }
 import ../rules/reading { Mm }
-import ../rules/sheet { Sheet, is_beyond_doubt, is_copy_of, is_measured }
+import ../rules/sheet { Sheet, is_beyond_doubt, is_measured, is_survey_of }
 import ../rules/tram { Tram }
 
 pub data Inspection {
@@ -26,7 +26,9 @@ pub fn Inspection.new(tram: Tram, sheet: Sheet, today: time.Date, limits: Limits
   claim (result.plan is not none)
     == (is_measured(sheet) and is_beyond_doubt(sheet, tram.baseline(today), limits))
   claim if result.plan is some(plan) {
-    is_copy_of(plan.survey, sheet) and plan.survey.limits == limits and plan == Plan(plan.survey)
+    is_survey_of(plan.survey, sheet, tram.baseline(today))
+      and plan.survey.limits == limits
+      and plan == Plan(plan.survey)
   }
 
   baseline = tram.baseline(today)
@@ -38,7 +40,7 @@ pub fn Inspection.new(tram: Tram, sheet: Sheet, today: time.Date, limits: Limits
     questions,
     marks: sheet_marks(sheet, baseline, limits),
     plan: if questions.is_empty() {
-      sheet.survey(limits).map(survey => Plan(survey))
+      sheet.survey(baseline, limits).map(survey => Plan(survey))
     } else {
       none
     },

@@ -8,6 +8,9 @@
 .axle label { order: 1; font-size: 0.8rem }
 .axle label:has(:checked) { color: var(--destructive); font-weight: 600 }
 
+.serial { margin-block: 0.5rem }
+.serial input { max-width: 20rem; scroll-margin-block: 8rem }
+
 @media (min-width: 60rem) {
   .readings { grid-template-columns: minmax(0, 1fr) minmax(20rem, 36%) }
   aside { position: sticky; top: 1rem }

@@ -1,12 +1,13 @@
 // The form where the fitter enters each wheel's readings.
 import ../depot
 import ../rules/measure { Field }
+import ../rules/questions { new_axles }
 import ../rules/sheet { Sheet }
 import ../rules/tram { Tram }
 import ./close_up { CloseUp }
 import ./inspection { Inspection }
 import ./progress { Progress }
-import ./wheel_row { WheelRow }
+import ./wheel_row { WheelRow, focus_field }
 
 pub view Readings(tram: Tram, sheet: Sheet, on.finish) {
   var typing: Field? = none
@@ -47,6 +48,13 @@ pub view Readings(tram: Tram, sheet: Sheet, on.finish) {
               is_condemned={sheet.condemned.has(axle)}
               on.condemn={depot.condemn(tram.number, axle, value)}
             />
+            if new_axles(@inspection.baseline).has(axle) {
+              <SerialBox
+                axle={axle}
+                sheet={sheet}
+                on.enter={depot.set_serial(tram.number, axle, value)}
+              />
+            }
             for wheel in axle * 2..axle * 2 + 2 {
               <WheelRow
                 wheel={wheel}
@@ -83,4 +91,23 @@ view AxleHeading(axle: Int, is_condemned: Bool, on.condemn: Bool) {
       "Condemn"
     </label>
   </div>
+}
+
+view SerialBox(axle: Int, sheet: Sheet, on.enter: Text) {
+  <label class="serial">
+    "New axle's serial number"
+    <input
+      id="serial-{axle}"
+      aria-label="New axle's serial number: axle {axle + 1}"
+      aria-describedby="serial-hint-{axle}"
+      enterkeyhint="next"
+      autocomplete="off"
+      value={sheet.serials.get(axle) else ""}
+      on.input={on.enter(value)}
+      on.keydown.enter.prevent={focus_field(Field { wheel: axle * 2, measure: :diameter })}
+    />
+    <small id="serial-hint-{axle}">
+      "This axle was ordered replaced. While the box is blank, it counts as condemned."
+    </small>
+  </label>
 }

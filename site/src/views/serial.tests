@@ -1,8 +1,11 @@
 // The serial number of an axle that was ordered replaced.
 import test_tabs { BrowserTab, css }
-import ./fitter { measure, open_new_tram, sign }
+import ./fitter { choose, correct, enter, measure, open_new_tram, sign }
 
 with test_tabs
+
+const serial_box = "New axle's serial number: axle 1"
+const no_serial = "Ordered replaced before, and no serial number is given"
 
 // Axle 1 was condemned. The next sheet reads just the same, and its questions are answered.
 fn open_after_order() -> BrowserTab {
@@ -18,8 +21,73 @@ fn open_after_order() -> BrowserTab {
 
 test "measuring a condemned axle again doesn't pass it" {
   tab = open_after_order()
+  expect tab.count(css(".serial")) == 1
+  if each(true, false) { tab.type(serial_box, "   ") }
   tab.click("Plan")
+  expect tab.texts(css(".why"))[..2] == [no_serial, no_serial]
   expect tab.texts(css(".replacement"))
     == ["Replace axle 1, on bogie 1. Fit one with both wheels at 624.0 mm."]
   expect tab.is_visible("Order the work") and not tab.is_visible("Pass this tram")
+  expect tab.has_text(css(".choice"), "Axle 1 counts as condemned")
+    and not tab.is_visible("Keep axle 1")
+  tab.click("Enter axle 1's number")
+  expect tab.is_focused(serial_box)
+  tab.click("Fleet")
+  expect tab.texts(css(".summary"))[0] == "Ready to sign: replace axle 1"
+}
+
+test "a serial number passes the tram, is printed, and isn't asked for again" {
+  set_time_limit(120s)
+  tab = open_after_order()
+  tab.type(serial_box, " AX-5531")
+  sign(tab, "Pass this tram")
+  tab.set_printing(true)
+  expect tab.is_visible("Axle 1 is new, with serial number AX-5531.")
+  tab.set_printing(false)
+  tab.click("Start an inspection")
+  expect tab.is_visible("1L diameter") and tab.count(css(".serial")) == 0
+}
+
+test "reopening keeps the number, however often, and the new axle can be condemned" {
+  tab = open_after_order()
+  tab.type(serial_box, "AX-5531")
+  sign(tab, "Pass this tram")
+  for button in ["Order the work", "Pass this tram", "Order the work"] {
+    choose(tab, "Reopen the last sheet", "Reopen")
+    expect tab.value(serial_box) == "AX-5531"
+    tab.click("Condemn axle 1")
+    correct(tab, button)
+  }
+
+  expect tab.texts(css(".why"))[0] == "Condemned by the fitter"
+  expect tab.is_visible("Axle 1 is new, with serial number AX-5531.")
+  tab.click("Measure after the work")
+  expect tab.value(serial_box) == ""
+}
+
+test "an order for want of a number says why, and a correction only has to give the number" {
+  tab = open_after_order()
+  sign(tab, "Order the work")
+  expect tab.texts(css(".why"))[0] == no_serial
+  choose(tab, "Reopen the last sheet", "Reopen")
+  expect not tab.is_checked("Condemn axle 1")
+  tab.type(serial_box, "AX-5531")
+  correct(tab, "Pass this tram")
+  expect tab.texts(css("header .badge")) == ["Passed"]
+}
+
+test "a worn-out axle gets a box too, which Enter stops at" {
+  tab = open_new_tram()
+  measure(tab, ["582", "582", "579.9", "580"])
+  sign(tab, "Order the work")
+  tab.click("Measure after the work")
+  measure(tab, ["582", "582"])
+  expect tab.is_focused("New axle's serial number: axle 2")
+  tab.press("enter")
+  expect tab.is_focused("2L diameter")
+
+  measure(tab, ["582", "582", "586"])
+  expect tab.texts(css(".outcome")) == ["Sound", "Sound", "Replace axle", "Not measured"]
+  enter(tab, "New axle's serial number: axle 2", "AX-2")
+  expect tab.texts(css(".outcome"))[2] == "Sound"
 }

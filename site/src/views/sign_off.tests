@@ -110,6 +110,8 @@ test "a condemned axle that reads just as it did isn't passed without a question
   question = "624.0 could be the old wheel, which measured 624.0. Was its axle replaced?"
   expect tab.texts(css(".question p")) == [question, question]
 
+  tab.type("New axle's serial number: axle 1", "AX-5531")
+  expect tab.count(css(".question")) == 2
   for wheel in ["1L", "1R"] { tab.click("I measured it again: {wheel} diameter") }
   sign(tab, "Pass this tram")
   expect tab.is_visible("Questioned and measured again: 1L diameter and 1R diameter.")

@@ -26,6 +26,10 @@ pub view Signed(number: Str, visit: Visit, children: view()) {
       } else {
         <p>"Signed by {visit.fitter} on {locale.date(visit.day)}."</p>
       }
+      for axle in 0..@plan.jobs.size / 2 {
+        serial = visit.serials.get(axle) else continue
+        <p>"Axle {axle + 1} is new, with serial number {serial}."</p>
+      }
       if not visit.rechecked.is_empty() {
         <p>"Questioned and measured again: {listed(visit.rechecked.map(field_name))}."</p>
       }

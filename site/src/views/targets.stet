@@ -85,6 +85,7 @@ pub fn explanation(plan: Plan, wheel: Int) -> Text {
       "To {remedy(fault)} would leave {size}, and scrap is {limits.scrap_diameter}"
     }
     :with_partner => "On the same axle as {wheel_name(partner_of(wheel))}"
+    :no_serial => "Ordered replaced before, and no serial number is given"
     :condemned => "Condemned by the fitter"
   }
 }

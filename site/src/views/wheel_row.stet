@@ -1,12 +1,15 @@
 // One wheel's line on the sheet: its three boxes, its outcome, and any questions about it.
 import icons { Icon }
-import ../rules/layout { wheel_name }
+import ../rules/layout { axle_of, wheel_name }
 import ../rules/measure { Field, Measure, read_length }
+import ../rules/questions { new_axles }
 import ../rules/sheet { Entry, Row }
 import ./inspection { Inspection }
 import ./question_text { question_text }
 
 pub fn focus_field(field: Field) { Window.focus("box-{field.wheel}-{field.measure.name}") }
+
+pub fn focus_serial(axle: Int) { Window.focus("serial-{axle}") }
 
 pub fn field_name(field: Field) -> Text { "{wheel_name(field.wheel)} {field.measure.name}" }
 
@@ -76,10 +79,12 @@ view EntryBox(
   fn move_on() {
     fields = inspection.sheet.fields()
     position = fields.find(field) else return
-    if fields.get(position + 1) is some(next) {
-      focus_field(next)
+    next = fields.get(position + 1) else return Window.focus("next-step")
+    axle = axle_of(next.wheel)
+    if axle != axle_of(field.wheel) and new_axles(inspection.baseline).has(axle) {
+      focus_serial(axle)
     } else {
-      Window.focus("next-step")
+      focus_field(next)
     }
   }
 
