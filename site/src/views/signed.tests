@@ -1,6 +1,6 @@
 // What's printed for the lathe. These run in Chromium, with the page's print styles.
 import test_tabs { BrowserTab, css, open_tab }
-import ./fitter { measure, open_new_tram, sign }
+import ./fitter { enter, measure, open_new_tram, sign }
 
 with test_tabs
 
@@ -79,4 +79,38 @@ test "a plan that's unsigned, or has been superseded, says so on paper" {
   tab.visit("/trams/3108/visits/5")
   expect not tab.is_visible("Print")
   expect tab.is_visible("Sheet 5 of 6. A later one has taken its place.")
+}
+
+// All that's printed with the table, which may reach the lathe on a page by itself.
+fn table_page(tab: BrowserTab) -> Text { tab.texts(css(".card:has(.targets)")).join("") }
+
+test "the paper says if it's unsigned, signed by the example limits or for a sample tram" {
+  set_time_limit(120s)
+  tab = open_new_tram()
+  measure(tab, ["620", "620", "620", "620"])
+  enter(tab, "1L flange", "17")
+  tab.click("Plan")
+  print(tab)
+  expect tab.texts(css(".target")) == ["610.0", "611.0", "614.0", "614.0"]
+  expect table_page(tab).contains("This plan isn't signed yet.")
+
+  tab.set_printing(false)
+  sign(tab, "Order the work")
+  print(tab)
+  expect tab.has_text(css(".certificate"), "Example limits")
+  expect table_page(tab).contains("Example limits") and not table_page(tab).contains("isn't signed")
+
+  tab.set_printing(false)
+  for target in ["Depot limits", "Save the limits", "Fleet", "Tram 7"] { tab.click(target) }
+  expect tab.has_text(css(".certificate"), "Example limits")
+  tab.click("Measure after the work")
+  measure(tab, ["610", "611", "614", "614"])
+  enter(tab, "1L flange", "21")
+  sign(tab, "Pass this tram")
+  expect not tab.screen().contains("Example limits") and not tab.screen().contains("Sample tram")
+
+  tab.visit("/trams/3112?show=plan")
+  print(tab)
+  expect tab.has_text(css(".certificate"), "Sample tram")
+    and table_page(tab).contains("Sample tram")
 }
