@@ -1,6 +1,6 @@
 // What's printed for the lathe. These run in Chromium, with the page's print styles.
 import test_tabs { BrowserTab, css, open_tab }
-import ./fitter { enter, measure, open_new_tram, sign }
+import ./fitter { choose, correct, enter, measure, open_new_tram, sign }
 
 with test_tabs
 
@@ -113,4 +113,45 @@ test "the paper says if it's unsigned, signed by the example limits or for a sam
   print(tab)
   expect tab.has_text(css(".certificate"), "Sample tram")
     and table_page(tab).contains("Sample tram")
+}
+
+type Fate = unsigned | latest | followed | superseded | reopened | corrected
+
+test "whatever becomes of a plan, its top and its table give just the cautions that are true" {
+  set_time_limit(300s)
+  (fate, is_sample, has_limits) = (Fate.all[each(0..6)], each(true, false), each(true, false))
+  tab = open_tab("/trams/7")
+  tab.store_file("trams/7", `{"number":"7","bogies":1,"is_sample":` + "{is_sample}}")
+  if has_limits { tab.store(:unsent, "limits", `{}`) }
+  tab.click("Start an inspection")
+  measure(tab, ["620", "620", "620", "620"])
+  tab.click("Plan")
+
+  if fate != :unsigned {
+    sign(tab, "Pass this tram")
+    tab.store(:unsent, "limits", `{"scrap_diameter":575}`)
+    if fate is :followed | :superseded { tab.click("Start an inspection") }
+    if fate is :reopened | :corrected { choose(tab, "Reopen the last sheet", "Reopen") }
+    if fate == :superseded {
+      measure(tab, ["620", "620", "620", "620"])
+      sign(tab, "Pass this tram")
+    }
+
+    if fate == :corrected { correct(tab, "Pass this tram") }
+    if fate != :latest { tab.visit("/trams/7/visits/1") }
+  }
+
+  top = tab.texts(css("hgroup, .certificate")).join(" ")
+  for (caution, is_true) in [
+    ("Sample tram", is_sample),
+    ("Example limits", not has_limits),
+    ("isn't signed", fate == :unsigned),
+    ("later one is open", fate == :followed),
+    ("has taken its place", fate is :superseded | :corrected),
+    ("has been reopened", fate == :reopened),
+    ("was corrected", fate == :corrected),
+  ] {
+    expect (caution, top.contains(caution), table_page(tab).contains(caution))
+      == (caution, is_true, is_true)
+  }
 }
