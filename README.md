@@ -25,7 +25,8 @@ The brief is silent on these, and the owner has settled them.
 - **A tram that needs work passes only on a new sheet or a correction.** Its sheet is a work order, and the next one reminds the fitter of it.
 - **Corrections.** The latest sheet can be reopened, and signed again with a reason. The earlier sheet stays in History, whole, and says that it was corrected. It no longer counts for the tram's status, the questions or the wear chart. A correction is planned by the depot's present limits, and keeps its day of measuring, which is the day of the first signature. It shows that day, and who corrected it, when and why. The wear allowance, the chart, History and the fleet's cards go by days of measuring.
 - **Serial numbers.** Each axle that the sheet before ordered replaced, for whatever cause, gets a box for the new axle's serial number. While that's blank the axle counts as condemned, on a correction too, and the plan says why. The signed sheet shows the number, and reopening keeps it. The new axle can itself be condemned. A number answers no question about a reading.
-- **Limits.** The depot has one set, and they can't get tighter from axle to bogie to tram. The examples apply until it saves its own. A tram has one to six bogies (wheel assemblies), each with two axles.
+- **Limits.** The depot has one set, and they can't get tighter from axle to bogie to tram. The examples apply until it saves its own, even unchanged. A tram has one to six bogies (wheel assemblies), each with two axles.
+- **Marks.** A sheet that's signed by the example limits says "Example limits", for good. So do the samples' own sheets, and an unsigned plan while the examples apply. Sheets from before the mark existed don't get it. A sample tram's sheets say "Sample tram".
 - **A restore doesn't merge.** A tram in the backup replaces the one here, after a warning if signed sheets would go. Corrected sheets count for that too.
 - **Signed sheets needn't store their targets.** They keep their readings and limits, and the plan is worked out again from those.
 
@@ -57,7 +58,7 @@ These hold for all readings and limits that the page accepts. They're about the 
 **Signing**
 
 - Given the limits, a sheet can be signed exactly when every wheel is measured, every questioned reading has been measured again, and a name is given. A correction also needs a reason that isn't blank.
-- What's signed is what was written, with the name and limits that were given. A new sheet has the day that was given. A correction has that day and its reason too, but its day of measuring is the first signature's. It lists as measured again just the readings that were questioned.
+- What's signed is what was written, with the name and limits that were given. If there were no limits, it has the examples and records that. A new sheet has the day that was given. A correction has that day and its reason too, but its day of measuring is the first signature's. It lists as measured again just the readings that were questioned.
 - A tram is passed exactly when it has no open sheet, and its latest signed sheet has every wheel sound and matched, and no axle condemned.
 - No sheet is signed as a pass while an axle that the sheet before it ordered replaced has no serial number. Passes from before serial numbers were asked for still stand.
 - A new sheet's readings are blank. A reopened one has the readings, ticks and serial numbers that were signed, and vouches only for those that were listed as measured again.
@@ -72,7 +73,7 @@ Everything that's drawn or worded is only tested: the tables, charts, reasons an
 - Readings and limits are in tenths of a millimeter, with a point or a comma. "612", "612.", "612.40" and ".5" are read too. A finer number is refused, and never rounded.
 - Changing the limits replans open sheets and questions them afresh, and leaves signed ones as they were.
 - The page suggests replacing an axle if that would spare the other wheels at least 10 mm of cuts in all.
-- A printed work order has the tram, the signature, every target and the axles to replace, and fits the width of A4. A plan that's unsigned or superseded says so on its first page, and so does a signed sheet while a later one is open or reopened. That's tested with Chromium's print styles, which don't show where pages break. In a PDF that was checked by hand, the longest tram's targets were whole on a second page.
+- A printed work order has the tram, the signature, every target and the axles to replace, and fits the width of A4. A plan that's unsigned, superseded, reopened or corrected says so, and so does a signed sheet while a later one is open. Those cautions and the two marks are at the top, and again with the table of targets. That's tested with Chromium's print styles, which don't show where pages break. In a PDF that was checked by hand, the longest tram's targets were whole on a second page.
 - A backup has the limits only if they've been set. If it leaves out limits or a tram that can't be read, the page says so, and the file's name ends in "incomplete".
 - Restoring a backup replaces the limits and the trams that are in it, and leaves other trams alone. It first names each tram that would lose a signed sheet.
 - Trams, limits and a backup that were saved in January 2027 still load, and show the targets and verdicts that were signed.

@@ -114,7 +114,7 @@ view TramScreen(number: Text, edit show: Stage = :readings) at "/trams/{number}"
 view VisitScreen(number: Text, position: u32) at "/trams/{number}/visits/{position}" in Frame {
   <title>"Tram {number}, sheet {position} · Wheel Sheet"</title>
   if depot.find(number) is some(tram) and tram.signed_sheet(Int(position) - 1) is some(visit) {
-    <PastVisit tram={tram} position={position} visit={visit}/>
+    <PastVisit tram={tram} index={Int(position) - 1} visit={visit}/>
   } else {
     <NotFound message="There's no such sheet here"/>
   }

@@ -27,6 +27,7 @@ pub var today = local_today()
 pub var is_overtaken = false
 
 pub live limits = @saved_limits.value else Limits {}
+pub live has_example_limits = @saved_limits.value is none
 pub live are_limits_unreadable = @saved_limits.is_unreadable
 pub live unreadable_trams = @records.unreadable
 pub live are_limits_unsaved = @saved_limits.has_failed
@@ -135,8 +136,8 @@ pub fn sign(number: Str, fitter: Str, reason: Str) {
   if @are_limits_unreadable { fail Refusal.no_limits }
 
   @today = local_today()
-  (day, current_limits) = (@today, @limits)
-  change_tram(number, tram => tram.sign(fitter, day, current_limits, reason: reason))
+  (day, depot_limits) = (@today, @saved_limits.value)
+  change_tram(number, tram => tram.sign(fitter, day, depot_limits, reason: reason))
 }
 
 pub fn discard_sheet(number: Str) { change_tram(number, tram => tram.discard_sheet()) }

@@ -136,6 +136,9 @@ test "an old pass with no serial number is still a pass, but a correction of it 
     `{"number":"7","bogies":1,"visits":[` + start + `,"condemned":[0]}},` + start + "}}]}",
   )
   expect verdict(tab) == ["Passed", "No work needed"]
+
+  // It has the examples' values, but nothing recorded whose limits those were.
+  expect not tab.screen().contains("Example limits")
   choose(tab, "Reopen the last sheet", "Reopen")
   expect tab.value("New axle's serial number: axle 1") == ""
 }

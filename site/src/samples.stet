@@ -90,7 +90,7 @@ fn sheet_of(readings: [Reading], day: time.Date) -> Sheet {
 
 fn sign(edit tram: Tram, day: time.Date) {
   fitter = fitters[tram.visits.size % fitters.size]
-  tram.sign(fitter, day, Limits {}) catch _ { panic("a sample breaks the rules") }
+  tram.sign(fitter, day, none) catch _ { panic("a sample breaks the rules") }
 }
 
 fn days_before(day: time.Date, days: Int) -> time.Date {

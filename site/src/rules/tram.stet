@@ -164,15 +164,23 @@ pub fn Tram.discard_sheet(edit self) {
   @sheet = none
 }
 
-// Signing a reopened sheet makes a correction, which needs a reason.
-pub fn Tram.sign(edit self, fitter: Str, today: time.Date, limits: Limits, reason: Str = "") {
+// Signing a reopened sheet makes a correction, which needs a reason. If the depot has no limits,
+// the examples apply.
+pub fn Tram.sign(
+  edit self,
+  fitter: Str,
+  today: time.Date,
+  depot_limits: Limits?,
+  reason: Str = "",
+) {
+  spec applied = depot_limits else Limits {}
   claim never panics
 
   // A good sheet is accepted, and no other. It's judged against the sheet before it.
   claim succeeds
     == (old @sheet is some(written)
       and is_measured(written)
-      and is_beyond_doubt(written, (old self).baseline(today), limits)
+      and is_beyond_doubt(written, (old self).baseline(today), applied)
       and not fitter.is_blank()
       and (old @reopened is none or not reason.is_blank()))
 
@@ -183,7 +191,8 @@ pub fn Tram.sign(edit self, fitter: Str, today: time.Date, limits: Limits, reaso
       and @visits.last() is some(visit)
       and is_survey_of(visit.survey, written, (old self).baseline(today))
       and has_serials_of(visit, written, (old self).baseline(today))
-      and visit.survey.limits == limits
+      and visit.survey.limits == applied
+      and visit.has_example_limits == (depot_limits is none)
       and visit.fitter == fitter.trim()
       and @visits == all_signed(old @visits, old @reopened) + [visit]
   }
@@ -210,7 +219,9 @@ pub fn Tram.sign(edit self, fitter: Str, today: time.Date, limits: Limits, reaso
   claim if fails { identical(self, old self) }
 
   open = @sheet else fail Refusal.unmeasured
-  var visit = open.signed(fitter, @day_of_measuring(today), @baseline(today), limits)
+  var visit =
+    open.signed(fitter, @day_of_measuring(today), @baseline(today), depot_limits else Limits {})
+  visit.has_example_limits = depot_limits is none
   if @reopened is not none and reason.is_blank() { fail Refusal.no_reason }
   if @reopened.take() is some(earlier) {
     visit.correction = Correction { day: today, reason: reason.trim() }

@@ -17,6 +17,7 @@ pub data Visit {
   rechecked: List<Field> = [],
   remarks: Text = "",
   correction: Correction? = none,
+  has_example_limits: Bool = false,
 
   // The serial number of each axle that was fitted since the sheet before.
   serials: Map<Int, Text> = Map(),

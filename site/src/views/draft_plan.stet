@@ -7,6 +7,7 @@ import ../rules/plan { Plan }
 import ../rules/reasons { reason_for }
 import ../rules/sheet { Sheet }
 import ../rules/tram { Tram }
+import ./cautions { CautionMarks, Cautions }
 import ./inspection { Inspection }
 import ./report { Report }
 import ./sign_off { SignOff }
@@ -14,15 +15,25 @@ import ./tram_drawing { TramDrawing }
 import ./wheel_row { field_name, focus_field, focus_serial }
 import ./wording { listed, work_summary }
 
+const unsigned = "This plan isn't signed yet."
+
 pub view DraftPlan(tram: Tram, sheet: Sheet, on.back) {
   live inspection = Inspection(tram, sheet, depot.today, depot.limits)
+  live cautions = Cautions {
+    is_sample: tram.is_sample,
+    has_example_limits: depot.has_example_limits,
+    standing: unsigned,
+  }
 
   if @inspection.plan is some(plan) {
-    <hgroup>
-      <h2 class="verdict">{work_summary(plan)}</h2>
-      <p>"This plan isn't signed yet."</p>
-    </hgroup>
-    <Report number={tram.number} plan={plan}>
+    <header class="row">
+      <hgroup>
+        <h2 class="verdict">{work_summary(plan)}</h2>
+        <p>{unsigned}</p>
+      </hgroup>
+      <CautionMarks cautions={@cautions}/>
+    </header>
+    <Report number={tram.number} plan={plan} cautions={@cautions}>
       for axle in sheet.axles_without_serial(@inspection.baseline) {
         <NoSerial axle={axle} on.back={on.back()}/>
       }

@@ -8,6 +8,7 @@ import ../rules/measure { Measure }
 import ../rules/reading { Mm }
 import ../rules/tram { Tram }
 import ../rules/visit { Visit, is_pass }
+import ./cautions { sheet_name, standing_of }
 import ./signed { Signed }
 import ./wear_chart { WearChart }
 import ./wording { work_summary }
@@ -93,25 +94,12 @@ fn visit_row(number: Int, visit: Visit, was_corrected: Bool) -> VisitRow {
   }
 }
 
-pub view PastVisit(tram: Tram, position: Int, visit: Visit) {
-  signed = tram.signed_count()
-
+pub view PastVisit(tram: Tram, index: Int, visit: Visit) {
   <hgroup>
     <h1>"Tram {tram.number}"</h1>
-    <p>
-      "Sheet {position} of {signed}."
-      if tram.was_corrected(position - 1) {
-        " It was corrected, and a later one has taken its place."
-      } else if position < signed {
-        " A later one has taken its place."
-      } else if tram.reopened is not none {
-        " It has been reopened."
-      } else if tram.sheet is not none {
-        " A later one is open."
-      }
-    </p>
+    <p>{standing_of(tram, index) else sheet_name(tram, index)}</p>
   </hgroup>
-  <Signed number={tram.number} visit={visit}>
+  <Signed tram={tram} index={index} visit={visit}>
     <a class="button" href="/trams/{tram.number}?show=history">"Back to the history"</a>
   </Signed>
 }

@@ -3,11 +3,12 @@ import icons { Icon }
 import ../rules/matching { Scope }
 import ../rules/plan { Plan }
 import ../rules/reasons { widest_gap }
+import ./cautions { CautionMarks, Cautions }
 import ./cut_chart { CutChart }
 import ./targets { Targets }
 
 // The children go after the axles to replace.
-pub view Report(number: Str, plan: Plan, children: view()) {
+pub view Report(number: Str, plan: Plan, cautions: Cautions, children: view()) {
   <dl class="figures">
     <div class="card">
       <dt>"Diameter to cut, in all"</dt>
@@ -31,8 +32,10 @@ pub view Report(number: Str, plan: Plan, children: view()) {
     <CutChart plan={plan}/>
   </section>
   <section class="card stack">
-    // It names the tram, since it may be printed on a page by itself.
+    // It names the tram and repeats the cautions, since it may be printed on a page by itself.
     <h2>"Target diameters for tram {number}, in mm"</h2>
+    <CautionMarks cautions={cautions}/>
+    if cautions.standing is some(standing) { <p class="danger"><b>{standing}</b></p> }
     <Targets plan={plan}/>
   </section>
 }

@@ -3,16 +3,24 @@ import icons { Icon }
 import locale
 import ../rules/limits { Limits }
 import ../rules/marks { job_mark }
+import ../rules/tram { Tram }
 import ../rules/visit { Visit, is_pass }
+import ./cautions { CautionMarks, Cautions, standing_of }
 import ./report { Report }
 import ./tram_drawing { TramDrawing }
 import ./wheel_row { field_name }
 import ./wording { listed, work_summary }
 
-// The children go beside the Print button.
-pub view Signed(number: Str, visit: Visit, children: view()) {
+// `index` is the visit's place among the tram's signed sheets. The children go beside the Print
+// button.
+pub view Signed(tram: Tram, index: Int, visit: Visit, children: view()) {
   live plan = visit.plan()
   live has_passed = is_pass(visit.survey)
+  live cautions = Cautions {
+    is_sample: tram.is_sample,
+    has_example_limits: visit.has_example_limits,
+    standing: standing_of(tram, index),
+  }
 
   <section class="card certificate">
     <div class="stack">
@@ -20,6 +28,7 @@ pub view Signed(number: Str, visit: Visit, children: view()) {
         if @has_passed { "Passed" } else { "Work order" }
       </b>
       <h2 class="verdict">{work_summary(@plan)}</h2>
+      <CautionMarks cautions={@cautions}/>
       if visit.correction is some(correction) {
         <p>"Measured on {locale.date(visit.day)}."</p>
         <p>"Corrected by {visit.fitter} on {locale.date(correction.day)}: {correction.reason}"</p>
@@ -41,7 +50,7 @@ pub view Signed(number: Str, visit: Visit, children: view()) {
     </div>
     <TramDrawing marks={@plan.jobs.map(job_mark)}/>
   </section>
-  <Report number={number} plan={@plan}/>
+  <Report number={tram.number} plan={@plan} cautions={@cautions}/>
   <small class="muted limits">{describe(visit.survey.limits)}</small>
 }
 

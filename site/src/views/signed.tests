@@ -141,7 +141,7 @@ test "whatever becomes of a plan, its top and its table give just the cautions t
     if fate != :latest { tab.visit("/trams/7/visits/1") }
   }
 
-  top = tab.texts(css("hgroup, .certificate")).join(" ")
+  top = tab.texts(css("hgroup, header, .certificate")).join(" ")
   for (caution, is_true) in [
     ("Sample tram", is_sample),
     ("Example limits", not has_limits),

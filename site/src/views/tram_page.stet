@@ -57,7 +57,7 @@ pub view TramPage(tram: Tram, edit stage: Stage) {
       />
       (:plan, some(sheet)) => <DraftPlan tram={tram} sheet={sheet} on.back={@stage = :readings}/>
       (:plan, none) if tram.visits.last() is some(visit) => {
-        <Signed number={tram.number} visit={visit}>
+        <Signed tram={tram} index={tram.visits.size - 1} visit={visit}>
           <button class="primary" on.click={start()}>
             if tram.status() == :passed { "Start an inspection" } else { "Measure after the work" }
           </button>

@@ -1,0 +1,32 @@
+// What someone should know about a plan before working from it.
+import ../rules/tram { Tram }
+
+// `standing` says why this isn't simply the tram's latest signed sheet, if it isn't.
+pub data Cautions { is_sample: Bool, has_example_limits: Bool, standing: Text? }
+
+pub fn standing_of(tram: Tram, index: Int) -> Text? {
+  caution = if tram.was_corrected(index) {
+    "It was corrected, and a later one has taken its place."
+  } else if index + 1 < tram.signed_count() {
+    "A later one has taken its place."
+  } else if tram.reopened is not none {
+    "It has been reopened."
+  } else if tram.sheet is not none {
+    "A later one is open."
+  } else {
+    return none
+  }
+
+  "{sheet_name(tram, index)} {caution}"
+}
+
+pub fn sheet_name(tram: Tram, index: Int) -> Text { "Sheet {index + 1} of {tram.signed_count()}." }
+
+pub view CautionMarks(cautions: Cautions) {
+  if cautions.is_sample or cautions.has_example_limits {
+    <div class="row">
+      if cautions.is_sample { <b class="caution">"Sample tram"</b> }
+      if cautions.has_example_limits { <b class="caution">"Example limits"</b> }
+    </div>
+  }
+}
