@@ -27,6 +27,7 @@ The brief is silent on these, and the owner has settled them.
 - **Serial numbers.** Each axle that the sheet before ordered replaced, for whatever cause, gets a box for the new axle's serial number. While that's blank the axle counts as condemned, on a correction too, and the plan says why. The signed sheet shows the number, and reopening keeps it. The new axle can itself be condemned. A number answers no question about a reading.
 - **Limits.** The depot has one set, and they can't get tighter from axle to bogie to tram. The examples apply until it saves its own, even unchanged. A tram has one to six bogies (wheel assemblies), each with two axles.
 - **Marks.** A sheet that's signed by the example limits says "Example limits", for good. So do the samples' own sheets, and an unsigned plan while the examples apply. Sheets from before the mark existed don't get it. A sample tram's sheets say "Sample tram".
+- **A yes is for the tram as it was.** If a tram has changed since the page asked to discard, reopen, remove or restore over it, a yes changes nothing, and the page says so. If the question was about several trams, none of them is touched, and nor are the limits.
 - **A restore doesn't merge.** A tram in the backup replaces the one here, after a warning if signed sheets would go. Corrected sheets count for that too.
 - **Signed sheets needn't store their targets.** They keep their readings and limits, and the plan is worked out again from those.
 
@@ -64,7 +65,7 @@ These hold for all readings and limits that the page accepts. They're about the 
 - A new sheet's readings are blank. A reopened one has the readings, ticks and serial numbers that were signed, and vouches only for those that were listed as measured again.
 - Short of removing a tram or restoring over it, no signed sheet is lost or altered, and only a signature adds one. So discarding a reopened sheet leaves the signed one standing, whatever was typed meanwhile.
 - A signed sheet's jobs, targets and verdict are those that the rules of January 2027 give for its readings and limits.
-- The page asks before it discards or reopens a sheet, removes trams or restores a backup. This rests on Stet's experimental model of pages. It covers the functions in depot.stet that do those things today, and wouldn't notice a new one there that removed or overwrote a tram by itself.
+- The page gets a yes about a tram before it discards or reopens that tram's sheet, removes it or restores over it. That the tram hasn't changed since the question is only tested. This rests on Stet's experimental model of pages. It covers the functions in depot.stet that do those things today, and wouldn't notice a new one there that removed or overwrote a tram by itself.
 
 ## What's only tested
 
@@ -84,7 +85,7 @@ Everything that's drawn or worded is only tested: the tables, charts, reasons an
 
 ## What's checked at run time
 
-A saved tram, the saved limits and a backup are checked as they're read, and refused if a reading is out of range, the limits contradict each other, a sheet has the wrong number of wheels or a correction has changed its day of measuring. Beyond that a backup is trusted, a set of limits that lacks one gets the example's value for it, and a signature is just a typed name. If two tabs change one tram at the same instant, the later save wins. A yes to discarding, reopening, removing or restoring applies to the trams as they are then, even if another tab has changed them since the question was asked.
+A saved tram, the saved limits and a backup are checked as they're read, and refused if a reading is out of range, the limits contradict each other, a sheet has the wrong number of wheels or a correction has changed its day of measuring. Beyond that a backup is trusted, a set of limits that lacks one gets the example's value for it, and a signature is just a typed name. If two tabs change one tram at the same instant, the later save wins.
 
 ## The code
 

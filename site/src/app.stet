@@ -5,18 +5,23 @@ import widgets/dialog
 import widgets/toasts
 import ./depot
 import ./rules/tram { Tram }
+import ./views/asking { ask_about }
 import ./views/backup { SaveBackup }
 import ./views/fleet { Fleet }
 import ./views/history { PastVisit }
 import ./views/limits_form { LimitsForm }
 import ./views/tram_page { Stage, TramPage }
 
-// No sheet, signature or tram is thrown away without a yes.
-claim before depot.discard_sheet(_) { dialog.confirm returned true }
-claim before depot.remove_tram(_) { dialog.confirm returned true }
+// No sheet, signature or tram is thrown away without a yes to a question about that tram.
+claim before depot.discard_sheet(number) { was_agreed(number) }
+claim before depot.remove_tram(number) { was_agreed(number) }
+claim before depot.reopen(number) { was_agreed(number) }
 claim before depot.restore(_) { dialog.confirm returned true }
-claim before depot.remove_samples() { dialog.confirm returned true }
-claim before depot.reopen(_) { dialog.confirm returned true }
+claim before depot.restore(backup) { every tram in backup.trams { was_agreed(tram.number) } }
+
+spec fn was_agreed(number: Str) -> Bool {
+  any ask_about(numbers, _, _, _) returned true { numbers.has(number) }
+}
 
 // Nor can other code discard a sheet or reopen one.
 claim never uses Tram.discard_sheet except [depot.discard_sheet]

@@ -15,6 +15,9 @@ import ./samples { sample_trams }
 pub data Backup { limits: Limits?, trams: List<Tram> }
 pub Backup is Json { is_saved = true }
 
+// What's kept under a tram's number.
+pub type Stored = nothing | unreadable | tram(Tram)
+
 // The default is none, so that saving the example limits still replaces damaged ones.
 live saved_limits = storage.slot<Limits?>("limits", none, area: :unsent)
 live has_had_samples = storage.slot("has-had-samples", false)
@@ -82,6 +85,11 @@ pub fn set_limits(revised: Limits) { @saved_limits.set(revised) }
 
 pub fn find(number: Str) -> Tram? { @records.all.get(number) }
 
+pub fn stored(number: Str) -> Stored {
+  if find(number) is some(tram) { return :tram(tram) }
+  if @records.unreadable.has(number) { :unreadable } else { :nothing }
+}
+
 // A record that can't be read still holds its number, so that it isn't written over.
 pub fn is_taken(number: Str) -> Bool { @records.all.has(number) or @records.unreadable.has(number) }
 
@@ -97,10 +105,6 @@ pub fn add_tram(number: TramNumber, bogies: BogieCount) {
 
 pub fn add_samples() {
   for tram in sample_trams(@today) { add(tram) }
-}
-
-pub fn remove_samples() {
-  for tram in @trams.filter(tram => tram.is_sample) { remove(tram.number) }
 }
 
 pub fn open_sheet(number: Str) { change_tram(number, tram => tram.open_sheet()) }

@@ -3,10 +3,10 @@ import browser
 import icons { Icon }
 import json
 import uploads
-import widgets/dialog
 import widgets/toasts
 import ../depot { Backup }
 import ../rules/tram { Tram }
+import ./asking { ask_about }
 import ./wording { listed }
 
 pub view BackupButtons() {
@@ -68,9 +68,8 @@ fn ask_to_restore(backup: Backup) {
     detail.add(" Signed sheets that aren't in the backup will be lost from {listed(losing)}.")
   }
 
-  if await dialog.confirm(question, detail: detail, accept: "Restore", is_destructive: true) {
-    depot.restore(backup)
-  }
+  numbers = backup.trams.map(tram => tram.number)
+  if await ask_about(numbers, question, detail, "Restore") { depot.restore(backup) }
 }
 
 // Without its latest work order, a tram could go back to an older pass.

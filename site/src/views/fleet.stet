@@ -1,13 +1,13 @@
 // The first screen, which has a card for each tram.
 import icons { Icon }
 import locale
-import widgets/dialog
 import ../depot
 import ../rules/marks { Mark, tram_marks }
 import ../rules/plan { Plan }
 import ../rules/sheet { Sheet }
 import ../rules/tram { Tram }
 import ./add_tram { AddTram }
+import ./asking { ask_about }
 import ./backup { BackupButtons }
 import ./status_badge { StatusBadge }
 import ./tram_drawing { TramDrawing }
@@ -61,13 +61,9 @@ action remove_samples() {
   skip if running
 
   detail = "Anything that you've entered on them goes too. Your own trams stay."
-  if await dialog.confirm(
-    "Remove the sample trams?",
-    detail: detail,
-    accept: "Remove",
-    is_destructive: true,
-  ) {
-    depot.remove_samples()
+  numbers = depot.trams.filter(tram => tram.is_sample).map(tram => tram.number)
+  if await ask_about(numbers, "Remove the sample trams?", detail, "Remove") {
+    for number in numbers { depot.remove_tram(number) }
   }
 }
 

@@ -1,21 +1,22 @@
 // The things that are seldom done to a tram. Each loses something, so each asks first.
 import icons { Icon }
 import router
-import widgets/dialog
 import widgets/menus
 import ../depot
 import ../rules/tram { Tram }
+import ./asking { ask_about }
 
 pub view TramMenu(tram: Tram, on.reopen) {
-  action reopen() {
+  action reopen(number: Text) {
     skip if running
 
-    if await ask(
+    if await ask_about(
+      [number],
       "Reopen the last sheet?",
       "It keeps its readings, and can be signed again as a correction.",
       "Reopen",
     ) {
-      depot.reopen(tram.number)
+      depot.reopen(number)
       await on.reopen()
     }
   }
@@ -25,7 +26,7 @@ pub view TramMenu(tram: Tram, on.reopen) {
     if tram.sheet is not none {
       <menus.MenuItem on.click={discard(tram.number)}>"Discard the open sheet"</menus.MenuItem>
     } else if not tram.visits.is_empty() {
-      <menus.MenuItem on.click={reopen()}>"Reopen the last sheet"</menus.MenuItem>
+      <menus.MenuItem on.click={reopen(tram.number)}>"Reopen the last sheet"</menus.MenuItem>
     }
     <menus.MenuItem on.click={remove(tram.number)}>"Remove this tram"</menus.MenuItem>
   </menus.Menu>
@@ -34,7 +35,8 @@ pub view TramMenu(tram: Tram, on.reopen) {
 action discard(number: Text) {
   skip if running
 
-  if await ask(
+  if await ask_about(
+    [number],
     "Discard the open sheet?",
     "The tram goes back to how it was last signed.",
     "Discard",
@@ -46,12 +48,8 @@ action discard(number: Text) {
 action remove(number: Text) {
   skip if running
 
-  if await ask("Remove tram {number}?", "All of its sheets go too.", "Remove") {
+  if await ask_about([number], "Remove tram {number}?", "All of its sheets go too.", "Remove") {
     depot.remove_tram(number)
     router.replace("/")
   }
-}
-
-fn ask(question: Str, detail: Str, accept: Str) -> Bool {
-  await dialog.confirm(question, detail: detail, accept: accept, is_destructive: true)
 }
