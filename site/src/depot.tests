@@ -265,3 +265,17 @@ test "a tram that can't be read is reported, and isn't written over" {
   expect tab.is_visible("There's already a tram 7.")
   expect tab.stored_file("trams/7")?.text() == `{"number":"7","bogies":1,"visits":[{`
 }
+
+test "a tram that can't be read can be removed, which frees its number" {
+  tab = open_tab("/")
+  tab.store_file("trams/7", `{"number":"7","bogies":1,"visits":[{`)
+  fleet = tab.texts(css(".fleet li"))
+  for target in ["Remove tram 7", "Cancel"] { tab.click(target) }
+  expect tab.texts(css(".damage")) == ["What's saved for tram 7 can't be read."]
+
+  for target in ["Remove tram 7", "Remove"] { tab.click(target) }
+  expect tab.count(css(".damage")) == 0
+  tab.reload()
+  expect tab.count(css(".damage")) == 0 and tab.texts(css(".fleet li")) == fleet
+  expect fitter.open_new_tram().is_visible("0 of 4 wheels measured")
+}
