@@ -279,3 +279,24 @@ test "a tram that can't be read can be removed, which frees its number" {
   expect tab.count(css(".damage")) == 0 and tab.texts(css(".fleet li")) == fleet
   expect fitter.open_new_tram().is_visible("0 of 4 wheels measured")
 }
+
+test "however a tram is damaged, a yes removes it alone, unless it has been mended meanwhile" {
+  set_time_limit(120s)
+  damaged: List<u8> = each(
+    [],
+    [0xff, 0xfe],
+    concat(["null"]),
+    concat([`{"number":"7","bogies":0}`]),
+    concat([`{"number":"7","bogies":2,"sheet":{"rows":[{},{},{},{}]}}`]),
+  )
+  tab = open_tab(each("/", "/trams/7"))
+  for number in [7, 8] { tab.store_file("trams/{number}", damaged) }
+  tab.click("Remove tram 7")
+  is_mended = each(false, true)
+  if is_mended { tab.store_file("trams/7", `{"number":"7","bogies":1}`) }
+  tab.click("Remove")
+
+  expect (tab.stored_file("trams/7") is not none) == is_mended
+  expect tab.screen().contains("Tram 7 has changed") == is_mended
+  expect tab.texts(css(".damage")) == ["What's saved for tram 8 can't be read."]
+}
