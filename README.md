@@ -81,7 +81,7 @@ Everything that's drawn or worded is only tested: the tables, charts, reasons an
 - If the device is full, the page says so until a save succeeds, and what was saved before isn't harmed. Changes to trams stay on the page, go in a backup, and are saved with the next change that has room. Limits have to be saved again. If another tab saves a tram first, the tab with unsaved changes stops until it's reloaded, and offers only a backup.
 - While the saved limits can't be read, the page says so, and no sheet can be signed.
 - If the browser refuses to read the saved trams, the page says so in place of its screens, and writes none. So it can't be used where a site may store nothing.
-- A saved tram that can't be read is reported, and a new tram can't take its number.
+- A saved tram that can't be read is reported, and a new tram can't take its number until it's removed. The report offers to remove it, and asks first.
 
 ## What's checked at run time
 

@@ -17,7 +17,10 @@ claim before depot.discard_sheet(number) { was_agreed(number) }
 claim before depot.remove_tram(number) { was_agreed(number) }
 claim before depot.reopen(number) { was_agreed(number) }
 claim before depot.restore(_) { dialog.confirm returned true }
-claim before depot.restore(backup) { every tram in backup.trams { was_agreed(tram.number) } }
+
+claim before depot.restore(backup) {
+  every tram in backup.trams { was_agreed(tram.number) }
+}
 
 spec fn was_agreed(number: Str) -> Bool {
   any ask_about(numbers, _, _, _) returned true { numbers.has(number) }
@@ -61,7 +64,21 @@ view Damage() {
     </p>
   }
   for number in depot.unreadable_trams {
-    <p class="alert danger damage">"What's saved for tram {number} can't be read."</p>
+    <div class="alert danger row">
+      <p class="damage">"What's saved for tram {number} can't be read."</p>
+      <button class="small end screen-only" on.click={remove_damaged(number)}>
+        "Remove tram {number}"
+      </button>
+    </div>
+  }
+}
+
+action remove_damaged(number: Text) {
+  skip if running
+
+  detail = "What's saved for it goes for good, and its number can be used again. If you have a backup, restore that instead."
+  if await ask_about([number], "Remove tram {number}?", detail, "Remove") {
+    depot.remove_tram(number)
   }
 }
 
