@@ -1,5 +1,5 @@
 import test_tabs { css, open_tab, wait }
-import ./fitter { enter, measure, offer, open_new_tram }
+import ./fitter { enter, measure, offer, open_new_tram, sign }
 
 with test_tabs
 
@@ -94,4 +94,16 @@ test "the form survives a shorter tram being restored in another tab" {
   offer(other, `{"trams":[{"number":"2041","bogies":1,"sheet":{"rows":[{},{},{},{}]}}]}`)
   other.click("Restore")
   expect tab.is_visible("0 of 4 wheels measured") and tab.is_visible("Axle 1, left wheel")
+}
+
+test "a cut wheel's flat is only expected to go if it was over the limit" {
+  (diameter, flat, targets, hint) =
+    each(("621.1", "20", "621.0 620.0", "last 20.0"), ("620", "40", "618.7 619.7", "expect 0.0"))
+  tab = open_new_tram()
+  measure(tab, [diameter, "620", "620", "620"])
+  enter(tab, "1L flat", flat)
+  sign(tab, "Order the work")
+  expect tab.texts(css(".target"))[..2].join(" ") == targets
+  tab.click("Measure after the work")
+  expect tab.texts(css("#hint-0-flat, #hint-1-flat")) == [hint, "last 0.0"]
 }
