@@ -47,6 +47,17 @@ pub spec fn was_ordered_replaced(axle: Int, baseline: Baseline?) -> Bool {
 // What a field should have read once the last visit's work was done. A replacement's flange isn't
 // known.
 pub fn Baseline.expected(self, field: Field) -> Mm? {
+  // A flat is only expected to go if it was over the limit, or its axle was to be replaced.
+  claim if field.measure == :flat {
+    was = @plan.survey.readings[field.wheel].flat
+    result
+      == if was > @plan.survey.limits.longest_flat or @plan.jobs[field.wheel] == :replace {
+        Mm(0)
+      } else {
+        was
+      }
+  }
+
   (before, limits) = (@plan.survey.readings[field.wheel], @plan.survey.limits)
   match (field.measure, @plan.jobs[field.wheel]) {
     (:diameter, _) => @plan.sizes[field.wheel]
