@@ -53,6 +53,7 @@ These hold for all readings and limits that the page accepts. They're about the 
   - A wheel was to be replaced, and its diameter is one that the old wheel could have, by the same allowances.
   - A wheel is larger than new by more than the gauge error. On a first visit, that's the only question.
 - Readings are compared with the last sheet that wasn't corrected, over the time between the two days of measuring. A reopened sheet isn't compared with itself, or with one that it corrected. After a work order, that means what the work should have left: the target diameter, and a flange that's restored, and may be as much thicker as the cut could make it. A replaced wheel's flange isn't questioned.
+- A flat is expected to be gone only if it was over the order's limit, or its axle was to be replaced. Otherwise its last reading is expected. The hint that shows this under the box is only tested.
 - "I measured it again" vouches for one box, and lapses if its number changes.
 - An open sheet has targets exactly when every wheel is measured and every question answered.
 

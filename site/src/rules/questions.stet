@@ -64,8 +64,18 @@ pub fn Baseline.expected(self, field: Field) -> Mm? {
     (:flange, :replace) => none
     (:flange, _) if before.flange < limits.thinnest_flange => limits.restored_flange
     (:flange, _) => before.flange
-    (:flat, :leave) => before.flat
-    (:flat, _) => 0
+    (:flat, _) => if @is_set_by_work(field) { 0 } else { before.flat }
+  }
+}
+
+// Whether what's expected is down to the work, and not simply the last reading. A cut that wasn't
+// made for a flat may be too shallow to take it out.
+pub fn Baseline.is_set_by_work(self, field: Field) -> Bool {
+  survey = @plan.survey
+  match @plan.jobs[field.wheel] {
+    :leave => false
+    :cut => field.measure != :flat or survey.readings[field.wheel].flat > survey.limits.longest_flat
+    :replace => true
   }
 }
 
@@ -148,7 +158,11 @@ fn Baseline.question(self, field: Field, value: Mm, limits: Limits) -> Question?
   (most_gain, monthly_wear) = match field.measure {
     :diameter => (Mm(0), limits.monthly_tread_wear)
     :flange => (@flange_gain(field.wheel, expected), limits.monthly_flange_wear)
-    :flat => return if value == 0 and expected > 0 { :flat_gone(expected) } else { none }
+    :flat => {
+      // Any cut may have taken a flat out, even if it wasn't expected to.
+      was_left = @plan.jobs[field.wheel] == :leave
+      return if was_left and value == 0 and expected > 0 { :flat_gone(expected) } else { none }
+    }
   }
 
   most_loss = monthly_wear * @months + limits.gauge_error

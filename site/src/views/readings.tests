@@ -107,3 +107,19 @@ test "a cut wheel's flat is only expected to go if it was over the limit" {
   tab.click("Measure after the work")
   expect tab.texts(css("#hint-0-flat, #hint-1-flat")) == [hint, "last 0.0"]
 }
+
+test "a short flat isn't questioned if a cut took it out, and is expected to go with its axle" {
+  tab = open_new_tram()
+  measure(tab, ["621.1", "620", "620", "620"])
+  for wheel in ["1L", "2L"] { enter(tab, "{wheel} flat", "20") }
+  tab.click("Condemn axle 2")
+  sign(tab, "Order the work")
+
+  // It's the order's own limit that says whether a flat was to be cut out.
+  tab.store(:unsent, "limits", `{"longest_flat":10}`)
+  tab.click("Measure after the work")
+  measure(tab, ["621"])
+  expect tab.texts(css("#hint-0-diameter, #hint-0-flat, #hint-2-flat"))
+    == ["expect 621.0", "last 20.0", "expect 0.0"]
+  expect tab.count(css(".question")) == 0
+}
