@@ -61,6 +61,7 @@ pub fn Sheet.blank(wheel_count: Size) -> Sheet { Sheet { rows: List.filled(wheel
 // Every box, in the order that they're filled in.
 pub fn Sheet.fields(self) -> List<Field> {
   claim every field: Field { result.has(field) == (field.wheel < @rows.size) }
+  claim every field in result { field.wheel < @rows.size }
 
   var fields = List<Field>()
   for wheel in 0..@rows.size {

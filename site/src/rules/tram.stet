@@ -128,7 +128,7 @@ pub fn Tram.status(self) -> Status {
   if is_pass(latest.survey) { :passed } else { :work_ordered }
 }
 
-// The latest visit is the one that was signed last, even if the clock was wrong on an earlier one.
+// It goes by the order of signing, even if the clock was wrong on an earlier visit.
 pub fn Tram.baseline(self, today: time.Date) -> Baseline? {
   claim (result is none) == (@sheet_before() is none)
   claim if result is some(baseline) and @sheet_before() is some(index) {
