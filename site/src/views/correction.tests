@@ -32,7 +32,8 @@ test "a correction leaves the first sheet in the history, and doesn't redate its
   ]
   tab.click("History")
   expect tab.texts(css("td a")) == ["Mar 1, 2027", "Mar 1, 2027"]
-  expect tab.texts(css(".note")) == ["Correction of Jun 9, 2027.", "This sheet was corrected."]
+  expect tab.texts(css(".note"))
+    == ["A correction, signed on Jun 9, 2027.", "This sheet was corrected."]
 
   tab.visit("/trams/7/visits/1")
   expect tab.texts(css("main > hgroup p, .stamp, .certificate p, .replacement")) == [

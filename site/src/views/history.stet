@@ -77,7 +77,7 @@ pub view History(tram: Tram) {
 fn visit_row(number: Int, visit: Visit, was_corrected: Bool) -> VisitRow {
   var notes = List<Text>()
   if visit.correction is some(correction) {
-    notes.push("Correction of {locale.date(correction.day)}.")
+    notes.push("A correction, signed on {locale.date(correction.day)}.")
   }
 
   if was_corrected { notes.push("This sheet was corrected.") }
