@@ -5,6 +5,9 @@
 // The sheets were signed with limits of 0.5, 3 and 8, a scrap size of 600, flats to 30, and flanges
 // restored from below 17 to 20 at a cost of 1.7. The axle's limit was then cut to 0.2, and the
 // scrap size raised to 605.
+//
+// golden/2027-01-corrections/ has a tram from the first release with corrections, serial numbers
+// and the mark for example limits.
 import test_tabs { BrowserTab, css, open_blank_tab, open_tab }
 import ./rules/settings { Setting }
 import ./views/fitter { choose, correct, offer }
@@ -14,6 +17,7 @@ with test_tabs
 const old_limits: [u8] = embed "golden/2027-01/limits.json"
 const old_backup: [u8] = embed "golden/2027-01/backup.json"
 const old_trams = embed "golden/2027-01/trams/"
+const corrected_tram: [u8] = embed "golden/2027-01-corrections/trams/7.json"
 
 type Source = storage | backup
 
@@ -141,6 +145,24 @@ test "an old pass with no serial number is still a pass, but a correction of it 
   expect not tab.screen().contains("Example limits")
   choose(tab, "Reopen the last sheet", "Reopen")
   expect tab.value("New axle's serial number: axle 1") == ""
+}
+
+test "a saved correction, serial number and mark are as they were signed" {
+  tab = open_tab("/trams/7")
+  tab.store_file("trams/7", corrected_tram)
+  expect tab.value("New axle's serial number: axle 1") == "AX-5531"
+  tab.visit("/trams/7/visits/1")
+  expect tab.has_text(css(".certificate"), "Example limits")
+  tab.visit("/trams/7/visits/2")
+  expect targets(tab) == "Replace Replace 620.0 620.0"
+  expect tab.texts(css(".why"))[0] == "Ordered replaced before, and no serial number is given"
+  tab.visit("/trams/7/visits/3")
+  expect tab.texts(css(".stamp, .caution, .certificate p"))[..4] == [
+    "Passed",
+    "Measured on Mar 1, 2027.",
+    "Corrected by Ana on Mar 2, 2027: Left out the number",
+    "Axle 1 is new, with serial number AX-5531.",
+  ]
 }
 
 const failure_notice = "Your changes couldn't be saved on this device."
