@@ -63,7 +63,7 @@ These hold for all readings and limits that the page accepts. They're about the 
 - What's signed is what was written, with the name and limits that were given. If there were no limits, it has the examples and records that. A new sheet has the day that was given. A correction has that day and its reason too, but its day of measuring is the first signature's. It lists as measured again just the readings that were questioned.
 - A tram is passed exactly when it has no open sheet, and its latest signed sheet has every wheel sound and matched, and no axle condemned.
 - No sheet is signed as a pass while an axle that the sheet before it ordered replaced has no serial number. Passes from before serial numbers were asked for still stand.
-- A new sheet's readings are blank. A reopened one has the readings, ticks and serial numbers that were signed, and vouches only for those that were listed as measured again.
+- A new sheet's boxes are blank. A reopened one has the readings, ticks and serial numbers that were signed, and vouches only for those that were listed as measured again.
 - Short of removing a tram or restoring over it, no signed sheet is lost or altered, and only a signature adds one. So discarding a reopened sheet leaves the signed one standing, whatever was typed meanwhile.
 - A signed sheet's jobs, targets and verdict are those that the rules of January 2027 give for its readings and limits.
 - The page gets a yes about a tram before it discards or reopens that tram's sheet, removes it or restores over it. That the tram hasn't changed since the question is only tested. This rests on Stet's experimental model of pages. It covers the functions in depot.stet that do those things today, and wouldn't notice a new one there that removed or overwrote a tram by itself.

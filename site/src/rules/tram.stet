@@ -139,12 +139,13 @@ pub fn Tram.baseline(self, today: time.Date) -> Baseline? {
 }
 
 pub fn Tram.open_sheet(edit self) {
-  // A sheet that's open is kept. A new one is blank, so no old reading can stand in for a new one.
+  // A sheet that's open is kept. A new one is blank, so no old reading or serial number can stand
+  // in for a new one.
   claim @sheet is some(open)
     and if old @sheet is some(kept) {
       open == kept
     } else {
-      every row in open.rows { row == Row {} }
+      open.serials.is_empty() and every row in open.rows { row == Row {} }
     }
 
   if @sheet is none { @sheet = Sheet.blank(@wheel_count()) }

@@ -111,7 +111,11 @@ view EntryBox(
       } else if entry.is_rechecked {
         "✓ rechecked"
       } else if inspection.baseline?.expected(field) is some(last) {
-        if inspection.baseline?.is_set_by_work(field) == true { "expect {last}" } else { "last {last}" }
+        if inspection.baseline?.is_set_by_work(field) == true {
+          "expect {last}"
+        } else {
+          "last {last}"
+        }
       }
     </small>
   </label>
