@@ -52,7 +52,7 @@ These hold for all readings and limits that the page accepts. They're about the 
   - A flat has vanished from a wheel that wasn't to be cut or replaced.
   - A wheel was to be replaced, and its diameter is one that the old wheel could have, by the same allowances.
   - A wheel is larger than new by more than the gauge error. On a first visit, that's the only question.
-- Readings are compared with the last sheet that wasn't corrected, over the time between the two days of measuring. A reopened sheet isn't compared with itself, or with one that it corrected. After a work order, that means what the work should have left: the target diameter, and a flange that's restored, and may be as much thicker as the cut could make it. A replaced wheel's flange isn't questioned.
+- Readings are compared with the last sheet that wasn't corrected, over the time between the two days of measuring. A reopened sheet isn't compared with itself, or with one that it corrected. After a work order, they're compared with what the work should have left: the target diameter, and a flange that's restored, and may be as much thicker as the cut could make it. A replaced wheel's flange isn't questioned.
 - A flat is expected to be gone only if it was over the order's limit, or its axle was to be replaced. Otherwise its last reading is expected. The hint that shows this under the box is only tested.
 - "I measured it again" vouches for one box, and lapses if its number changes.
 - An open sheet has targets exactly when every wheel is measured and every question answered.
@@ -60,13 +60,13 @@ These hold for all readings and limits that the page accepts. They're about the 
 **Signing**
 
 - Given the limits, a sheet can be signed exactly when every wheel is measured, every questioned reading has been measured again, and a name is given. A correction also needs a reason that isn't blank.
-- What's signed is what was written, with the name and limits that were given. If there were no limits, it has the examples and records that. A new sheet has the day that was given. A correction has that day and its reason too, but its day of measuring is the first signature's. It lists as measured again just the readings that were questioned.
+- What's signed is what was written, with the name and limits that were given. If there were no limits, it has the examples and records that. A new sheet has the day that was given. A correction has that day and its reason too, but its day of measuring is the first signature's. A sheet lists as measured again just the readings that were questioned.
 - A tram is passed exactly when it has no open sheet, and its latest signed sheet has every wheel sound and matched, and no axle condemned.
 - No sheet is signed as a pass while an axle that the sheet before it ordered replaced has no serial number. Passes from before serial numbers were asked for still stand.
-- A new sheet's boxes are blank. A reopened one has the readings, ticks and serial numbers that were signed, and vouches only for those that were listed as measured again.
+- A new sheet's boxes are blank. A reopened one has the readings, ticks and serial numbers that were signed, and vouches only for the readings that were listed as measured again.
 - Short of removing a tram or restoring over it, no signed sheet is lost or altered, and only a signature adds one. So discarding a reopened sheet leaves the signed one standing, whatever was typed meanwhile.
 - A signed sheet's jobs, targets and verdict are those that the rules of January 2027 give for its readings and limits.
-- The page gets a yes about a tram before it discards or reopens that tram's sheet, removes it or restores over it. That the tram hasn't changed since the question is only tested. This rests on Stet's experimental model of pages. It covers the functions in depot.stet that do those things today, and wouldn't notice a new one there that removed or overwrote a tram by itself.
+- The page gets a yes about a tram before it discards or reopens that tram's sheet, removes it or restores over it. This rests on Stet's experimental model of pages. It covers the functions in depot.stet that do those things today, and wouldn't notice a new one there that removed or overwrote a tram by itself. What the question says, and that the tram hasn't changed since, are only tested.
 
 ## What's only tested
 
@@ -75,14 +75,14 @@ Everything that's drawn or worded is only tested: the tables, charts, reasons an
 - Readings and limits are in tenths of a millimeter, with a point or a comma. "612", "612.", "612.40" and ".5" are read too. A finer number is refused, and never rounded.
 - Changing the limits replans open sheets and questions them afresh, and leaves signed ones as they were.
 - The page suggests replacing an axle if that would spare the other wheels at least 10 mm of cuts in all.
-- A printed work order has the tram, the signature, every target and the axles to replace, and fits the width of A4. A plan that's unsigned, superseded, reopened or corrected says so, and so does a signed sheet while a later one is open. Those cautions and the two marks are at the top, and again with the table of targets. That's tested with Chromium's print styles, which don't show where pages break. In a PDF that was checked by hand, the longest tram's targets were whole on a second page.
+- A printed work order has the tram, the signature, every target and the axles to replace, and fits the width of A4. A plan that's unsigned, superseded, reopened or corrected says so, and so does a signed sheet while a later one is open. Those cautions and the two marks are at the top, and again with the table of targets. That's tested with Chromium's print styles, which don't show where pages break. In A4 and Letter PDFs that were checked by hand, the longest tram's targets were whole on one page, with their cautions.
 - A backup has the limits only if they've been set. If it leaves out limits or a tram that can't be read, the page says so, and the file's name ends in "incomplete".
 - Restoring a backup replaces the limits and the trams that are in it, and leaves other trams alone. It first names each tram that would lose a signed sheet.
-- Trams, limits and a backup that were saved in January 2027 still load, and show the targets and verdicts that were signed.
-- If the device is full, the page says so until a save succeeds, and what was saved before isn't harmed. Changes to trams stay on the page, go in a backup, and are saved with the next change that has room. Limits have to be saved again. If another tab saves a tram first, the tab with unsaved changes stops until it's reloaded, and offers only a backup.
+- Trams, limits and a backup that were saved in January 2027 still load, and show the targets and verdicts that were signed. A release from before corrections would drop their reasons, the serial numbers and the marks from any tram that it saved, so don't go back to one.
+- If the device is full, the page says so until a save succeeds, and what was saved before isn't harmed. Changes to trams stay on the page, go in a backup, and are saved with the next change that has room. Limits have to be saved again, but apply meanwhile as the depot's own, with no "Example limits" mark. If another tab saves a tram first, the tab with unsaved changes stops until it's reloaded, and offers only a backup.
 - While the saved limits can't be read, the page says so, and no sheet can be signed.
 - If the browser refuses to read the saved trams, the page says so in place of its screens, and writes none. So it can't be used where a site may store nothing.
-- A saved tram that can't be read is reported, and a new tram can't take its number until it's removed. The report offers to remove it, and asks first.
+- A saved tram that can't be read is reported, and a new tram can't take its number until it's removed. The report offers to remove it, and asks first. The page notices if it's mended or removed meanwhile, but not if it's only damaged in another way.
 
 ## What's checked at run time
 
