@@ -12,7 +12,7 @@ A depot inspection form that turns wheel measurements into the smallest cuts tha
 1. Set the **Depot limits** from your maintenance manual. The page starts with made-up examples.
 2. Pick a tram or add one. Of the samples, 2041 shows one thin flange forcing cuts on six other wheels, and 2057 has a slip to put right.
 3. Under **Readings**, enter each wheel's diameter, flange thickness and longest flat. Correct any reading that's questioned, or say that you measured it again. Tick Condemn to replace an axle whatever it measures. If an axle was ordered replaced, give the new one's serial number.
-4. **Plan** gives each wheel's target and the reason for it, and the axles to replace. Sign it as a pass or a work order, and print it.
+4. **Plan** gives each wheel's target, its window and the reason for it, and the axles to replace, each with the range of sizes that would do. Sign it as a pass or a work order, and print it.
 
 **History** has a tram's signed sheets and a chart of its wear. The fleet's screen can save a backup and restore one.
 
@@ -20,16 +20,21 @@ A depot inspection form that turns wheel measurements into the smallest cuts tha
 
 The brief is silent on these, and the owner has settled them.
 
-- **Cut depths.** A flat that's over the limit is cut out completely, as a chord of the tread. A thin flange costs a set amount of diameter for each millimeter that it lacks of the restored thickness. The deeper cut counts. There's no least cut and no margin, so a cut may be 0.1 mm, and targets often sit right on a limit.
-- **Replacements.** An axle is replaced by one whose wheels match the rest. The plan gives the largest size that does, up to a new wheel's. The old wheels get no target.
+- **Cut depths.** A flat that's over the limit is cut out completely, as a chord of the tread. A thin flange costs a set amount of diameter for each millimeter that it lacks of the restored thickness. The deeper cut counts.
+- **The lathe's limits.** "Lathe tolerance", 0 to 5 mm, is how far either side of its target a cut wheel may finish. It can't be more than half the axle's limit. "Least cut" is 0 to 20 mm. Both are 0 in the examples, and in limits that were saved without them. While the tolerance is 0, an unsigned plan with cuts says that it allows nothing for the lathe.
+- **Windows.** A cut wheel's window is its target, plus and minus the tolerance, and a wheel that's left counts at its reading. The whole window restores the wheel and is at or above the scrap size, and every matching limit holds wherever in their windows the wheels finish. Each wheel is left if it can be, and otherwise gets the largest target that keeps these rules. A window of no width isn't shown.
+- **The least cut.** A cut, which is the diameter less the target, is at least the least cut, and that may force further cuts. Where it would take a window below scrap it gives way just enough, so it never costs an axle. "Why" says when it set a target or gave way.
+- **Replacements.** An axle is replaced if it's condemned, or one of its wheels is below the scrap size or has a fault that no window at or above scrap would cure. Matching alone never replaces one. The old wheels get no target.
+- **Ranges.** A replacement gets one range for both wheels, which must also be within the axle's limit of each other. Its top is the largest size, up to new, that matches all the other wheels across their windows. Its bottom is the smallest size, down to scrap, that matches the tops of the other axles' readings, windows and ranges. The totals, the mismatches and the chart go by targets and the tops of ranges.
+- **The next sheet** hints at the window or range that was signed. A diameter may be above its top by the gauge error, and below its bottom by that plus the wear allowed. A flange may be as much thicker as the window's deepest cut could make it.
 - **A tram that needs work passes only on a new sheet or a correction.** Its sheet is a work order, and the next one reminds the fitter of it.
-- **Corrections.** The latest sheet can be reopened, and signed again with a reason. The earlier sheet stays in History, whole, and says that it was corrected. It no longer counts for the tram's status, the questions or the wear chart. A correction is planned by the depot's present limits, and keeps its day of measuring, which is the day of the first signature. It shows that day, and who corrected it, when and why. The wear allowance, the chart, History and the fleet's cards go by days of measuring.
+- **Corrections.** The latest sheet can be reopened, and signed again with a reason. The earlier sheet stays in History, whole, and says that it was corrected. It no longer counts for the tram's status, the questions or the wear chart. A correction is planned by the present rules and the depot's present limits, and keeps its day of measuring, which is the day of the first signature. It shows that day, and who corrected it, when and why. The wear allowance, the chart, History and the fleet's cards go by days of measuring.
 - **Serial numbers.** Each axle that the sheet before ordered replaced, for whatever cause, gets a box for the new axle's serial number. While that's blank the axle counts as condemned, on a correction too, and the plan says why. The signed sheet shows the number, and reopening keeps it. The new axle can itself be condemned. A number answers no question about a reading.
 - **Limits.** The depot has one set, and they can't get tighter from axle to bogie to tram. The examples apply until it saves its own, even unchanged. A tram has one to six bogies (wheel assemblies), each with two axles.
 - **Marks.** A sheet that's signed by the example limits says "Example limits", for good. So do the samples' own sheets, and an unsigned plan while the examples apply. Sheets from before the mark existed don't get it. A sample tram's sheets say "Sample tram".
 - **A yes is for the tram as it was.** If a tram has changed since the page asked to discard, reopen, remove or restore over it, a yes changes nothing, and the page says so. If the question was about several trams, none of them is touched, and nor are the limits.
 - **A restore doesn't merge.** A tram in the backup replaces the one here, after a warning if signed sheets would go. Corrected sheets count for that too.
-- **Signed sheets needn't store their targets.** They keep their readings and limits, and the plan is worked out again from those.
+- **Signed sheets needn't store their targets.** They keep their readings, their limits and which rules they were signed under, and the plan is worked out again from those. A sheet from before windows and ranges has neither. It gives one size for a replacement, and the next sheet expects that size.
 
 ## What's proved
 
