@@ -53,7 +53,7 @@ test "an old depot keeps its trams and its limits" {
   ]
   tab.click("Depot limits")
   expect Setting.all.map(setting => tab.value(setting.label)).join(" ")
-    == "0.2 3.0 8.0 680.0 605.0 30.0 17.0 20.0 1.7 0.3 2.0 0.4"
+    == "0.2 3.0 8.0 680.0 605.0 30.0 17.0 20.0 1.7 0.3 2.0 0.4 0.0 0.0"
 }
 
 test "an old pass that was right on every limit is still a pass" {

@@ -3,6 +3,8 @@ import json { Json }
 import ./reading { Diameter, Flange, Flat, Mm }
 
 pub type Allowance = Mm where 0 <= it <= 100
+pub type Tolerance = Mm where 0 <= it <= 5
+pub type LeastCut = Mm where 0 <= it <= 20
 
 pub data Limits {
   // The most that two wheels' diameters may differ, by how closely the wheels are joined.
@@ -24,10 +26,15 @@ pub data Limits {
   gauge_error: Allowance = 0.5,
   monthly_tread_wear: Allowance = 1.5,
   monthly_flange_wear: Allowance = 0.5,
+
+  // How far either side of its target a cut wheel may finish, and the least that a cut takes off.
+  lathe_tolerance: Tolerance = 0,
+  least_cut: LeastCut = 0,
 }
   where axle <= bogie <= tram
     and scrap_diameter < new_diameter
     and thinnest_flange <= restored_flange
     and flange_cost > 0
+    and lathe_tolerance * 2 <= axle
 
 Limits is Json

@@ -16,6 +16,8 @@ pub table Setting     | label: Str                 | least: Mm | most: Mm {
   gauge_error         | "Gauge error"              | 0         | 100
   monthly_tread_wear  | "Diameter lost in a month" | 0         | 100
   monthly_flange_wear | "Flange lost in a month"   | 0         | 100
+  lathe_tolerance     | "Lathe tolerance"          | 0         | 5
+  least_cut           | "Least cut"                | 0         | 20
 }
 
 pub data Problem { setting: Setting, message: Text }
@@ -34,6 +36,8 @@ pub fn Setting.in_limits(self, limits: Limits) -> Mm {
     :gauge_error => limits.gauge_error
     :monthly_tread_wear => limits.monthly_tread_wear
     :monthly_flange_wear => limits.monthly_flange_wear
+    :lathe_tolerance => limits.lathe_tolerance
+    :least_cut => limits.least_cut
   }
 }
 
@@ -54,6 +58,8 @@ pub fn revise(present: Limits, typed: Map<Setting, Text>) -> Limits fails Proble
     gauge_error: revision.value(:gauge_error),
     monthly_tread_wear: revision.value(:monthly_tread_wear),
     monthly_flange_wear: revision.value(:monthly_flange_wear),
+    lathe_tolerance: revision.value(:lathe_tolerance),
+    least_cut: revision.value(:least_cut),
   }
 }
 
@@ -83,5 +89,13 @@ fn Revision.check(self) {
 
   if @value(:restored_flange) < @value(:thinnest_flange) {
     fail Problem { setting: :restored_flange, message: "This can't be less than the thinnest." }
+  }
+
+  // Two wheels of one axle may finish at opposite ends of their windows.
+  if @value(:lathe_tolerance) * 2 > @value(:axle) {
+    fail Problem {
+      setting: :lathe_tolerance,
+      message: "This can't be more than half the axle's limit.",
+    }
   }
 }

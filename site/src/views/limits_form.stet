@@ -4,10 +4,11 @@ import widgets/toasts
 import ../depot
 import ../rules/settings { Problem, Setting, revise }
 
-table Group | title: Str  | settings: [Setting; 3] {
+table Group | title: Str  | settings: List<Setting> {
   matching  | "Matching"  | [:axle, :bogie, :tram]
   tread     | "Tread"     | [:new_diameter, :scrap_diameter, :longest_flat]
   flange    | "Flange"    | [:thinnest_flange, :restored_flange, :flange_cost]
+  lathe     | "Lathe"     | [:lathe_tolerance, :least_cut]
   questions | "Questions" | [:gauge_error, :monthly_tread_wear, :monthly_flange_wear]
 }
 
@@ -15,6 +16,7 @@ table about(group: Group) -> Str {
   :matching  => "The most that any two wheels' diameters may differ."
   :tread     => "No wheel is cut below the scrap size. A longer flat is cut out completely."
   :flange    => "A thinner flange is restored by cutting the wheel smaller."
+  :lathe     => "How far either side of its target a cut wheel may finish, and the least diameter that a cut takes off."
   :questions => "A reading is questioned if it has changed by more than these explain."
 }
 

@@ -29,6 +29,21 @@ test "limits that don't fit together are refused whole" {
   expect (tab.value("On one axle"), tab.value("Scrap size")) == ("1.0", "580.0")
 }
 
+test "the tolerance is at most half the axle's limit, whichever of them is changed" {
+  tab = open_tab("/limits")
+  expect (tab.value("Lathe tolerance"), tab.value("Least cut")) == ("0.0", "0.0")
+  tab.type("Lathe tolerance", "0.5")
+  tab.click("Save the limits")
+
+  (box, text) = each(("Lathe tolerance", "0.6"), ("On one axle", "0.9"))
+  tab.type(box, text)
+  tab.click("Save the limits")
+  expect tab.has_text(role(:alert), "This can't be more than half the axle's limit.")
+  tab.click("Undo changes")
+  tab.reload()
+  expect (tab.value("Lathe tolerance"), tab.value("On one axle")) == ("0.5", "1.0")
+}
+
 test "damaged limits aren't swapped for the examples in silence" {
   tab = open_tab("/limits")
   tab.store(:unsent, "limits", `{"axle": 50}`)
@@ -76,6 +91,7 @@ test "each box of the form sets the limit that it names" {
     ("New diameter", "700"), ("Scrap size", "500"), ("Longest flat", "30"),
     ("Thinnest flange", "16"), ("Restored flange", "22"), ("Cut per mm of flange", "4.4"),
     ("Gauge error", "0.1"), ("Diameter lost in a month", "5.5"), ("Flange lost in a month", "0.6"),
+    ("Lathe tolerance", "0.3"), ("Least cut", "7.7"),
   ] {
     tab.type(label, text)
   }
@@ -94,6 +110,8 @@ test "each box of the form sets the limit that it names" {
     gauge_error: 0.1,
     monthly_tread_wear: 5.5,
     monthly_flange_wear: 0.6,
+    lathe_tolerance: 0.3,
+    least_cut: 7.7,
   }
 }
 
