@@ -70,7 +70,7 @@ test "any tram that can be loaded can be shown" (
   days: (time.Date, time.Date),
 ) {
   set_time_limit(300s)
-  survey = Survey { readings: readings.0, condemned, limits }
+  survey = Survey { readings: readings.0, condemned, limits, rules: :windows_and_ranges }
   first = Visit { day: days.0, fitter: "Ana", survey }
   second = Visit { ..first, day: days.1, survey: Survey { ..survey, readings: readings.1 } }
   saved = SavedTram { visits: [first, second], sheet: Sheet.from_visit(first) }

@@ -1,4 +1,4 @@
-// The rules that sheets have been signed under since January 2027.
+// The first rules that sheets were signed under, in January 2027.
 //
 // A signed sheet stores its readings and limits, and its plan is worked out again whenever it's
 // shown. So these rules are a record of what was ordered, and they repeat the planner's on purpose.
@@ -12,6 +12,8 @@ import ./visit { Visit, is_pass }
 
 // Only one plan can meet these claims, so they fix each job, each target and the verdict.
 pub proof fn a_signed_sheet_stands(visit: Visit) {
+  require visit.survey.rules == :exact_sizes
+
   spec survey = visit.survey
   spec plan = visit.plan()
 

@@ -5,6 +5,10 @@ import ./matching { fits_under, is_matched, largest_matched }
 import ./reading { Diameter, Mm, Reading }
 import ./wear { is_restored_at, restored_size }
 
+// Which rules a survey is planned by. The first had no windows, ranges or least cut. A sheet that
+// was saved without saying was signed under those.
+pub type Rules = exact_sizes | windows_and_ranges
+
 // A reading for every wheel, and the limits to judge them by. `condemned` has the axles that are
 // to be replaced whatever they measure. The fitter ticked all but those in `without_serial`, which
 // were ordered replaced before, and were given no serial number.
@@ -13,7 +17,10 @@ pub data Survey {
   condemned: List<Int> = [],
   without_serial: List<Int> = [],
   limits: Limits,
-} where is_whole_tram(readings.size)
+  rules: Rules = :exact_sizes,
+}
+  where is_whole_tram(readings.size)
+    and (rules != :exact_sizes or (limits.lathe_tolerance == 0 and limits.least_cut == 0))
 
 pub type Job = leave | cut | replace
 

@@ -214,9 +214,9 @@ pub spec fn is_copy_of(survey: Survey, sheet: Sheet) -> Bool {
 }
 
 // Whether it's a copy that condemns the axles that are ticked or lack a serial number, and no
-// others.
+// others. It goes by the present rules, even for a correction.
 pub spec fn is_survey_of(survey: Survey, sheet: Sheet, baseline: Baseline?) -> Bool {
-  is_copy_of(survey, sheet) and every axle: Int {
+  is_copy_of(survey, sheet) and survey.rules == :windows_and_ranges and every axle: Int {
     survey.condemned.has(axle) == (sheet.condemned.has(axle) or lacks_serial(sheet, axle, baseline))
   }
 }
@@ -230,7 +230,7 @@ pub fn Sheet.survey(self, baseline: Baseline?, limits: Limits) -> Survey? {
   var readings = List<Reading>()
   for row in @rows { readings.push(try row.reading()) }
   without_serial = @axles_without_serial(baseline).filter(axle => not @condemned.has(axle))
-  Survey { readings, condemned: @condemned + without_serial, without_serial, limits }
+  Survey { readings, condemned: @condemned + without_serial, without_serial, limits, rules: :windows_and_ranges }
 }
 
 // Whether the visit has the serial number that was written for each new axle, and no others.

@@ -4,11 +4,12 @@ import ./limits { Limits }
 import ./plan { Survey }
 import ./reading { Diameter, Reading }
 
-// A tram whose wheels have these diameters and no faults, under the default limits.
-pub fn sound_survey(diameters: [Diameter]) -> Survey {
+// A tram whose wheels have these diameters and no faults, under the present rules.
+pub fn sound_survey(diameters: [Diameter], limits: Limits = Limits {}) -> Survey {
   Survey {
     readings: diameters.map(diameter => Reading { diameter, flange: 20, flat: 0 }),
-    limits: Limits {},
+    limits,
+    rules: :windows_and_ranges,
   }
 }
 

@@ -104,6 +104,20 @@ test "a saved correction isn't loaded unless it has the day of the sheet that it
   expect json.try_decode<Tram>(saved.replace(`01-01","fitter":"Bo`, `06-09","fitter":"Bo`)) is none
 }
 
+test "a sheet that was saved without its rules has the first ones, and its correction the present" {
+  var tram = Tram("1", 1)
+  tram.sign_sheet(filled_sheet([620, 620, 620, 620]))
+  saved = json.encode(tram).replace(`,"rules":"windows_and_ranges"`, "")
+  tram = json.decode<Tram>(saved)
+  tram.reopen()
+  tram.sign("Bo", day("2027-01-02"), Limits {}, reason: "A slip")
+  expect tram.visits.map(visit => visit.survey.rules) == [:exact_sizes, :windows_and_ranges]
+
+  // The first rules had neither of the lathe's limits.
+  name = each("lathe_tolerance", "least_cut")
+  expect json.try_decode<Tram>(saved.replace("{name}\":0.0", "{name}\":0.2")) is none
+}
+
 // Every reading is vouched for, so no question stands in the way.
 fn vouched_sheet(survey: Survey) -> Sheet {
   var written = Sheet.from_visit(Visit { day: day("2027-01-01"), fitter: "", survey })
