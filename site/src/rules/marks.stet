@@ -5,7 +5,7 @@ import ./plan { Job, Plan }
 import ./questions { Baseline }
 import ./sheet { Sheet }
 import ./tram { Tram }
-import ./wear { restored_size, worst_fault }
+import ./wear { is_scrap, worst_fault }
 
 // They're in order of how much attention they need.
 pub table Mark | label: Str {
@@ -41,10 +41,10 @@ pub fn sheet_marks(sheet: Sheet, baseline: Baseline?, limits: Limits) -> List<Ma
 // What can be said of a wheel while others are unmeasured, and so before it can be matched.
 fn early_mark(sheet: Sheet, wheel: Int, baseline: Baseline?, limits: Limits) -> Mark {
   readings = [wheel, partner_of(wheel)].filter_map(end => sheet.rows[end].reading())
-  is_scrap = readings.any(end => restored_size(end, limits) < limits.scrap_diameter)
+  has_scrap_wheel = readings.any(end => is_scrap(end, limits))
 
   reading = sheet.rows[wheel].reading() else return :unmeasured
   condemned = sheet.condemned + sheet.axles_without_serial(baseline)
-  if is_scrap or condemned.has(axle_of(wheel)) { return :replace }
+  if has_scrap_wheel or condemned.has(axle_of(wheel)) { return :replace }
   if worst_fault(reading, limits) is none { :sound } else { :cut }
 }

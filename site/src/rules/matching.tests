@@ -1,11 +1,11 @@
 test "one small wheel pulls down its axle, its bogie and the rest of the tram" {
-  sizes = largest_matched([620, 620, 600, 620, 620, 611.5, 620, 620], Limits {})
+  sizes = largest_matched([620, 620, 600, 620, 620, 611.5, 620, 620], [0; 8], Limits {})
   expect sizes == [604, 604, 600, 601, 612, 611.5, 612, 612]
 }
 
 test "wheels that are right on every limit are left alone" {
   sizes: List<Diameter> = [600, 601, 603, 604, 612, 611, 608, 609]
-  expect largest_matched(sizes, Limits {}) == sizes
+  expect largest_matched(sizes, [0; 8], Limits {}) == sizes
 }
 
 // The way a fitter would do it: shave any wheel that's too large, until none is.
@@ -40,5 +40,5 @@ test "it agrees with shaving a tenth at a time" (wear: [u8; 12], axle: u8, bogie
   for tenths in wear { ceilings.push(Mm.units(6200 - Int(tenths))) }
 
   expected = shave_until_matched(ceilings.map(size => size.units), limits)
-  expect largest_matched(ceilings, limits).map(size => size.units) == expected
+  expect largest_matched(ceilings, [0; 12], limits).map(size => size.units) == expected
 }

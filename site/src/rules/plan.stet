@@ -1,9 +1,9 @@
 // Turns a whole tram's readings into a job for each wheel.
 import ./layout { axle_of, is_whole_tram, partner_of }
-import ./limits { Limits }
+import ./limits { Limits, Tolerance }
 import ./matching { fits_under, is_matched, largest_matched }
 import ./reading { Diameter, Mm, Reading }
-import ./wear { is_restored_at, restored_size }
+import ./wear { is_restored_at, is_scrap, restored_size, worst_fault }
 
 // Which rules a survey is planned by. The first had no windows, ranges or least cut. A sheet that
 // was saved without saying was signed under those.
@@ -24,8 +24,8 @@ pub data Survey {
 
 pub type Job = leave | cut | replace
 
-// Each wheel's job, and the diameter that stands in its place afterward. If the wheel is replaced,
-// that's the size of its replacement.
+// Each wheel's job, and its size afterward: the reading of one that's left, the target of one
+// that's cut, or the largest that would do for a replacement.
 pub type Plan {
   pub readonly survey: Survey,
   pub readonly jobs: List<Job>,
@@ -43,6 +43,13 @@ pub type Plan {
   claim every wheel, job in @jobs {
     job == :replace or is_restored_at(@sizes[wheel], @survey.readings[wheel], @survey.limits)
   }
+  // All of that holds across each window too, and each cut is deep enough.
+  claim is_answer(@sizes, @survey, @jobs)
+  claim every wheel, job in @jobs {
+    job != :cut
+      or @sizes[wheel].units - @survey.limits.lathe_tolerance.units
+        >= @survey.limits.scrap_diameter.units
+  }
   // Each job fits its size.
   claim every wheel, job in @jobs {
     match job {
@@ -58,9 +65,12 @@ pub type Plan {
       and (job != :replace or @sizes[wheel] == @sizes[left])
   }
 
-// Whether a wheel is too far gone: even a cut to the scrap size wouldn't restore it.
+// Whether a wheel is too far gone: it's below the scrap size, or it has a fault that even the
+// lowest window wouldn't cure.
 spec fn is_beyond_saving(wheel: Reading, limits: Limits) -> Bool {
-  not is_restored_at(limits.scrap_diameter, wheel, limits)
+  wheel.diameter < limits.scrap_diameter
+    or (not is_restored_at(wheel.diameter, wheel, limits)
+      and not is_restored_at(limits.scrap_diameter + limits.lathe_tolerance * 2, wheel, limits))
 }
 
 pub fn Plan.new(survey: Survey) -> Plan {
@@ -81,45 +91,88 @@ pub fn Plan.new(survey: Survey) -> Plan {
     if is_answer(rival, survey, result.jobs) { fits_under(rival, result.sizes) }
   }
 
-  sizes = largest_matched(survey.ceilings(), survey.limits)
-  jobs = List.filled_by(sizes.size, wheel => survey.job_for(wheel, sizes[wheel]))
-  Plan { survey, jobs, sizes }
+  // A wheel that has to be cut gets a window and at least the least cut, so it can end up lower
+  // than matching asked. That may force another cut, so it goes round until none is forced.
+  var jobs = List.filled_by(survey.readings.size, wheel => survey.own_job(wheel))
+  loop {
+    sizes = largest_matched(survey.ceilings(jobs), survey.margins(jobs), survey.limits)
+    needed = List.filled_by(sizes.size, wheel => survey.job_for(wheel, jobs[wheel], sizes[wheel]))
+    if needed == jobs { return Plan { survey, jobs, sizes } }
+    jobs = needed
+  }
 }
 
-// Whether these sizes match, restore each wheel that stays, and could be made from new wheels.
+// Whether these sizes stay matched across their windows, restore each wheel that stays, and could
+// be made by the lathe or from new wheels. A wheel is cut unless its size is its reading.
 spec fn is_answer(sizes: [Diameter], survey: Survey, jobs: [Job]) -> Bool {
+  limits = survey.limits
   sizes.size == jobs.size == survey.readings.size
-    and is_matched(sizes, survey.limits)
     and every wheel, size in sizes {
+      reading = survey.readings[wheel]
       if jobs[wheel] == :replace {
-        size <= survey.limits.new_diameter
+        size <= limits.new_diameter
+      } else if size == reading.diameter {
+        is_restored_at(size, reading, limits)
       } else {
-        is_restored_at(size, survey.readings[wheel], survey.limits)
+        is_restored_at(size + limits.lathe_tolerance, reading, limits)
+          and (reading.diameter - size >= limits.least_cut
+            or size - limits.lathe_tolerance <= limits.scrap_diameter)
+      }
+    }
+    and every a in 0..sizes.size {
+      every b in 0..sizes.size {
+        top = sizes[a].units + tenths_of_play(a, sizes, survey, jobs)
+        gap = top - (sizes[b].units - tenths_of_play(b, sizes, survey, jobs))
+        (a / 2 != b / 2 or gap <= limits.axle.units)
+          and (a / 4 != b / 4 or gap <= limits.bogie.units)
+          and gap <= limits.tram.units
       }
     }
 }
 
-// The largest that each wheel could be, if it didn't have to match the others. None is below the
-// scrap size, and matching never goes below the smallest of them, so it can't scrap another axle.
-pub fn Survey.ceilings(self) -> List<Diameter> {
-  List.filled_by(@readings.size, wheel => @ceiling(wheel))
+spec fn tenths_of_play(wheel: Int, sizes: [Diameter], survey: Survey, jobs: [Job]) -> Int {
+  is_cut = jobs[wheel] != :replace and sizes[wheel] != survey.readings[wheel].diameter
+  if is_cut { survey.limits.lathe_tolerance.units } else { 0 }
 }
 
-fn Survey.ceiling(self, wheel: Int) -> Diameter {
-  if @is_replaced(wheel) { @limits.new_diameter } else { restored_size(@readings[wheel], @limits) }
+// The largest that each wheel could be after its job, if it didn't have to match the others. No
+// window is below the scrap size, and matching never goes below the lowest of them, so it can't
+// scrap another axle.
+pub fn Survey.ceilings(self, jobs: [Job]) -> List<Diameter> {
+  List.filled_by(@readings.size, wheel => @ceiling(wheel, jobs[wheel]))
 }
 
-pub fn Survey.is_scrap(self, wheel: Int) -> Bool {
-  restored_size(@readings[wheel], @limits) < @limits.scrap_diameter
+fn Survey.ceiling(self, wheel: Int, job: Job) -> Diameter {
+  (reading, tolerance) = (@readings[wheel], @limits.lathe_tolerance)
+  match job {
+    :leave => reading.diameter
+    :cut => {
+      after_least_cut =
+        max(reading.diameter - @limits.least_cut, @limits.scrap_diameter + tolerance)
+      min(restored_size(reading, @limits) - tolerance, after_least_cut)
+    }
+    :replace => @limits.new_diameter
+  }
 }
 
-fn Survey.is_replaced(self, wheel: Int) -> Bool {
-  @condemned.has(axle_of(wheel)) or @is_scrap(wheel) or @is_scrap(partner_of(wheel))
+// How far either side of its size each wheel may finish.
+pub fn Survey.margins(self, jobs: [Job]) -> List<Tolerance> {
+  jobs.map(job => if job == :cut { @limits.lathe_tolerance } else { 0 })
 }
 
-fn Survey.job_for(self, wheel: Int, size: Diameter) -> Job {
-  if @is_replaced(wheel) { return :replace }
-  if size < @readings[wheel].diameter { :cut } else { :leave }
+pub fn Survey.is_scrap(self, wheel: Int) -> Bool { is_scrap(@readings[wheel], @limits) }
+
+// What a wheel needs before it's matched to any other.
+fn Survey.own_job(self, wheel: Int) -> Job {
+  if @condemned.has(axle_of(wheel)) or @is_scrap(wheel) or @is_scrap(partner_of(wheel)) {
+    return :replace
+  }
+
+  if worst_fault(@readings[wheel], @limits) is none { :leave } else { :cut }
+}
+
+fn Survey.job_for(self, wheel: Int, job: Job, size: Diameter) -> Job {
+  if job == :leave and size < @readings[wheel].diameter { :cut } else { job }
 }
 
 // The tenths between a wheel's diameter and its target. A wheel that's replaced has no target.

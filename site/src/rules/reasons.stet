@@ -26,7 +26,8 @@ pub fn reason_for(plan: Plan, wheel: Int) -> Reason {
     return if survey.without_serial.has(axle_of(wheel)) { :no_serial } else { :condemned }
   }
 
-  other = tightest_neighbor(wheel, survey.ceilings(), survey.limits)
+  other =
+    tightest_neighbor(wheel, survey.ceilings(plan.jobs), survey.margins(plan.jobs), survey.limits)
   if other != wheel { return :matching(other) }
   if fault is some(cause) { :restoring(cause) } else { :sound }
 }

@@ -33,6 +33,17 @@ pub fn restored_size(wheel: Reading, limits: Limits) -> Mm {
   min(size_without_flat(wheel, limits), size_with_flange(wheel, limits))
 }
 
+// Whether a wheel is below the scrap size, or has a fault that no window at or above it would cure.
+pub fn is_scrap(wheel: Reading, limits: Limits) -> Bool {
+  lowest_finish(wheel, limits) < limits.scrap_diameter
+}
+
+// The smallest that a wheel may finish, if it's only cut for its faults and as little as can be.
+pub fn lowest_finish(wheel: Reading, limits: Limits) -> Mm {
+  size = restored_size(wheel, limits)
+  if size == wheel.diameter { size } else { size - limits.lathe_tolerance * 2 }
+}
+
 // The fault that needs the deeper cut, if the wheel has any.
 pub fn worst_fault(wheel: Reading, limits: Limits) -> Fault? {
   size = restored_size(wheel, limits)
