@@ -93,10 +93,10 @@ pub fn Plan.new(survey: Survey) -> Plan {
 
   // A wheel that has to be cut gets a window and at least the least cut, so it can end up lower
   // than matching asked. That may force another cut, so it goes round until none is forced.
-  var jobs = List.filled_by(survey.readings.size, wheel => survey.own_job(wheel))
+  var jobs = survey.own_jobs()
   loop {
-    sizes = largest_matched(survey.ceilings(jobs), survey.margins(jobs), survey.limits)
-    needed = List.filled_by(sizes.size, wheel => survey.job_for(wheel, jobs[wheel], sizes[wheel]))
+    sizes = survey.largest_sizes(jobs)
+    needed = survey.jobs_for(jobs, sizes)
     if needed == jobs { return Plan { survey, jobs, sizes } }
     jobs = needed
   }
@@ -135,6 +135,10 @@ spec fn tenths_of_play(wheel: Int, sizes: [Diameter], survey: Survey, jobs: [Job
   if is_cut { survey.limits.lathe_tolerance.units } else { 0 }
 }
 
+pub fn Survey.largest_sizes(self, jobs: [Job]) -> List<Diameter> {
+  largest_matched(@ceilings(jobs), @margins(jobs), @limits)
+}
+
 // The largest that each wheel could be after its job, if it didn't have to match the others. No
 // window is below the scrap size, and matching never goes below the lowest of them, so it can't
 // scrap another axle.
@@ -162,7 +166,11 @@ pub fn Survey.margins(self, jobs: [Job]) -> List<Tolerance> {
 
 pub fn Survey.is_scrap(self, wheel: Int) -> Bool { is_scrap(@readings[wheel], @limits) }
 
-// What a wheel needs before it's matched to any other.
+// What each wheel needs before it's matched to any other.
+pub fn Survey.own_jobs(self) -> List<Job> {
+  List.filled_by(@readings.size, wheel => @own_job(wheel))
+}
+
 fn Survey.own_job(self, wheel: Int) -> Job {
   if @condemned.has(axle_of(wheel)) or @is_scrap(wheel) or @is_scrap(partner_of(wheel)) {
     return :replace
@@ -171,8 +179,15 @@ fn Survey.own_job(self, wheel: Int) -> Job {
   if worst_fault(@readings[wheel], @limits) is none { :leave } else { :cut }
 }
 
-fn Survey.job_for(self, wheel: Int, job: Job, size: Diameter) -> Job {
-  if job == :leave and size < @readings[wheel].diameter { :cut } else { job }
+// The same jobs, but with a cut for each wheel that was to be left and is larger than its size.
+pub fn Survey.jobs_for(self, jobs: [Job], sizes: [Diameter]) -> List<Job> {
+  List.filled_by(@readings.size, wheel => {
+    if jobs[wheel] == :leave and sizes[wheel] < @readings[wheel].diameter {
+      :cut
+    } else {
+      jobs[wheel]
+    }
+  })
 }
 
 // The tenths between a wheel's diameter and its target. A wheel that's replaced has no target.

@@ -1,4 +1,5 @@
-import ./surveys { sound_survey }
+import ./wear { restored_size }
+import ./surveys { Sketch, sound_survey }
 
 test "each wheel is given the reason that decides its size" {
   var survey = sound_survey([600, 600, 600, 594, 579, 590, 582, 590, 600, 600, 600, 600])
@@ -45,6 +46,34 @@ test "a reason never contradicts the job or the target beside it" (
       :no_room_for(_) | :with_partner => job == :replace
       :no_serial => job == :replace and survey.without_serial.has(wheel / 2)
       :condemned => job == :replace and survey.condemned.has(wheel / 2)
+    }
+  }
+}
+
+test "with the lathe's limits, a reason is true and accounts for the whole cut" (sketch: Sketch) {
+  plan = Plan(sketch.survey())
+  limits = plan.survey.limits
+  for wheel, job in plan.jobs {
+    (reading, size) = (plan.survey.readings[wheel], plan.sizes[wheel])
+    (reason, effect) = (reason_for(plan, wheel), least_cut_effect(plan, wheel))
+    expect (job == :leave) == (reason == :sound)
+    expect (job == :cut) == (reason is :restoring(_) | :matching(_))
+    expect match effect {
+      none => job != :cut or reading.diameter - size > limits.least_cut
+      some(:set_target) => job == :cut and reading.diameter - size == limits.least_cut
+      some(:gave_way) => job == :cut and size - limits.lathe_tolerance == 580
+    }
+
+    var largest_top = restored_size(reading, limits)
+    if reason is :matching(other) {
+      gap: Mm = if wheel / 2 == other / 2 { 1 } else if wheel / 4 == other / 4 { 4 } else { 12 }
+      largest_top = plan.sizes[other] + gap
+      if plan.jobs[other] == :cut { largest_top -= limits.lathe_tolerance }
+    }
+
+    if job == :cut {
+      expect largest_top < reading.diameter
+      expect effect is not none or size + limits.lathe_tolerance == largest_top
     }
   }
 }

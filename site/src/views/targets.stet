@@ -6,8 +6,8 @@ import ../rules/marks { job_mark }
 import ../rules/matching { scope_of }
 import ../rules/plan { Job, Plan }
 import ../rules/reading { Mm }
-import ../rules/reasons { reason_for }
-import ../rules/wear { Fault, restored_size }
+import ../rules/reasons { least_cut_effect, reason_for }
+import ../rules/wear { Fault, lowest_finish }
 
 // A wheel that's replaced has no target. Its replacement's size is listed with the axle.
 data TargetRow {
@@ -72,6 +72,16 @@ fn target_rows(plan: Plan) -> List<TargetRow> {
 
 pub fn explanation(plan: Plan, wheel: Int) -> Text {
   limits = plan.survey.limits
+  cause = cause_of_job(plan, wheel)
+  match least_cut_effect(plan, wheel) {
+    none => cause
+    some(:set_target) => "{cause}. The least cut of {limits.least_cut} mm sets its target"
+    some(:gave_way) => "{cause}. The least cut gave way to the scrap size of {limits.scrap_diameter}"
+  }
+}
+
+fn cause_of_job(plan: Plan, wheel: Int) -> Text {
+  limits = plan.survey.limits
   match reason_for(plan, wheel) {
     :sound => "Sound and matched, so leave it"
     :restoring(fault) => "To {remedy(fault)}"
@@ -81,8 +91,9 @@ pub fn explanation(plan: Plan, wheel: Int) -> Text {
     }
     :worn_out => "Worn below the scrap size of {limits.scrap_diameter}"
     :no_room_for(fault) => {
-      size = restored_size(plan.survey.readings[wheel], limits)
-      "To {remedy(fault)} would leave {size}, and scrap is {limits.scrap_diameter}"
+      size = lowest_finish(plan.survey.readings[wheel], limits)
+      outcome = if limits.lathe_tolerance == 0 { "would leave {size}" } else { "could leave {size} with the lathe's tolerance" }
+      "To {remedy(fault)} {outcome}, and scrap is {limits.scrap_diameter}"
     }
     :with_partner => "On the same axle as {wheel_name(partner_of(wheel))}"
     :no_serial => "Ordered replaced before, and no serial number is given"
