@@ -82,6 +82,23 @@ test "an old work order has the targets that were signed" {
   expect tab.texts(css(".certificate p")) == ["Signed by Ana on Mar 1, 2027.", "Axle 6 is cracked"]
 }
 
+test "an old order keeps its targets and its one size, whatever the lathe's limits become" {
+  tab = open_old_depot(each(:storage, :backup))
+  tab.click("Tram 12")
+  signed = tab.screen()
+  expect not signed.contains("Lathe tolerance") and not tab.is_visible("Window")
+
+  tab.click("Depot limits")
+  for (box, text) in [("On one axle", "1"), ("Lathe tolerance", "0.2"), ("Least cut", "1")] {
+    tab.type(box, text)
+  }
+
+  tab.click("Save the limits")
+  expect tab.is_visible("The new limits apply.")
+  tab.visit("/trams/12?show=plan")
+  expect tab.screen() == signed
+}
+
 test "an old open sheet keeps its boxes, and saving it again doesn't alter the history" {
   tab = open_old_depot(each(:storage, :backup))
   tab.click("Tram 13")
@@ -116,8 +133,10 @@ test "an old order that was reopened is kept when it's corrected, by the present
   fitter.enter(tab, "2R diameter", "610.5")
   correct(tab, "Order the work")
   expect targets(tab) == "Replace Replace 610.0 610.2"
+  expect tab.has_text(css(".replacement"), "both wheels from 607.2 to 613.0 mm")
   tab.visit("/trams/14/visits/1")
   expect targets(tab) == "Replace Replace 610.0 610.0"
+  expect tab.has_text(css(".replacement"), "both wheels at 613.0 mm")
   expect tab.has_text(css(".limits"), "scrap size 600.0")
 }
 

@@ -40,7 +40,7 @@ test "a correction leaves the first sheet in the history, and doesn't redate its
     "Sheet 1 of 2. It was corrected, and a later one has taken its place.",
     "Work order",
     "Signed by Ana on Mar 1, 2027.",
-    "Replace axle 1, on bogie 1. Fit one with both wheels at 624.0 mm.",
+    "Replace axle 1, on bogie 1. Fit one with both wheels from 616.0 to 624.0 mm, and within 1.0 mm of each other.",
   ]
 
   // The order that was corrected isn't what the next correction follows.

@@ -38,6 +38,7 @@ pub view DraftPlan(tram: Tram, sheet: Sheet, on.back) {
         <NoSerial axle={axle} on.back={on.back()}/>
       }
       <Choices number={tram.number} plan={plan}/>
+      if plan.survey.limits.lathe_tolerance == 0 and plan.wheels_cut() > 0 { <NoTolerance/> }
     </Report>
     <SignOff tram={tram} plan={plan} remarks={sheet.remarks}/>
   } else {
@@ -58,6 +59,17 @@ view NoSerial(axle: Int, on.back) {
     </p>
     <button on.click={go_back()}>"Enter axle {axle + 1}'s number"</button>
   </div>
+}
+
+view NoTolerance() {
+  <p class="notice no-tolerance" data-mark="cut">
+    <Icon name={icons.triangle_alert}/>
+    <span>
+      "This plan allows nothing for the lathe, so a wheel that misses its target may need another cut. "
+      <a href="/limits">"Set a lathe tolerance"</a>
+      "."
+    </span>
+  </p>
 }
 
 // The replacements that are up to the fitter.

@@ -1,6 +1,6 @@
 // Work that a lathe can carry out: windows, the least cut, and ranges for replacements.
 import test_tabs { BrowserTab, css }
-import ./fitter { enter, measure, open_new_tram }
+import ./fitter { enter, measure, open_new_tram, sign }
 
 with test_tabs
 
@@ -22,6 +22,14 @@ fn open_measured(diameters: [Text], least_cut: Str = "1") -> BrowserTab {
 }
 
 fn targets(tab: BrowserTab) -> Text { tab.texts(css(".target")).join(" ") }
+
+fn windows(tab: BrowserTab) -> List<Text> { tab.texts(css(".window")) }
+
+// Just the sizes from each axle's notice.
+fn ranges(tab: BrowserTab) -> List<Text> {
+  tab.texts(css(".replacement"))
+    .map(notice => (notice.cut_text("wheels ").1 else "").cut_text(" mm").0)
+}
 
 test "a reason says when the least cut set the target" {
   tab = open_measured(["621.1", "620", "624", "624"])
@@ -46,7 +54,7 @@ test "a reason says when the least cut set the target" {
 test "a reason says when the least cut gave way" {
   tab = open_measured(["581.1", "580", "580", "580"], least_cut: "2")
   tab.click("Plan")
-  expect targets(tab) == "580.2 580.0 580.0 580.0"
+  expect targets(tab) == "580.2 580.0 580.0 580.0" and windows(tab) == ["580.0 to 580.4"]
   expect tab.texts(css(".why"))[0]
     == "To match 1R, within the axle's 1.0 mm. The least cut gave way to the scrap size of 580.0"
 }
@@ -57,7 +65,50 @@ test "an axle that's lost to the tolerance is marked at once, and the plan says 
   expect tab.texts(css(".outcome")) == ["Replace axle", "Replace axle", "Sound", "Not measured"]
   enter(tab, "2R diameter", "584")
   tab.click("Plan")
-  expect targets(tab) == "Replace Replace 584.0 584.0"
+  expect targets(tab) == "Replace Replace 584.0 584.0" and ranges(tab) == ["from 580.0 to 588.0"]
   expect tab.texts(css(".why"))[0]
     == "To restore its flange could leave 579.9 with the lathe's tolerance, and scrap is 580.0"
+}
+
+test "each replacement has its own range" {
+  tab = open_measured(["630", "630", "630", "630", "630", "630", "622", "622"])
+  for target in ["Condemn axle 1", "Condemn axle 3", "Plan"] { tab.click(target) }
+  expect tab.texts(css(".verdict")) == ["Replace axles 1 and 3"]
+  expect ranges(tab) == ["from 626.0 to 634.0", "from 622.0 to 626.0"]
+  expect not tab.is_visible("Window")
+}
+
+test "a range allows for the windows beside it, and the mismatches go by its top" {
+  tab = open_measured(["630", "630", "620", "620"])
+  enter(tab, "2L flat", "40")
+  for target in ["Condemn axle 1", "Plan"] { tab.click(target) }
+  expect targets(tab) == "Replace Replace 618.5 619.0" and ranges(tab) == ["from 615.2 to 622.3"]
+  expect tab.is_visible("Window") and windows(tab) == ["618.3 to 618.7", "618.8 to 619.2"]
+  expect tab.texts(css(".figure")) == ["2.5 mm", "0.0 → 0.5 mm", "10.0 → 3.8 mm", "10.0 → 3.8 mm"]
+}
+
+test "while there's no tolerance, only an unsigned plan with cuts says so, and no window is shown" {
+  tab = open_new_tram()
+  measure(tab, ["620", "620", "620", "620"])
+  for target in ["Condemn axle 1", "Plan"] { tab.click(target) }
+  expect tab.count(css(".no-tolerance")) == 0
+
+  tab.click("Readings")
+  enter(tab, "2L flange", "17")
+  tab.click("Plan")
+  expect tab.has_text(css(".no-tolerance"), "This plan allows nothing for the lathe")
+  expect windows(tab).is_empty() and not tab.is_visible("Window")
+
+  // Another tab sets a tolerance, and takes it back.
+  tab.store(:unsent, "limits", `{"lathe_tolerance":0.1}`)
+  expect tab.count(css(".no-tolerance")) == 0
+    and windows(tab) == ["609.8 to 610.0", "610.6 to 610.8"]
+  tab.store(:unsent, "limits", `{"least_cut":1}`)
+  expect windows(tab).is_empty()
+
+  tab.click("Set a lathe tolerance")
+  expect tab.value("Lathe tolerance") == "0.0"
+  tab.back()
+  sign(tab, "Order the work")
+  expect tab.count(css(".no-tolerance")) == 0
 }

@@ -3,9 +3,11 @@ import icons { Icon }
 import ../rules/matching { Scope }
 import ../rules/plan { Plan }
 import ../rules/reasons { widest_gap }
+import ../rules/span { span_of }
 import ./cautions { CautionMarks, Cautions }
 import ./cut_chart { CutChart }
 import ./targets { Targets }
+import ./wording { span_text }
 
 // The children go after the axles to replace.
 pub view Report(number: Str, plan: Plan, cautions: Cautions, children: view()) {
@@ -22,7 +24,7 @@ pub view Report(number: Str, plan: Plan, cautions: Cautions, children: view()) {
       <Icon name={icons.wrench}/>
       <span>
         <b>"Replace axle {axle + 1}, on bogie {axle / 2 + 1}. "</b>
-        "Fit one with both wheels at {plan.sizes[axle * 2]} mm."
+        {what_to_fit(plan, axle)}
       </span>
     </p>
   }
@@ -36,8 +38,20 @@ pub view Report(number: Str, plan: Plan, cautions: Cautions, children: view()) {
     <h2>"Target diameters for tram {number}, in mm"</h2>
     <CautionMarks cautions={cautions}/>
     if cautions.standing is some(standing) { <p class="danger"><b>{standing}</b></p> }
+    if plan.survey.rules != :exact_sizes {
+      limits = plan.survey.limits
+      <p class="muted lathe">
+        "Lathe tolerance {limits.lathe_tolerance} mm. Least cut {limits.least_cut} mm."
+      </p>
+    }
     <Targets plan={plan}/>
   </section>
+}
+
+fn what_to_fit(plan: Plan, axle: Int) -> Text {
+  range = span_of(plan, axle * 2)
+  if not range.has_width() { return "Fit one with both wheels at {range.top} mm." }
+  "Fit one with both wheels from {span_text(range)} mm, and within {plan.survey.limits.axle} mm of each other."
 }
 
 view Gap(plan: Plan, scope: Scope) {

@@ -32,8 +32,9 @@ test "the plan adds up its cuts, and sizes the replacement to match" {
   expect tab.texts(css(".figure")) == ["33.9 mm", "0.6 → 1.0 mm", "1.8 → 4.0 mm", "11.3 → 12.0 mm"]
   expect tab.texts(css(".figures .muted"))
     == ["from 8 of 12 wheels", "limit 1.0", "limit 4.0", "limit 12.0"]
-  expect tab.texts(css(".replacement"))
-    == ["Replace axle 6, on bogie 3. Fit one with both wheels at 593.7 mm."]
+  expect tab.texts(css(".replacement")) == [
+    "Replace axle 6, on bogie 3. Fit one with both wheels from 586.2 to 593.7 mm, and within 1.0 mm of each other.",
+  ]
 }
 
 test "there's no plan until every wheel is measured and every question answered" {

@@ -25,8 +25,9 @@ test "measuring a condemned axle again doesn't pass it" {
   if each(true, false) { tab.type(serial_box, "   ") }
   tab.click("Plan")
   expect tab.texts(css(".why"))[..2] == [no_serial, no_serial]
-  expect tab.texts(css(".replacement"))
-    == ["Replace axle 1, on bogie 1. Fit one with both wheels at 624.0 mm."]
+  expect tab.texts(css(".replacement")) == [
+    "Replace axle 1, on bogie 1. Fit one with both wheels from 616.0 to 624.0 mm, and within 1.0 mm of each other.",
+  ]
   expect tab.is_visible("Order the work") and not tab.is_visible("Pass this tram")
   expect tab.has_text(css(".choice"), "Axle 1 counts as condemned")
     and not tab.is_visible("Keep axle 1")

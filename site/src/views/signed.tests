@@ -38,7 +38,7 @@ test "a printed work order has the tram, the signature, each target and the axle
     "Cut 8 wheels and replace axle 6",
     "Signed by Ana on Mar 1, 2027.",
     "Bogie 2 first",
-    "Replace axle 6, on bogie 3. Fit one with both wheels at 593.7 mm.",
+    "Replace axle 6, on bogie 3. Fit one with both wheels from 586.2 to 593.7 mm, and within 1.0 mm of each other.",
   ]
   expect tab.is_visible("Target diameters for tram 2041, in mm")
   expect tab.texts(css(".targets th")).join(" ") == "Wheel Flange Flat Diameter Cut Target Why"
@@ -69,6 +69,33 @@ test "the longest tram's order is printed whole" {
   print(tab)
   expect tab.texts(css(".target")).join(" ") == "612.0 ".repeat(20) + "604.0 604.0 601.0 600.0"
   expect fits_on_paper(tab)
+}
+
+test "a printed order has each window and range, and the lathe's limits" {
+  set_time_limit(120s)
+  tab = open_new_tram()
+  tab.store(:unsent, "limits", `{"lathe_tolerance":0.2,"least_cut":1}`)
+  measure(tab, ["620", "620", "620", "620"])
+  enter(tab, "1L flange", "17")
+  sign(tab, "Order the work")
+  print(tab)
+  expect tab.texts(css(".targets th")).join(" ")
+    == "Wheel Flange Flat Diameter Cut Target Window Why"
+  expect tab.texts(css(".targets td")).chunks(8).map(row => row[5..7].join(": ")) == [
+    "609.8: 609.6 to 610.0",
+    "610.4: 610.2 to 610.6",
+    "613.4: 613.2 to 613.6",
+    "613.4: 613.2 to 613.6",
+  ]
+  expect tab.texts(css(".figure")) == ["33.0 mm", "0.0 → 0.6 mm", "0.0 → 3.6 mm", "0.0 → 3.6 mm"]
+  expect table_page(tab).contains("Lathe tolerance 0.2 mm. Least cut 1.0 mm.")
+  expect fits_on_paper(tab)
+
+  tab.set_printing(false)
+  tab.visit("/trams/2041")
+  sign(tab, "Order the work")
+  print(tab)
+  expect tab.has_text(css(".replacement"), "from 586.2 to 593.7 mm") and fits_on_paper(tab)
 }
 
 test "a plan that's unsigned, or has been superseded, says so on paper" {

@@ -3,3 +3,4 @@
 .target[data-mark="sound"] { color: var(--muted-foreground); font-weight: 400 }
 .target[data-mark="replace"] { color: var(--destructive) }
 .why { white-space: normal }
+.window { white-space: nowrap }

@@ -7,15 +7,18 @@ import ../rules/matching { scope_of }
 import ../rules/plan { Job, Plan }
 import ../rules/reading { Mm }
 import ../rules/reasons { least_cut_effect, reason_for }
+import ../rules/span { span_of }
 import ../rules/wear { Fault, lowest_finish }
+import ./wording { span_text }
 
-// A wheel that's replaced has no target. Its replacement's size is listed with the axle.
+// A wheel that's replaced has no target or window. Its replacement's range is listed with the axle.
 data TargetRow {
   wheel: Text,
   flange: Mm,
   flat: Mm,
   diameter: Mm,
   target: Mm?,
+  window: Text?,
   cut: Mm,
   job: Job,
   why: Text,
@@ -24,6 +27,7 @@ data TargetRow {
 TargetRow is fields.Fields
 
 pub view Targets(plan: Plan) {
+  live rows = target_rows(plan)
   live columns = [
     column("wheel", "Wheel", sortable: false),
     column("flange", "Flange", numeric: true),
@@ -31,9 +35,10 @@ pub view Targets(plan: Plan) {
     column("diameter", "Diameter", numeric: true),
     column("cut", "Cut", numeric: true),
     column("target", "Target", numeric: true),
+    column("window", "Window", sortable: false, hidden: @rows.all(row => row.window is none)),
     column("why", "Why", sortable: false),
   ]
-  live table = data_table.table(target_rows(plan), row => row.wheel, @columns)
+  live table = data_table.table(@rows, row => row.wheel, @columns)
 
   <data_table.Table table={@table} label="Targets" class="targets">
     view cell(row, field) {
@@ -48,6 +53,7 @@ pub view Targets(plan: Plan) {
         "target" => <b class="target" data-mark={job_mark(row.job)}>
           if row.target is some(size) { "{size}" } else { "Replace" }
         </b>
+        "window" => if row.window is some(sizes) { <span class="window">{sizes}</span> } else { "–" }
         else => <span class="why">{row.why}</span>
       }
     }
@@ -57,12 +63,14 @@ pub view Targets(plan: Plan) {
 fn target_rows(plan: Plan) -> List<TargetRow> {
   List.filled_by(plan.jobs.size, wheel => {
     (reading, job) = (plan.survey.readings[wheel], plan.jobs[wheel])
+    span = span_of(plan, wheel)
     TargetRow {
       wheel: wheel_name(wheel),
       flange: reading.flange,
       flat: reading.flat,
       diameter: reading.diameter,
       target: if job == :replace { none } else { plan.sizes[wheel] },
+      window: if job == :cut and span.has_width() { span_text(span) } else { none },
       cut: plan.cut(wheel),
       job,
       why: explanation(plan, wheel),

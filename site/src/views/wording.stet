@@ -1,5 +1,6 @@
 // Phrases that several screens share.
 import ../rules/plan { Plan }
+import ../rules/span { Span }
 
 // As in "Cut 3 wheels and replace axles 2 and 5".
 pub fn work_summary(plan: Plan) -> Text {
@@ -14,6 +15,11 @@ pub fn work_summary(plan: Plan) -> Text {
 
 fn axle_list(axles: [Int]) -> Text {
   "{if axles.size == 1 { "axle" } else { "axles" }} {listed(axles.map(axle => "{axle + 1}"))}"
+}
+
+// As in "609.6 to 610.0", or just the one size if it has no width.
+pub fn span_text(span: Span) -> Text {
+  if span.has_width() { "{span.bottom} to {span.top}" } else { "{span.top}" }
 }
 
 pub fn listed(items: [Text]) -> Text {
