@@ -4,6 +4,7 @@ import ./limits { Limits }
 import ./measure { Field }
 import ./plan { Plan }
 import ./reading { Mm }
+import ./span { Span, span_of }
 import ./visit { Visit }
 
 const days_in_month = 30
@@ -46,25 +47,27 @@ pub spec fn was_ordered_replaced(axle: Int, baseline: Baseline?) -> Bool {
 
 // What a field should have read once the last visit's work was done. A replacement's flange isn't
 // known.
-pub fn Baseline.expected(self, field: Field) -> Mm? {
+pub fn Baseline.expected(self, field: Field) -> Span? {
   // A flat is only expected to go if it was over the limit, or its axle was to be replaced.
   claim if field.measure == :flat {
     was = @plan.survey.readings[field.wheel].flat
     result
       == if was > @plan.survey.limits.longest_flat or @plan.jobs[field.wheel] == :replace {
-        Mm(0)
+        Span.at(0)
       } else {
-        was
+        Span.at(was)
       }
   }
 
+  claim if field.measure == :diameter { result == span_of(@plan, field.wheel) }
+
   (before, limits) = (@plan.survey.readings[field.wheel], @plan.survey.limits)
   match (field.measure, @plan.jobs[field.wheel]) {
-    (:diameter, _) => @plan.sizes[field.wheel]
+    (:diameter, _) => span_of(@plan, field.wheel)
     (:flange, :replace) => none
-    (:flange, _) if before.flange < limits.thinnest_flange => limits.restored_flange
-    (:flange, _) => before.flange
-    (:flat, _) => if @is_set_by_work(field) { 0 } else { before.flat }
+    (:flange, _) if before.flange < limits.thinnest_flange => Span.at(limits.restored_flange)
+    (:flange, _) => Span.at(before.flange)
+    (:flat, _) => Span.at(if @is_set_by_work(field) { 0 } else { before.flat })
   }
 }
 
@@ -79,29 +82,31 @@ pub fn Baseline.is_set_by_work(self, field: Field) -> Bool {
   }
 }
 
-// Whether a reading can go unquestioned. It uses none of the code's helpers, so it checks them too.
-// `limits` are the depot's present ones. The last visit's own only say what its work should do.
+// Whether a reading can go unquestioned. It uses none of this file's helpers, so it checks them
+// too. `limits` are the depot's present ones. The last visit's own only say what its work should
+// do.
 pub spec fn is_believable(field: Field, value: Mm, baseline: Baseline?, limits: Limits) -> Bool {
   error = limits.gauge_error.units
   if field.measure == :diameter and value.units > limits.new_diameter.units + error { return false }
 
   last = baseline else return true
   (was, job) = (last.plan.survey.readings[field.wheel], last.plan.jobs[field.wheel])
-  (left_at, then) = (last.plan.sizes[field.wheel].units, last.plan.survey.limits)
+  (span, then) = (span_of(last.plan, field.wheel), last.plan.survey.limits)
   match field.measure {
     :diameter => {
       wear = limits.monthly_tread_wear.units * last.months
       could_be_old = was.diameter.units - wear - error <= value.units <= was.diameter.units + error
-      left_at - wear - error <= value.units <= left_at + error
+      span.bottom.units - wear - error <= value.units <= span.top.units + error
         and not (job == :replace and could_be_old)
     }
     :flange => {
       wear = limits.monthly_flange_wear.units * last.months
       expected = if was.flange < then.thinnest_flange { then.restored_flange } else { was.flange }
 
-      // A cut may add a tenth for each tenth that it paid for, even in part.
+      // The window's deepest cut may add a tenth for each tenth that it paid for, even in part.
       gain = value.units - error - was.flange.units
-      is_from_cut = (gain - 1) * then.flange_cost.units < (was.diameter.units - left_at) * 10
+      is_from_cut =
+        (gain - 1) * then.flange_cost.units < (was.diameter.units - span.bottom.units) * 10
       job == :replace
         or (value.units >= expected.units - wear - error
           and (value.units <= expected.units + error or is_from_cut))
@@ -113,12 +118,13 @@ pub spec fn is_believable(field: Field, value: Mm, baseline: Baseline?, limits: 
 pub fn question_for(field: Field, value: Mm, baseline: Baseline?, limits: Limits) -> Question? {
   claim (result is none) == is_believable(field, value, baseline, limits)
 
-  // A question is true to the reading. It quotes the number under its box, or the old wheel's.
+  // A question is true to the reading. It quotes the nearer end of what's under its box, or the old
+  // wheel's number.
   claim match result {
     some(:larger_than_new) => field.measure == :diameter and value > limits.new_diameter
-    some(:grew(from)) => baseline?.expected(field) == from and value > from
-    some(:shrank(from)) => baseline?.expected(field) == from and value < from
-    some(:flat_gone(from)) => baseline?.expected(field) == from and value == 0 < from
+    some(:grew(from)) => baseline?.expected(field)?.top == from and value > from
+    some(:shrank(from)) => baseline?.expected(field)?.bottom == from and value < from
+    some(:flat_gone(from)) => baseline?.expected(field) == Span.at(from) and value == 0 < from
     some(:not_replaced(old_diameter)) => baseline is some(last)
       and last.plan.jobs[field.wheel] == :replace
       and last.plan.survey.readings[field.wheel].diameter == old_diameter
@@ -148,26 +154,34 @@ pub fn question_for(field: Field, value: Mm, baseline: Baseline?, limits: Limits
     result is none or result == :larger_than_new
   }
 
+  // Nor is a wheel that was cut as ordered, wherever in its window it finished.
+  claim if baseline is some(last)
+      and field.measure == :diameter
+      and last.plan.jobs[field.wheel] == :cut
+      and (value - last.plan.sizes[field.wheel]).abs() <= last.plan.survey.limits.lathe_tolerance {
+    result is none or result == :larger_than_new
+  }
+
   if baseline?.question(field, value, limits) is some(question) { return question }
   is_oversize = field.measure == :diameter and value > limits.new_diameter + limits.gauge_error
   if is_oversize { :larger_than_new } else { none }
 }
 
 fn Baseline.question(self, field: Field, value: Mm, limits: Limits) -> Question? {
-  expected = try @expected(field)
+  Span { bottom, top } = try @expected(field)
   (most_gain, monthly_wear) = match field.measure {
     :diameter => (Mm(0), limits.monthly_tread_wear)
-    :flange => (@flange_gain(field.wheel, expected), limits.monthly_flange_wear)
+    :flange => (@flange_gain(field.wheel, top), limits.monthly_flange_wear)
     :flat => {
       // Any cut may have taken a flat out, even if it wasn't expected to.
       was_left = @plan.jobs[field.wheel] == :leave
-      return if was_left and value == 0 and expected > 0 { :flat_gone(expected) } else { none }
+      return if was_left and value == 0 and top > 0 { :flat_gone(top) } else { none }
     }
   }
 
   most_loss = monthly_wear * @months + limits.gauge_error
-  if value > expected + most_gain + limits.gauge_error { return :grew(expected) }
-  if value < expected - most_loss { return :shrank(expected) }
+  if value > top + most_gain + limits.gauge_error { return :grew(top) }
+  if value < bottom - most_loss { return :shrank(bottom) }
 
   // A replacement may be ordered at much the same size as the wheel that it's to replace.
   if field.measure != :diameter or @plan.jobs[field.wheel] != :replace { return none }
@@ -177,6 +191,7 @@ fn Baseline.question(self, field: Field, value: Mm, limits: Limits) -> Question?
 
 // Any cut may thicken a flange past what was expected, even one that was only made for matching.
 fn Baseline.flange_gain(self, wheel: Int, expected: Mm) -> Mm {
-  gain = Mm.units((@plan.cut(wheel).units * 10).ceil_div(@plan.survey.limits.flange_cost.units))
+  deepest_cut = @plan.survey.readings[wheel].diameter - span_of(@plan, wheel).bottom
+  gain = Mm.units((deepest_cut.units * 10).ceil_div(@plan.survey.limits.flange_cost.units))
   max(0, @plan.survey.readings[wheel].flange + gain - expected)
 }

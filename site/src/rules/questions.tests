@@ -3,7 +3,7 @@ import ./plan { Survey }
 import ./surveys { day, sound_survey }
 
 // On January 1st, 1L was left at 613 with a short flat, 2L was to be cut to 610 for its flange, 2R
-// to 611 to match it, and axle 4 was to be replaced at 622.
+// to 611 to match it, and axle 4 was to be replaced at 616 to 622.
 fn ask(
   wheel: Size,
   measure: Measure,
@@ -44,12 +44,12 @@ test "no amount of time lets a wheel grow" {
   expect ask(0, :diameter, 614, on_day: "9999-12-31") == :grew(613)
 }
 
-test "a wheel that was to be cut or replaced is compared with its target" {
+test "a wheel that was to be cut or replaced is compared with its target or range" {
   expect ask(2, :diameter, 610) is none
   expect ask(2, :diameter, 620) == :grew(610)
   expect ask(2, :flange, 21) is none
   expect ask(2, :flange, 17) == :shrank(21)
-  expect ask(6, :diameter, 570) == :shrank(622)
+  expect ask(6, :diameter, 570) == :shrank(616)
   expect ask(6, :flange, 26) is none
 }
 
@@ -59,6 +59,14 @@ test "a replacement is questioned only while the old wheel could give the same r
   (field, baseline) = (Field { wheel: 0, measure: :diameter }, Baseline(last, day("2027-04-01")))
   expect question_for(field, each(621.6, 624), baseline, Limits {}) is none
   expect question_for(field, each(619, 621.5), baseline, Limits {}) == :not_replaced(621)
+}
+
+test "an order from before ranges expects its one size" {
+  survey = Survey { ..sound_survey([630, 630, 620, 621]), condemned: [0], rules: :exact_sizes }
+  last = Visit { day: day("2027-01-01"), fitter: "Ana", survey }
+  (field, baseline) = (Field { wheel: 0, measure: :diameter }, Baseline(last, last.day))
+  expect question_for(field, each(622, 624.5), baseline, Limits {}) is none
+  expect question_for(field, 621.9, baseline, Limits {}) == :shrank(624)
 }
 
 test "a matching cut of 10 mm may thicken a flange by 4 mm" {

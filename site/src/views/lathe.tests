@@ -112,3 +112,71 @@ test "while there's no tolerance, only an unsigned plan with cuts says so, and n
   sign(tab, "Order the work")
   expect tab.count(css(".no-tolerance")) == 0
 }
+
+fn questions(tab: BrowserTab) -> List<Text> { tab.texts(css(".question p")) }
+
+fn is_questioned(tab: BrowserTab, box: Str, text: Str) -> Bool {
+  enter(tab, box, text)
+  tab.is_visible("I measured it again: {box}")
+}
+
+// The windows are 609.6 to 610.0, 610.2 to 610.6, and 613.2 to 613.6 twice.
+fn open_flange_order() -> BrowserTab {
+  tab = open_measured(["620", "620", "620", "620"])
+  enter(tab, "1L flange", "17")
+  sign(tab, "Order the work")
+  tab
+}
+
+test "wheels that finish at the far ends of their windows pass, unquestioned" {
+  tab = open_flange_order()
+  tab.click("Measure after the work")
+  measure(tab, ["609.6", "610.6", "613.6", "613.6"])
+  enter(tab, "1L flange", "21")
+  expect questions(tab).is_empty()
+  sign(tab, "Pass this tram")
+  expect tab.texts(css(".stamp")) == ["Passed"]
+}
+
+test "the order and the next sheet go by the window that was signed" {
+  tab = open_flange_order()
+  tab.reload()
+  signed = tab.screen()
+  set_lathe(tab, "0", "1")
+  tab.reload()
+  expect tab.screen() == signed
+  expect windows(tab)[0] == "609.6 to 610.0"
+
+  tab.click("Measure after the work")
+  expect tab.texts(css("#hint-0-diameter")) == ["expect 609.6 to 610.0"]
+  for text in ["610.5", "607.6"] { expect not is_questioned(tab, "1L diameter", text) }
+  expect not is_questioned(tab, "1L flange", "21.7")
+  for (text, finding) in [("610.6", "0.6 mm larger"), ("607.5", "2.1 mm smaller")] {
+    enter(tab, "1L diameter", text)
+    expect questions(tab) == [
+      "{text} is {finding} than the 609.6 to 610.0 expected after the last work order. Was the work done as ordered?",
+    ]
+  }
+
+  expect is_questioned(tab, "1L flange", "21.8")
+}
+
+test "a replacement may be anywhere in its range, unless it could be the old wheel" {
+  tab = open_measured(["624", "624", "620", "621"])
+  tab.click("Condemn axle 1")
+  sign(tab, "Order the work")
+  expect ranges(tab) == ["from 617.0 to 624.0"]
+
+  tab.click("Measure after the work")
+  expect tab.texts(css("#hint-0-diameter")) == ["expect 617.0 to 624.0"]
+  tab.type("New axle's serial number: axle 1", "AX-1")
+  for text in ["619", "615"] { expect not is_questioned(tab, "1L diameter", text) }
+  expect is_questioned(tab, "1L diameter", "614.9")
+  enter(tab, "1L diameter", "623")
+  expect questions(tab)
+    == ["623.0 could be the old wheel, which measured 624.0. Was its axle replaced?"]
+
+  measure(tab, ["619", "619", "620", "621"])
+  sign(tab, "Pass this tram")
+  expect tab.texts(css(".stamp")) == ["Passed"]
+}

@@ -5,6 +5,7 @@ import ../rules/plan { Job }
 import ../rules/questions { Question, question_for }
 import ../rules/reading { Mm }
 import ./inspection { Inspection }
+import ./wording { span_text }
 
 pub fn question_text(question: Question, field: Field, inspection: Inspection) -> Text {
   value = inspection.sheet.value(field) else panic("only a number is questioned")
@@ -27,11 +28,13 @@ pub fn question_text(question: Question, field: Field, inspection: Inspection) -
     :flat_gone(last) => return "This wheel had a {last} mm flat, and wasn't to be cut. Has it gone?"
     :not_replaced(last) =>
       return "{value} could be the old wheel, which measured {last}. Was its axle replaced?"
-    :grew(last) => ("{value - last} mm {more} than the {last}", "Steel doesn't grow back.")
-    :shrank(last) => ("{last - value} mm {less} than the {last}", "That's more than wear explains.")
+    :grew(last) => ("{value - last} mm {more}", "Steel doesn't grow back.")
+    :shrank(last) => ("{last - value} mm {less}", "That's more than wear explains.")
   }
 
-  "{value} is {finding} {source}. {likely_slip(field, value, last_job, inspection) else doubt}"
+  expected = inspection.baseline?.expected(field) else panic("a change has something to start from")
+  advice = likely_slip(field, value, last_job, inspection) else doubt
+  "{value} is {finding} than the {span_text(expected)} {source}. {advice}"
 }
 
 fn likely_slip(field: Field, value: Mm, last_job: Job, inspection: Inspection) -> Literal? {

@@ -6,6 +6,7 @@ import ../rules/questions { new_axles }
 import ../rules/sheet { Entry, Row }
 import ./inspection { Inspection }
 import ./question_text { question_text }
+import ./wording { span_text }
 
 pub fn focus_field(field: Field) { Window.focus("box-{field.wheel}-{field.measure.name}") }
 
@@ -112,9 +113,9 @@ view EntryBox(
         "✓ rechecked"
       } else if inspection.baseline?.expected(field) is some(last) {
         if inspection.baseline?.is_set_by_work(field) == true {
-          "expect {last}"
+          "expect {span_text(last)}"
         } else {
-          "last {last}"
+          "last {span_text(last)}"
         }
       }
     </small>
