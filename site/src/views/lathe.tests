@@ -1,5 +1,5 @@
 // Work that a lathe can carry out: windows, the least cut, and ranges for replacements.
-import test_tabs { BrowserTab, css }
+import test_tabs { BrowserTab, css, open_tab }
 import ./fitter { enter, measure, open_new_tram, sign }
 
 with test_tabs
@@ -179,4 +179,19 @@ test "a replacement may be anywhere in its range, unless it could be the old whe
   measure(tab, ["619", "619", "620", "621"])
   sign(tab, "Pass this tram")
   expect tab.texts(css(".stamp")) == ["Passed"]
+}
+
+test "on a phone, each wheel's entry is short, and begins with its target and window" {
+  set_time_limit(120s)
+  tab = open_tab("/trams/2041?show=plan")
+  tab.store(:unsent, "limits", `{"lathe_tolerance":0.2,"least_cut":2}`)
+  tab.resize(each(360, 768), 740)
+  expect tab.bounding_box(css(".targets")).height < 2 * 740
+  expect not tab.overflows_horizontally(css("html"))
+    and not tab.overflows_horizontally(css(".targets"))
+
+  cells = tab.bounding_boxes(css(".targets tbody tr:first-child td"))
+  [wheel, flange, flat, diameter, cut, target, window, why] = cells else panic("a cell is missing")
+  expect wheel.x < target.x < window.x and window.y < target.y + target.height
+  for cell in [flange, flat, diameter, cut, why] { expect cell.y >= target.y + target.height }
 }

@@ -53,7 +53,10 @@ pub view Targets(plan: Plan) {
         "target" => <b class="target" data-mark={job_mark(row.job)}>
           if row.target is some(size) { "{size}" } else { "Replace" }
         </b>
-        "window" => if row.window is some(sizes) { <span class="window">{sizes}</span> } else { "–" }
+        "window" => match row.window {
+          some(sizes) => <span class="window">{sizes}</span>
+          none => <span class="no-window">"–"</span>
+        }
         else => <span class="why">{row.why}</span>
       }
     }
