@@ -12,7 +12,11 @@ import ./visit { Visit, is_pass }
 
 // Only one plan can meet these claims, so they fix each job, each target and the verdict.
 pub proof fn a_signed_sheet_stands(visit: Visit) {
+  // The second rules give the same answers while both of the lathe's limits are 0.
   require visit.survey.rules == :exact_sizes
+    or (visit.survey.rules == :windows_and_ranges
+      and visit.survey.limits.lathe_tolerance == 0
+      and visit.survey.limits.least_cut == 0)
 
   spec survey = visit.survey
   spec plan = visit.plan()

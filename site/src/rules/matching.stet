@@ -67,6 +67,14 @@ pub fn largest_matched(
     }
   }
 
+  // A wheel that's held down is still the axle's limit above the bottom of some other.
+  claim every wheel, size in result {
+    size == ceilings[wheel] or any other in 0..ceilings.size {
+      size.units + margins[wheel].units
+        >= ceilings[other].units - margins[other].units + limits.axle.units
+    }
+  }
+
   List.filled_by(ceilings.size, wheel => {
     tightest = tightest_neighbor(wheel, ceilings, margins, limits)
     room_beside(tightest, wheel, ceilings, margins, limits)
@@ -89,6 +97,11 @@ pub fn tightest_neighbor(
 
   var tightest = wheel, least_room = room_beside(wheel, wheel, ceilings, margins, limits)
   for other in 0..ceilings.size {
+    invariant least_room == room_beside(tightest, wheel, ceilings, margins, limits)
+    invariant every seen in 0..other {
+      least_room <= room_beside(seen, wheel, ceilings, margins, limits)
+    }
+
     room = room_beside(other, wheel, ceilings, margins, limits)
     if room < least_room { (tightest, least_room) = (other, room) }
   }

@@ -1,7 +1,7 @@
 // Turns a whole tram's readings into a job for each wheel.
 import ./layout { axle_of, is_whole_tram, partner_of }
 import ./limits { Limits, Tolerance }
-import ./matching { fits_under, is_matched, largest_matched }
+import ./matching { fits_under, is_matched, largest_matched, stays_matched }
 import ./reading { Diameter, Mm, Reading }
 import ./wear { is_restored_at, is_scrap, restored_size, worst_fault }
 
@@ -75,6 +75,7 @@ spec fn is_beyond_saving(wheel: Reading, limits: Limits) -> Bool {
 
 pub fn Plan.new(survey: Survey) -> Plan {
   claim never panics
+  claim terminates
   claim result.survey == survey
 
   // An axle is replaced whole, and only if it's condemned or has a wheel that can't be saved.
@@ -95,9 +96,35 @@ pub fn Plan.new(survey: Survey) -> Plan {
   // than matching asked. That may force another cut, so it goes round until none is forced.
   var jobs = survey.own_jobs()
   loop {
+    invariant are_possible(jobs, survey)
+    invariant every rival: List<Diameter> {
+      if is_answer(rival, survey, jobs) { makes_each_cut(rival, survey, jobs) }
+    }
+
+    decreases jobs.count(job => job == :leave)
+
+    prove every wheel, ceiling in survey.ceilings(jobs) {
+      ceiling - survey.margins(jobs)[wheel] >= survey.limits.scrap_diameter
+    }
+
     sizes = survey.largest_sizes(jobs)
+    prove every rival: List<Diameter> {
+      if is_answer(rival, survey, jobs) {
+        fits_under(rival, survey.ceilings(jobs))
+          and stays_matched(rival, survey.margins(jobs), survey.limits)
+      }
+    }
+
     needed = survey.jobs_for(jobs, sizes)
-    if needed == jobs { return Plan { survey, jobs, sizes } }
+    if needed == jobs {
+      prove is_answer(sizes, survey, jobs)
+      return Plan { survey, jobs, sizes }
+    }
+
+    prove every rival: List<Diameter> {
+      if is_answer(rival, survey, needed) { is_answer(rival, survey, jobs) }
+    }
+
     jobs = needed
   }
 }
@@ -135,6 +162,25 @@ spec fn tenths_of_play(wheel: Int, sizes: [Diameter], survey: Survey, jobs: [Job
   if is_cut { survey.limits.lathe_tolerance.units } else { 0 }
 }
 
+// Whether each wheel has its own job, or else is sound and has room for a cut's window.
+spec fn are_possible(jobs: [Job], survey: Survey) -> Bool {
+  jobs.size == survey.readings.size and every wheel, job in jobs {
+    room = survey.readings[wheel].diameter.units - survey.limits.scrap_diameter.units
+    job == survey.own_job(wheel)
+      or (job == :cut
+        and survey.own_job(wheel) == :leave
+        and room >= 2 * survey.limits.lathe_tolerance.units)
+  }
+}
+
+spec fn makes_each_cut(sizes: [Diameter], survey: Survey, jobs: [Job]) -> Bool {
+  every wheel, job in jobs {
+    job != :cut or sizes[wheel] < survey.readings[wheel].diameter
+  }
+}
+
+// The largest sizes that these jobs allow. A wheel that's to be left may come out below its
+// reading.
 pub fn Survey.largest_sizes(self, jobs: [Job]) -> List<Diameter> {
   largest_matched(@ceilings(jobs), @margins(jobs), @limits)
 }

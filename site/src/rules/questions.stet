@@ -158,7 +158,8 @@ pub fn question_for(field: Field, value: Mm, baseline: Baseline?, limits: Limits
   claim if baseline is some(last)
       and field.measure == :diameter
       and last.plan.jobs[field.wheel] == :cut
-      and (value - last.plan.sizes[field.wheel]).abs() <= last.plan.survey.limits.lathe_tolerance {
+      and value >= last.plan.sizes[field.wheel] - last.plan.survey.limits.lathe_tolerance
+      and value <= last.plan.sizes[field.wheel] + last.plan.survey.limits.lathe_tolerance {
     result is none or result == :larger_than_new
   }
 

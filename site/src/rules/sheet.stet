@@ -230,7 +230,13 @@ pub fn Sheet.survey(self, baseline: Baseline?, limits: Limits) -> Survey? {
   var readings = List<Reading>()
   for row in @rows { readings.push(try row.reading()) }
   without_serial = @axles_without_serial(baseline).filter(axle => not @condemned.has(axle))
-  Survey { readings, condemned: @condemned + without_serial, without_serial, limits, rules: :windows_and_ranges }
+  Survey {
+    readings,
+    condemned: @condemned + without_serial,
+    without_serial,
+    limits,
+    rules: :windows_and_ranges,
+  }
 }
 
 // Whether the visit has the serial number that was written for each new axle, and no others.

@@ -13,7 +13,9 @@ pub fn Span.at(size: Mm) -> Span { Span { bottom: size, top: size } }
 pub fn Span.has_width(self) -> Bool { @bottom < @top }
 
 pub fn span_of(plan: Plan, wheel: Int) -> Span {
+  require 0 <= wheel < plan.jobs.size
   spec survey = plan.survey
+  claim never panics
   claim result.top.units == top_in_tenths(plan, wheel)
   claim survey.limits.scrap_diameter <= result.bottom <= result.top
   claim match plan.jobs[wheel] {
@@ -43,12 +45,14 @@ spec fn top_in_tenths(plan: Plan, wheel: Int) -> Int {
 
 // Whether a wheel of this size is large enough, however large the other axles' wheels finish.
 spec fn matches_other_tops(size: Mm, wheel: Int, plan: Plan) -> Bool {
-  every other in 0..plan.jobs.size {
-    gap = top_in_tenths(plan, other) - size.units
-    other / 2 == wheel / 2
-      or ((other / 4 != wheel / 4 or gap <= plan.survey.limits.bogie.units)
-        and gap <= plan.survey.limits.tram.units)
-  }
+  every other in 0..plan.jobs.size { matches_top_of(other, size, wheel, plan) }
+}
+
+spec fn matches_top_of(other: Int, size: Mm, wheel: Int, plan: Plan) -> Bool {
+  gap = top_in_tenths(plan, other) - size.units
+  other / 2 == wheel / 2
+    or ((other / 4 != wheel / 4 or gap <= plan.survey.limits.bogie.units)
+      and gap <= plan.survey.limits.tram.units)
 }
 
 fn top_of(plan: Plan, wheel: Int) -> Mm {
@@ -57,9 +61,18 @@ fn top_of(plan: Plan, wheel: Int) -> Mm {
 }
 
 fn smallest_replacement(plan: Plan, wheel: Int) -> Mm {
+  require 0 <= wheel < plan.jobs.size
+
   limits = plan.survey.limits
   var smallest: Mm = limits.scrap_diameter
   for other in 0..plan.jobs.size {
+    invariant limits.scrap_diameter <= smallest <= plan.sizes[wheel]
+    invariant every size: Mm {
+      (size >= smallest)
+        == (size >= limits.scrap_diameter
+          and every seen in 0..other { matches_top_of(seen, size, wheel, plan) })
+    }
+
     if axle_of(other) != axle_of(wheel) {
       smallest = max(smallest, top_of(plan, other) - scope_of(wheel, other).limit(limits))
     }
@@ -88,5 +101,11 @@ pub proof fn any_finish_will_do(plan: Plan, finished: List<Diameter>) {
   claim every size in finished { size >= limits.scrap_diameter }
   claim every wheel, size in finished {
     plan.jobs[wheel] == :replace or is_restored_at(size, plan.survey.readings[wheel], limits)
+  }
+
+  prove every a in 0..finished.size {
+    every b in 0..finished.size {
+      a / 2 == b / 2 or plan.jobs[b] != :replace or matches_top_of(a, finished[b], b, plan)
+    }
   }
 }

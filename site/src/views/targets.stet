@@ -87,7 +87,8 @@ pub fn explanation(plan: Plan, wheel: Int) -> Text {
   match least_cut_effect(plan, wheel) {
     none => cause
     some(:set_target) => "{cause}. The least cut of {limits.least_cut} mm sets its target"
-    some(:gave_way) => "{cause}. The least cut gave way to the scrap size of {limits.scrap_diameter}"
+    some(:gave_way) =>
+      "{cause}. The least cut gave way to the scrap size of {limits.scrap_diameter}"
   }
 }
 
@@ -103,7 +104,12 @@ fn cause_of_job(plan: Plan, wheel: Int) -> Text {
     :worn_out => "Worn below the scrap size of {limits.scrap_diameter}"
     :no_room_for(fault) => {
       size = lowest_finish(plan.survey.readings[wheel], limits)
-      outcome = if limits.lathe_tolerance == 0 { "would leave {size}" } else { "could leave {size} with the lathe's tolerance" }
+      outcome = if limits.lathe_tolerance == 0 {
+        "would leave {size}"
+      } else {
+        "could leave {size} with the lathe's tolerance"
+      }
+
       "To {remedy(fault)} {outcome}, and scrap is {limits.scrap_diameter}"
     }
     :with_partner => "On the same axle as {wheel_name(partner_of(wheel))}"
