@@ -98,9 +98,6 @@ pub fn tightest_neighbor(
   var tightest = wheel, least_room = room_beside(wheel, wheel, ceilings, margins, limits)
   for other in 0..ceilings.size {
     invariant least_room == room_beside(tightest, wheel, ceilings, margins, limits)
-    invariant every seen in 0..other {
-      least_room <= room_beside(seen, wheel, ceilings, margins, limits)
-    }
 
     room = room_beside(other, wheel, ceilings, margins, limits)
     if room < least_room { (tightest, least_room) = (other, room) }

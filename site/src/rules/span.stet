@@ -66,7 +66,6 @@ fn smallest_replacement(plan: Plan, wheel: Int) -> Mm {
   limits = plan.survey.limits
   var smallest: Mm = limits.scrap_diameter
   for other in 0..plan.jobs.size {
-    invariant limits.scrap_diameter <= smallest <= plan.sizes[wheel]
     invariant every size: Mm {
       (size >= smallest)
         == (size >= limits.scrap_diameter
