@@ -7,7 +7,8 @@
 // scrap size raised to 605.
 //
 // golden/2027-01-corrections/ has a tram from the first release with corrections, serial numbers
-// and the mark for example limits.
+// and the mark for example limits. golden/2027-01-windows/ has one from the first with windows and
+// ranges.
 import test_tabs { BrowserTab, css, open_blank_tab, open_tab }
 import ./rules/settings { Setting }
 import ./views/fitter { choose, correct, offer }
@@ -18,6 +19,7 @@ const old_limits: [u8] = embed "golden/2027-01/limits.json"
 const old_backup: [u8] = embed "golden/2027-01/backup.json"
 const old_trams = embed "golden/2027-01/trams/"
 const corrected_tram: [u8] = embed "golden/2027-01-corrections/trams/7.json"
+const tram_with_windows: [u8] = embed "golden/2027-01-windows/trams/7.json"
 
 type Source = storage | backup
 
@@ -182,6 +184,16 @@ test "a saved correction, serial number and mark are as they were signed" {
     "Corrected by Ana on Mar 2, 2027: Left out the number",
     "Axle 1 is new, with serial number AX-5531.",
   ]
+}
+
+// It has a tolerance of 0.2 and a least cut of 1.0. 3L's flat of 60 leaves 627.14.
+test "a saved order has the windows and the range that were signed" {
+  tab = open_tab("/trams/7?show=plan")
+  tab.store_file("trams/7", tram_with_windows)
+  expect targets(tab) == "620.1 620.0 623.0 623.0 626.9 627.5 Replace Replace"
+  expect tab.texts(css(".window"))
+    == ["619.9 to 620.3", "622.8 to 623.2", "622.8 to 623.2", "626.7 to 627.1", "627.3 to 627.7"]
+  expect tab.has_text(css(".replacement"), "both wheels from 623.7 to 630.7 mm")
 }
 
 const failure_notice = "Your changes couldn't be saved on this device."
