@@ -7,6 +7,9 @@ with test_tabs
 // An A4 page has about this many pixels between its margins.
 const paper_width = 700
 
+// A Letter page, which is the shorter, has about this many from top to bottom.
+const paper_height = 970
+
 fn print(tab: BrowserTab) {
   tab.resize(paper_width, 1000)
   tab.set_printing(true)
@@ -69,6 +72,17 @@ test "the longest tram's order is printed whole" {
   print(tab)
   expect tab.texts(css(".target")).join(" ") == "612.0 ".repeat(20) + "604.0 604.0 601.0 600.0"
   expect fits_on_paper(tab)
+}
+
+test "the longest table fits one page with its cautions, even if the least cut is in each reason" {
+  set_time_limit(120s)
+  tab = open_new_tram(length: "6 bogies, 24 wheels")
+  tab.store(:unsent, "limits", `{"lathe_tolerance":0.5,"least_cut":20}`)
+  measure(tab, List.filled_by(24, wheel => if wheel == 23 { "581.1" } else { "599" }))
+  tab.click("Plan")
+  print(tab)
+  expect tab.texts(css(".why")).count(why => why.contains("The least cut gave way")) == 24
+  expect fits_on_paper(tab) and tab.bounding_box(css(".card:has(.targets)")).height < paper_height
 }
 
 test "a printed order has each window and range, and the lathe's limits" {

@@ -5,6 +5,9 @@
 .why { white-space: normal }
 .window { white-space: nowrap }
 
+/* A reason of two lines is no taller than its wheel's chip, so the longest table fits one page. */
+@media print { .why { display: block; font-size: 0.85rem; line-height: 1.1 } }
+
 /* On a phone the table's rows are cards. Each has three lines: the target and its window, the
    readings and the cut, and the reason. The rows and cells are the data table's. */
 @media screen and (width <= 48rem) {
