@@ -38,15 +38,19 @@ The brief is silent on these, and the owner has settled them.
 
 ## What's proved
 
-These hold for all readings and limits that the page accepts. They're about the rules in site/src/rules. That the screens hand those rules the right tram, day and limits, and show their answers, is only tested. Planning and signing are proved never to panic. The other proofs say nothing of a call that panics.
+These hold for all readings and limits that the page accepts. They're about the rules in site/src/rules. That the screens hand those rules the right tram, day and limits, and show their answers, is only tested. Planning and signing are proved never to panic, and planning always ends. The other proofs say nothing of a call that panics.
 
 **The plan**
 
 - The targets satisfy the axle, bogie and tram limits at once, counting any replacements.
+- If the wheels finish anywhere in their windows and ranges, with each new axle's two within its limit, the tram is matched, each fault is cut out, and no wheel is below scrap.
 - No wheel's target exceeds its present diameter, and none is below the scrap size.
 - Every wheel that stays is cut enough to restore it, by the rule above.
-- The cuts are the smallest. With the same axles replaced, no other targets that keep these rules leave any wheel larger.
-- An axle is replaced exactly when the fitter condemns it, it lacks a serial number, or one of its wheels can't be restored at or above the scrap size. One size does for both of its new wheels, and the list of axles to replace has each such axle once, and no other.
+- Each cut is at least the least cut, unless its window's bottom is right at the scrap size.
+- The cuts are the smallest. With the same axles replaced, no other targets that keep these rules leave any wheel larger, or the top of any range.
+- A window is its target plus and minus the tolerance. A range is never empty or above new, and its bottom is the smallest size, down to scrap, that matches the other axles' tops.
+- With both of the lathe's limits at 0, every job, target and verdict is what the first rules gave.
+- An axle is replaced exactly when the fitter condemns it, it lacks a serial number, or one of its wheels is below the scrap size or has a fault that no window at or above it would cure. Both of its new wheels have the same largest size, and the list of axles to replace has each such axle once, and no other.
 - Each cut is the wheel's diameter less its target. The total, the number of wheels to cut and the widest mismatches are right.
 
 **Readings and questions**
@@ -57,8 +61,8 @@ These hold for all readings and limits that the page accepts. They're about the 
   - A flat has vanished from a wheel that wasn't to be cut or replaced.
   - A wheel was to be replaced, and its diameter is one that the old wheel could have, by the same allowances.
   - A wheel is larger than new by more than the gauge error. On a first visit, that's the only question.
-- Readings are compared with the last sheet that wasn't corrected, over the time between the two days of measuring. A reopened sheet isn't compared with itself, or with one that it corrected. After a work order, they're compared with what the work should have left: the target diameter, and a flange that's restored, and may be as much thicker as the cut could make it. A replaced wheel's flange isn't questioned.
-- A flat is expected to be gone only if it was over the order's limit, or its axle was to be replaced. Otherwise its last reading is expected. The hint that shows this under the box is only tested.
+- Readings are compared with the last sheet that wasn't corrected, over the time between the two days of measuring. A reopened sheet isn't compared with itself, or with one that it corrected. After a work order, they're compared with what the work should have left: a diameter in the window or range that was signed, and a flange that's restored, and may be as much thicker as the window's deepest cut could make it. A replaced wheel's flange isn't questioned. A diameter that's in its window is never said to have grown or shrunk.
+- A flat is expected to be gone only if it was over the order's limit, or its axle was to be replaced. Otherwise its last reading is expected. The hints under the boxes are only tested.
 - "I measured it again" vouches for one box, and lapses if its number changes.
 - An open sheet has targets exactly when every wheel is measured and every question answered.
 
@@ -70,7 +74,7 @@ These hold for all readings and limits that the page accepts. They're about the 
 - No sheet is signed as a pass while an axle that the sheet before it ordered replaced has no serial number. Passes from before serial numbers were asked for still stand.
 - A new sheet's boxes are blank. A reopened one has the readings, ticks and serial numbers that were signed, and vouches only for the readings that were listed as measured again.
 - Short of removing a tram or restoring over it, no signed sheet is lost or altered, and only a signature adds one. So discarding a reopened sheet leaves the signed one standing, whatever was typed meanwhile.
-- A signed sheet's jobs, targets and verdict are those that the rules of January 2027 give for its readings and limits.
+- A signed sheet's jobs, targets, windows, ranges and verdict are those that the rules it was signed under give for its readings and limits. Under the first rules, a replacement has one size. Each new sheet and correction is signed under the present ones. That a sheet from an earlier release loads with the first rules is only tested.
 - The page gets a yes about a tram before it discards or reopens that tram's sheet, removes it or restores over it. This rests on Stet's experimental model of pages. It covers the functions in depot.stet that do those things today, and wouldn't notice a new one there that removed or overwrote a tram by itself. What the question says, and that the tram hasn't changed since, are only tested.
 
 ## What's only tested
@@ -79,11 +83,13 @@ Everything that's drawn or worded is only tested: the tables, charts, reasons an
 
 - Readings and limits are in tenths of a millimeter, with a point or a comma. "612", "612.", "612.40" and ".5" are read too. A finer number is refused, and never rounded.
 - Changing the limits replans open sheets and questions them afresh, and leaves signed ones as they were.
+- A wheel that only the least cut takes so low is said to match the wheel that first forced its cut. The least cut is said to set a target whenever the cut is exactly that.
+- On a phone, each wheel's entry in the plan begins with its target and window, and twelve of them take less than two screens.
 - The page suggests replacing an axle if that would spare the other wheels at least 10 mm of cuts in all.
-- A printed work order has the tram, the signature, every target and the axles to replace, and fits the width of A4. A plan that's unsigned, superseded, reopened or corrected says so, and so does a signed sheet while a later one is open. Those cautions and the two marks are at the top, and again with the table of targets. That's tested with Chromium's print styles, which don't show where pages break. In A4 and Letter PDFs that were checked by hand, the longest tram's targets were whole on one page, with their cautions.
+- A printed work order has the tram, the signature, every target and window, the lathe's two limits and the axles to replace with their ranges, and fits the width of A4. A plan that's unsigned, superseded, reopened or corrected says so, and so does a signed sheet while a later one is open. Those cautions and the two marks are at the top, and again with the table of targets. That's tested with Chromium's print styles, which don't show where pages break. The longest tram's table, with its cautions, is short enough for one A4 or Letter page.
 - A backup has the limits only if they've been set. If it leaves out limits or a tram that can't be read, the page says so, and the file's name ends in "incomplete".
 - Restoring a backup replaces the limits and the trams that are in it, and leaves other trams alone. It first names each tram that would lose a signed sheet.
-- Trams, limits and a backup that were saved in January 2027 still load, and show the targets and verdicts that were signed. A release from before corrections would drop their reasons, the serial numbers and the marks from any tram that it saved, so don't go back to one.
+- Trams, limits and a backup that were saved in January 2027 still load, and show the targets and verdicts that were signed. Don't go back to an earlier release. One from before windows would show newer orders with the wrong targets, and drop their rules and the lathe's limits from any tram that it saved. One from before corrections would drop their reasons, the serial numbers and the marks too.
 - If the device is full, the page says so until a save succeeds, and what was saved before isn't harmed. Changes to trams stay on the page, go in a backup, and are saved with the next change that has room. Limits have to be saved again, but apply meanwhile as the depot's own, with no "Example limits" mark. If another tab saves a tram first, the tab with unsaved changes stops until it's reloaded, and offers only a backup.
 - While the saved limits can't be read, the page says so, and no sheet can be signed.
 - If the browser refuses to read the saved trams, the page says so in place of its screens, and writes none. So it can't be used where a site may store nothing.
@@ -91,12 +97,12 @@ Everything that's drawn or worded is only tested: the tables, charts, reasons an
 
 ## What's checked at run time
 
-A saved tram, the saved limits and a backup are checked as they're read, and refused if a reading is out of range, the limits contradict each other, a sheet has the wrong number of wheels or a correction has changed its day of measuring. Beyond that a backup is trusted, a set of limits that lacks one gets the example's value for it, and a signature is just a typed name. If two tabs change one tram at the same instant, the later save wins.
+A saved tram, the saved limits and a backup are checked as they're read, and refused if a reading is out of range, the limits contradict each other, a sheet has the wrong number of wheels, a sheet under the first rules has a tolerance or a least cut, or a correction has changed its day of measuring. Beyond that a backup is trusted, a set of limits that lacks one gets the example's value for it, and a signature is just a typed name. If two tabs change one tram at the same instant, the later save wins.
 
 ## The code
 
 In site/src, rules/ has the rules and their claims, with no vars or views, and plan.stet is the place to start. depot.stet has the saved state, and views/ has the screens. test/ has a script for the one fault that a page test can't cause, a refused read.
 
-A signed sheet stores its readings and limits, and its plan is worked out again from those, so a change to the planning rules would change old sheets too. Two checks would then fail, and neither should be edited to match: rules/as_signed.stet is a record of the rules that sheets were signed under, and golden/ has data as the page saved it, which depot.tests loads. To change the rules, have each visit save which ones it was signed under.
+A signed sheet stores its readings and limits, and its plan is worked out again from those, so a change to the planning rules would change old sheets too. Two checks would then fail, and neither should be edited to match: rules/as_signed.stet and rules/as_signed_with_windows.stet are records of the rules that sheets were signed under, and golden/ has data as the page saved it, which depot.tests loads. Each sheet saves which rules those were, so to change them, add a case to `Rules` in plan.stet.
 
 The page uses Stet's look, data table, tabs, dialogs, menus, toasts, file button and icons. It leaves out the data table's editable grid, because each reading needs a box that's always open, with its last value and any question beneath it. The fleet is cards and not a table, so that each tram has room for its drawing.
