@@ -14,7 +14,7 @@ A depot inspection form that turns wheel measurements into the smallest cuts tha
 3. Under **Readings**, enter each wheel's diameter, flange thickness and longest flat. Correct any reading that's questioned, or say that you measured it again. Tick Condemn to replace an axle whatever it measures. If an axle was ordered replaced, give the new one's serial number.
 4. **Plan** gives each wheel's target, its window and the reason for it, and the axles to replace, each with the range of sizes that would do. Sign it as a pass or a work order, and print it.
 
-**History** has a tram's signed sheets and a chart of its wear. The fleet's screen can save a backup and restore one.
+**History** has a tram's signed sheets and a chart of its wear. A tram's menu can change its length. The fleet's screen can save a backup and restore one.
 
 ## The depot's rules
 
@@ -31,10 +31,19 @@ The brief is silent on these, and the owner has settled them.
 - **Corrections.** The latest sheet can be reopened, and signed again with a reason. The earlier sheet stays in History, whole, and says that it was corrected. It no longer counts for the tram's status, the questions or the wear chart. A correction is planned by the present rules and the depot's present limits, and keeps its day of measuring, which is the day of the first signature. It shows that day, and who corrected it, when and why. The wear allowance, the chart, History and the fleet's cards go by days of measuring.
 - **Serial numbers.** Each axle that the sheet before ordered replaced, for whatever cause, gets a box for the new axle's serial number. While that's blank the axle counts as condemned, on a correction too, and the plan says why. The signed sheet shows the number, and reopening keeps it. The new axle can itself be condemned. A number answers no question about a reading.
 - **Limits.** The depot has one set, and they can't get tighter from axle to bogie to tram. The examples apply until it saves its own, even unchanged. A tram has one to six bogies (wheel assemblies), each with two axles.
+- **A tram's length** can be changed at any time. Bogies are added or taken off at the rear, and the page names any that would go and asks first. An open sheet keeps its remarks and all that's entered for the wheels and axles that remain. Added boxes are blank, and what was entered for a bogie that goes doesn't come back. Signed sheets keep the wheels that they had.
+- **Wheels go by their names.** One that the sheet before doesn't have is hinted at and questioned as on a first visit. An axle that the tram no longer has needs no serial number.
 - **Marks.** A sheet that's signed by the example limits says "Example limits", for good. So do the samples' own sheets, and an unsigned plan while the examples apply. Sheets from before the mark existed don't get it. A sample tram's sheets say "Sample tram".
-- **A yes is for the tram as it was.** If a tram has changed since the page asked to discard, reopen, remove or restore over it, a yes changes nothing, and the page says so. If the question was about several trams, none of them is touched, and nor are the limits.
+- **A yes is for the tram as it was.** If a tram has changed since the page asked to discard, reopen, shorten, remove or restore over it, a yes changes nothing, and the page says so. If the question was about several trams, none of them is touched, and nor are the limits.
 - **A restore doesn't merge.** A tram in the backup replaces the one here, after a warning if signed sheets would go. Corrected sheets count for that too.
 - **Signed sheets needn't store their targets.** They keep their readings, their limits and which rules they were signed under, and the plan is worked out again from those. A sheet from before windows and ranges has neither. It gives one size for a replacement, and the next sheet expects that size.
+
+The owner hasn't been asked about these, which follow a change of length.
+
+- **A pass covers only the wheels that it measured,** since the brief says that a tram with an unmeasured wheel can't be passed. So a passed tram reads "Not inspected" while it's longer than its pass. A shortened one stays passed, and a work order stands either way. This goes by names too, so a bogie that's taken off and put back with no sheet signed between is still covered.
+- **A reopened sheet has the tram's present length,** just as if the length were changed after reopening. The question says so first, and the earlier sheet stays whole in History.
+- **The latest signed sheet says if the tram's length is no longer its own,** on paper too. Discarding a sheet doesn't undo a change of length.
+- **The wear chart** has a line for each bogie that any sheet measured, with a gap where a sheet lacks it.
 
 ## What's proved
 
