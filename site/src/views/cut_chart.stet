@@ -1,4 +1,4 @@
-// Draws each wheel falling from its diameter to its target, inside the windows that the limits
+// Draws each wheel falling from its diameter to its target, inside the bands that the limits
 // allow.
 import ../rules/layout { wheel_name }
 import ../rules/marks { job_mark }
@@ -60,8 +60,8 @@ pub view CutChart(plan: Plan) {
     <li class="key-solid" data-mark="sound">"Left as it is"</li>
     <li class="key-solid" data-mark="replace">"Replacement"</li>
     <li class="key-pull">"Forces a cut"</li>
-    <li class="key-bogie">"Bogie's window"</li>
-    <li class="key-tram">"Tram's window"</li>
+    <li class="key-bogie">"Within the bogie's limit"</li>
+    <li class="key-tram">"Within the tram's limit"</li>
   </ul>
 }
 

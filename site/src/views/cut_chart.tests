@@ -26,3 +26,11 @@ test "the chart labels cuts and replacements, and only a forced cut has a pull" 
   expect tab.texts(css(".amount")).join(" ") == "−1.5 −1.9 −3.2 −2.6 −8.1 −8.5 −3.8 −4.3 new new"
   expect tab.count(css(".pull")) == 6
 }
+
+test "the chart's keys leave the word window to the lathe" {
+  tab = open_tab("/trams/2041?show=plan")
+  expect tab.texts(css(".legend li")) == [
+    "Measured", "Cut to", "Left as it is", "Replacement", "Forces a cut",
+    "Within the bogie's limit", "Within the tram's limit",
+  ]
+}
