@@ -32,6 +32,13 @@ pub spec fn is_baseline_from(baseline: Baseline, last: Visit, today: time.Date) 
   baseline.plan == last.plan() and (baseline.months - 1) * 30 < days <= baseline.months * 30
 }
 
+// The tram may have been lengthened since the last visit.
+pub fn Baseline.has_wheel(self, wheel: Int) -> Bool {
+  claim result == (@plan.survey.readings.get(wheel) is not none)
+
+  0 <= wheel < @plan.jobs.size
+}
+
 // The axles that the last visit ordered replaced, for whatever cause.
 pub fn new_axles(baseline: Baseline?) -> List<Int> {
   claim every axle: Int { result.has(axle) == was_ordered_replaced(axle, baseline) }
@@ -46,10 +53,12 @@ pub spec fn was_ordered_replaced(axle: Int, baseline: Baseline?) -> Bool {
 }
 
 // What a field should have read once the last visit's work was done. A replacement's flange isn't
-// known.
+// known, and nor is anything about a wheel that has been added since.
 pub fn Baseline.expected(self, field: Field) -> Span? {
+  claim if not @has_wheel(field.wheel) { result is none }
+
   // A flat is only expected to go if it was over the limit, or its axle was to be replaced.
-  claim if field.measure == :flat {
+  claim if @has_wheel(field.wheel) and field.measure == :flat {
     was = @plan.survey.readings[field.wheel].flat
     result
       == if was > @plan.survey.limits.longest_flat or @plan.jobs[field.wheel] == :replace {
@@ -59,8 +68,11 @@ pub fn Baseline.expected(self, field: Field) -> Span? {
       }
   }
 
-  claim if field.measure == :diameter { result == span_of(@plan, field.wheel) }
+  claim if @has_wheel(field.wheel) and field.measure == :diameter {
+    result == span_of(@plan, field.wheel)
+  }
 
+  if not @has_wheel(field.wheel) { return none }
   (before, limits) = (@plan.survey.readings[field.wheel], @plan.survey.limits)
   match (field.measure, @plan.jobs[field.wheel]) {
     (:diameter, _) => span_of(@plan, field.wheel)
@@ -90,7 +102,8 @@ pub spec fn is_believable(field: Field, value: Mm, baseline: Baseline?, limits: 
   if field.measure == :diameter and value.units > limits.new_diameter.units + error { return false }
 
   last = baseline else return true
-  (was, job) = (last.plan.survey.readings[field.wheel], last.plan.jobs[field.wheel])
+  was = last.plan.survey.readings.get(field.wheel) else return true
+  job = last.plan.jobs[field.wheel]
   (span, then) = (span_of(last.plan, field.wheel), last.plan.survey.limits)
   match field.measure {
     :diameter => {
@@ -133,14 +146,20 @@ pub fn question_for(field: Field, value: Mm, baseline: Baseline?, limits: Limits
 
   // However long it's been, a wheel that has grown is never taken on trust. It would be cut to a
   // target that's worked out from steel that isn't there.
-  claim if baseline is some(last) and field.measure == :diameter and result is none {
+  claim if baseline is some(last)
+      and last.has_wheel(field.wheel)
+      and field.measure == :diameter
+      and result is none {
     last.plan.jobs[field.wheel] == :replace
       or value <= last.plan.survey.readings[field.wheel].diameter + limits.gauge_error
   }
 
   // Nor is a wheel that was to be replaced, and reads as it did. Its axle may be cracked, which no
   // reading shows.
-  claim if baseline is some(last) and field.measure == :diameter and result is none {
+  claim if baseline is some(last)
+      and last.has_wheel(field.wheel)
+      and field.measure == :diameter
+      and result is none {
     was = last.plan.survey.readings[field.wheel].diameter
     last.plan.jobs[field.wheel] != :replace
       or not (was - limits.gauge_error <= value <= was + limits.gauge_error)
@@ -149,7 +168,7 @@ pub fn question_for(field: Field, value: Mm, baseline: Baseline?, limits: Limits
   // Nor is a fitter taught to wave questions through: a wheel that was left alone, and reads just
   // as it did, is never said to have changed.
   claim if baseline is some(last)
-      and last.plan.jobs[field.wheel] == :leave
+      and last.plan.jobs.get(field.wheel) == :leave
       and value == field.measure.in_reading(last.plan.survey.readings[field.wheel]) {
     result is none or result == :larger_than_new
   }
@@ -157,7 +176,7 @@ pub fn question_for(field: Field, value: Mm, baseline: Baseline?, limits: Limits
   // Nor is a wheel that was cut as ordered, wherever in its window it finished.
   claim if baseline is some(last)
       and field.measure == :diameter
-      and last.plan.jobs[field.wheel] == :cut
+      and last.plan.jobs.get(field.wheel) == :cut
       and value >= last.plan.sizes[field.wheel] - last.plan.survey.limits.lathe_tolerance
       and value <= last.plan.sizes[field.wheel] + last.plan.survey.limits.lathe_tolerance {
     result is none or result == :larger_than_new

@@ -102,3 +102,10 @@ test "new limits don't change what the last work order should have left" {
   expect ask(3, :flange, 24.5, limits: limits) is none
   expect ask(0, :diameter, 613, limits: limits) == :larger_than_new
 }
+
+test "a wheel that the last visit didn't have is questioned as on a first visit" {
+  wheel = each(Size(8), 23)
+  expect ask(wheel, :diameter, each(200, 660.5)) is none
+  expect ask(wheel, :diameter, 660.6) == :larger_than_new
+  expect ask(wheel, each(:flange, :flat), each(0, 50)) is none
+}

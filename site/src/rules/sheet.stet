@@ -141,15 +141,26 @@ pub fn Sheet.serial(self, axle: Int) -> Text? {
   if serial.is_blank() { none } else { serial }
 }
 
+// An axle that the tram no longer has needs no serial number, even if it was ordered replaced.
+fn Sheet.axles_needing_serial(self, baseline: Baseline?) -> List<Int> {
+  claim every axle: Int { result.has(axle) == needs_serial(self, axle, baseline) }
+
+  new_axles(baseline).filter(axle => axle < @rows.size / 2)
+}
+
+spec fn needs_serial(sheet: Sheet, axle: Int, baseline: Baseline?) -> Bool {
+  was_ordered_replaced(axle, baseline) and axle < sheet.rows.size / 2
+}
+
 // These count as condemned, since nobody has said that they were changed.
 pub fn Sheet.axles_without_serial(self, baseline: Baseline?) -> List<Int> {
   claim every axle: Int { result.has(axle) == lacks_serial(self, axle, baseline) }
 
-  new_axles(baseline).filter(axle => @serial(axle) is none)
+  @axles_needing_serial(baseline).filter(axle => @serial(axle) is none)
 }
 
 spec fn lacks_serial(sheet: Sheet, axle: Int, baseline: Baseline?) -> Bool {
-  was_ordered_replaced(axle, baseline) and sheet.serial(axle) is none
+  needs_serial(sheet, axle, baseline) and sheet.serial(axle) is none
 }
 
 pub fn Sheet.question(self, field: Field, baseline: Baseline?, limits: Limits) -> Question? {
@@ -243,7 +254,7 @@ pub fn Sheet.survey(self, baseline: Baseline?, limits: Limits) -> Survey? {
 pub spec fn has_serials_of(visit: Visit, sheet: Sheet, baseline: Baseline?) -> Bool {
   every axle: Int {
     visit.serials.get(axle)
-      == if was_ordered_replaced(axle, baseline) { sheet.serial(axle) } else { none }
+      == if needs_serial(sheet, axle, baseline) { sheet.serial(axle) } else { none }
   }
 }
 
@@ -282,7 +293,7 @@ pub fn Sheet.signed(
   if fitter.is_blank() { fail Refusal.unsigned }
   rechecked = @questioned(baseline, limits)
   var serials = Map<Int, Text>()
-  for axle in new_axles(baseline) {
+  for axle in @axles_needing_serial(baseline) {
     if @serial(axle) is some(serial) { serials[axle] = serial }
   }
 

@@ -64,5 +64,5 @@ pub fn Inspection.target(self, wheel: Int) -> Mm? {
 
 // What the last visit ordered for a wheel.
 pub fn Inspection.last_job(self, wheel: Int) -> Job {
-  if @baseline is some(last) { last.plan.jobs[wheel] } else { :leave }
+  if @baseline is some(last) and last.has_wheel(wheel) { last.plan.jobs[wheel] } else { :leave }
 }
