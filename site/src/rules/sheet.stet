@@ -128,6 +128,34 @@ pub fn Sheet.condemn(edit self, axle: Int, is_condemned: Bool) {
   if is_condemned { @condemned.push(axle) }
 }
 
+// Adds blank wheels at the rear, or drops the rear ones with all that's entered for their axles.
+pub fn Sheet.resize(edit self, wheel_count: Size) {
+  require is_whole_tram(wheel_count)
+  claim @rows.size == wheel_count and is_resized_from(self, old self)
+
+  if wheel_count == @rows.size { return }
+  axles_kept = min(wheel_count, @rows.size) / 2
+  @rows = List.filled_by(wheel_count, wheel => @rows.get(wheel) else Row {})
+  @condemned.retain(axle => axle < axles_kept)
+  @serials.retain((axle, _) => axle < axles_kept)
+}
+
+// Whether the sheet has the earlier one's remarks, and all that it had for the wheels and axles
+// that they share, and nothing else.
+pub spec fn is_resized_from(sheet: Sheet, earlier: Sheet) -> Bool {
+  if sheet.rows.size == earlier.rows.size { return sheet == earlier }
+
+  sheet.remarks == earlier.remarks
+    and every wheel, row in sheet.rows {
+      row == if wheel < earlier.rows.size { earlier.rows[wheel] } else { Row {} }
+    }
+    and every axle: Int {
+      is_shared = axle * 2 < sheet.rows.size and axle * 2 < earlier.rows.size
+      sheet.condemned.has(axle) == (is_shared and earlier.condemned.has(axle))
+        and sheet.serials.get(axle) == if is_shared { earlier.serials.get(axle) } else { none }
+    }
+}
+
 // Gives none while the axle's box is blank.
 pub fn Sheet.serial(self, axle: Int) -> Text? {
   claim result

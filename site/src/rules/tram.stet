@@ -5,7 +5,8 @@ import ./layout { BogieCount }
 import ./limits { Limits }
 import ./questions { Baseline, is_baseline_from }
 import ./sheet {
-  Refusal, Row, Sheet, has_serials_of, is_beyond_doubt, is_measured, is_reopened_from, is_survey_of,
+  Refusal, Row, Sheet, has_serials_of, is_beyond_doubt, is_measured, is_reopened_from,
+  is_resized_from, is_survey_of,
 }
 import ./visit { Correction, Visit, is_pass }
 
@@ -16,7 +17,8 @@ pub type TramNumber = Text
 pub type Status = uninspected | in_progress | work_ordered | passed
 
 // Other files can only give a tram a new visit by calling `sign`. The visits are in the order that
-// they were signed, so a correction comes just after the sheet that it corrects.
+// they were signed, so a correction comes just after the sheet that it corrects. Each has the
+// length that the tram had then, and the open sheet has the present one.
 pub type Tram {
   pub readonly number: TramNumber,
   pub readonly bogies: BogieCount,
@@ -27,11 +29,9 @@ pub type Tram {
   // The visit that the open sheet was reopened from. It stands again if that sheet is discarded.
   pub readonly reopened: Visit? = none,
 }
-  claim every visit in @visits { visit.survey.readings.size == @bogies * 4 }
   claim if @sheet is some(open) { open.rows.size == @bogies * 4 }
-  claim if @reopened is some(visit) {
-    @sheet is not none and visit.survey.readings.size == @bogies * 4
-  }
+  claim @reopened is none or @sheet is not none
+  claim every method except [change_length] { @bogies == old @bogies }
   // A correction has the day of the sheet that it corrects, and so of the first signature.
   claim every index, visit in @visits {
     visit.correction is none or (index > 0 and visit.day == @visits[index - 1].day)
@@ -121,11 +121,24 @@ pub fn Tram.day_of_measuring(self, today: time.Date) -> time.Date {
 
 pub fn Tram.status(self) -> Status {
   claim (result == :passed)
-    == (@sheet is none and @visits.last() is some(last) and is_pass(last.survey))
+    == (@sheet is none
+      and @visits.last() is some(last)
+      and is_pass(last.survey)
+      and last.survey.readings.size >= @bogies * 4)
+
+  // A tram with an unmeasured wheel isn't passed, even if the wheel was added after its pass.
+  claim if result == :passed {
+    every wheel in 0..@wheel_count() { @visits.last()?.survey.readings.get(wheel) is not none }
+  }
+
+  // No change of length makes a work order go away.
+  claim (result == :work_ordered)
+    == (@sheet is none and @visits.last() is some(last) and not is_pass(last.survey))
 
   if @sheet is not none { return :in_progress }
   latest = @visits.last() else return :uninspected
-  if is_pass(latest.survey) { :passed } else { :work_ordered }
+  if not is_pass(latest.survey) { return :work_ordered }
+  if latest.bogies() < @bogies { :uninspected } else { :passed }
 }
 
 // It goes by the order of signing, even if the clock was wrong on an earlier visit.
@@ -156,6 +169,28 @@ pub fn Tram.update_sheet(edit self, take updated: Sheet) {
   require updated.rows.size == @bogies * 4
 
   if @sheet is not none { @sheet = updated }
+}
+
+// Bogies are added or taken off at the rear, so the other wheels keep their names.
+pub fn Tram.change_length(edit self, bogies: BogieCount) {
+  claim identical(self, Tram { ..old self, bogies, sheet: @sheet })
+  claim if bogies == old @bogies { identical(self, old self) }
+  claim match old @sheet {
+    none => @sheet is none
+    some(earlier) => @sheet is some(open) and is_resized_from(open, earlier)
+  }
+
+  // The fitter never has to enter anything again for a wheel that remains, or for its axle.
+  claim if old @sheet is some(earlier) {
+    @sheet is some(open) and every wheel in 0..min(bogies, old @bogies) * 4 {
+      open.rows[wheel] == earlier.rows[wheel]
+        and open.condemned.has(wheel / 2) == earlier.condemned.has(wheel / 2)
+        and open.serials.get(wheel / 2) == earlier.serials.get(wheel / 2)
+    }
+  }
+
+  @bogies = bogies
+  if edit @sheet is some(open) { open.resize(bogies * 4) }
 }
 
 pub fn Tram.discard_sheet(edit self) {
@@ -192,16 +227,18 @@ pub fn Tram.sign(
       and @visits.last() is some(visit)
       and is_survey_of(visit.survey, written, (old self).baseline(today))
       and has_serials_of(visit, written, (old self).baseline(today))
+      and visit.survey.readings.size == @bogies * 4
       and visit.survey.limits == applied
       and visit.has_example_limits == (depot_limits is none)
       and visit.fitter == fitter.trim()
       and @visits == all_signed(old @visits, old @reopened) + [visit]
   }
 
-  // No tram is passed while an axle that was ordered replaced has no serial number.
+  // No tram is passed while it has an axle that was ordered replaced, with no serial number.
   claim if succeeds and @status() == :passed and (old self).sheet_before() is some(before) {
     every axle in (old @visits)[before].plan().replaced_axles() {
-      @visits.last()?.serials.get(axle) is some(serial) and not serial.is_blank()
+      axle >= @bogies * 2
+        or (@visits.last()?.serials.get(axle) is some(serial) and not serial.is_blank())
     }
   }
 
@@ -233,16 +270,22 @@ pub fn Tram.sign(
   @sheet = none
 }
 
-// Opens a copy of the latest signed sheet, so that a mistake can be put right.
+// Opens a copy of the latest signed sheet, so that a mistake can be put right. The copy has the
+// tram's present length.
 pub fn Tram.reopen(edit self) {
   claim if old @sheet is none and (old @visits).last() is some(latest) {
-    @sheet is some(open) and is_reopened_from(open, latest) and @visits + [latest] == old @visits
+    @sheet is some(open)
+      and is_resized_from(open, Sheet.from_visit(latest))
+      and (latest.survey.readings.size != @bogies * 4 or is_reopened_from(open, latest))
+      and @visits + [latest] == old @visits
   } else {
     identical(self, old self)
   }
 
   if @sheet is none and @visits.pop() is some(visit) {
-    @sheet = Sheet.from_visit(visit)
+    var open = Sheet.from_visit(visit)
+    open.resize(@bogies * 4)
+    @sheet = open
     @reopened = visit
   }
 }

@@ -85,12 +85,15 @@ test "a reopened sheet vouches only for the reading that was measured again" {
   expect tram.visits.map(visit => visit.rechecked) == [[], [first_diameter], [first_diameter]]
 }
 
-test "a saved tram whose visit misses some wheels isn't loaded" {
+test "a saved tram isn't loaded if its visit has part of a bogie, or its open sheet another length" {
   var tram = Tram("1", 1)
-  tram.sign_sheet(filled_sheet([620, 620, 620, 620]))
+  tram.sign_sheet(filled_sheet([621, 620, 620, 620]))
+  tram.open_sheet()
   saved = json.encode(tram)
   expect json.try_decode<Tram>(saved) == tram
   expect json.try_decode<Tram>(saved.replace(`"bogies":1`, `"bogies":2`)) is none
+  expect json.try_decode<Tram>(saved.replace(`{"diameter":621.0,"flange":20.0,"flat":0.0},`, ""))
+    is none
 }
 
 test "a saved correction isn't loaded unless it has the day of the sheet that it corrects" {
@@ -157,4 +160,62 @@ test "of the axles that were ordered replaced, only those on the sheet need a se
 
   written.serials[1] = "AX-2"
   expect is_pass(written.signed("Ana", today, baseline, Limits {}).survey)
+}
+
+test "from any length to any other and back, a sheet keeps just what's on the bogies that stayed" {
+  (from, to) = (BogieCount(each(1..=6)), BogieCount(each(1..=6)))
+  var tram = Tram("1", from)
+  tram.open_sheet()
+  tram.update_sheet(entered_on(from, from))
+  tram.change_length(to)
+  expect tram.sheet == entered_on(min(from, to), to)
+  tram.change_length(from)
+  expect tram.sheet == entered_on(min(from, to), from)
+}
+
+// A sheet of this length with remarks, on which the first bogies have something of every kind.
+fn entered_on(first_bogies: Int, length: Int) -> Sheet {
+  var written = Sheet { ..Sheet.blank(length * 4), remarks: "Noisy" }
+  for field in Sheet.blank(first_bogies * 4).fields() {
+    written.enter(field, "{field.wheel} {field.measure.name}")
+    written.recheck(field)
+    written.condemn(field.wheel / 2, true)
+    written.serials[field.wheel / 2] = "AX-{field.wheel / 2}"
+  }
+
+  written
+}
+
+test "a pass covers a shorter tram but not a longer one, and a work order stands for both" {
+  var passed = Tram("1", 2), ordered = Tram("2", 2)
+  passed.sign_sheet(filled_sheet([620; 8]))
+  ordered.sign_sheet(Sheet { ..filled_sheet([620; 8]), condemned: [3] })
+  bogies = BogieCount(each(1..=3))
+  passed.change_length(bogies)
+  ordered.change_length(bogies)
+  expect passed.status() == if bogies == 3 { :uninspected } else { :passed }
+  expect ordered.status() == :work_ordered
+  expect json.try_decode<Tram>(json.encode(ordered)) == ordered
+}
+
+test "a reopened sheet has the present length, whether that changed before or after" {
+  var tram = Tram("1", 2)
+  tram.sign_sheet(Sheet { ..filled_sheet([620; 8]), condemned: [3] })
+  (order, bogies) = (tram.visits[0], each(BogieCount(1), 3))
+  if each(true, false) { tram.reopen() }
+  tram.change_length(bogies)
+  tram.reopen()
+
+  if bogies == 1 {
+    expect tram.sheet == filled_sheet([620; 4])
+    tram.sign("Bo", day("2027-01-02"), Limits {}, reason: "It has one bogie")
+    expect tram.status() == :passed
+  } else {
+    expect tram.sheet?.unmeasured_wheels() == [8, 9, 10, 11] and tram.sheet?.condemned == [3]
+    expect tram.sign("Bo", day("2027-01-02"), Limits {}, reason: "It has three") fails :unmeasured
+    tram.discard_sheet()
+    expect tram.bogies == 3
+  }
+
+  expect tram.visits[0] == order
 }

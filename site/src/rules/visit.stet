@@ -25,6 +25,9 @@ pub data Visit {
 
 pub fn Visit.plan(self) -> Plan { Plan(@survey) }
 
+// The tram's length when this was signed.
+pub fn Visit.bogies(self) -> Int { @survey.readings.size / 4 }
+
 // Whether a tram can go back into service as it stands. If it can't, its sheet is a work order.
 pub fn is_pass(survey: Survey) -> Bool {
   claim result == is_fit_for_service(survey)
