@@ -24,8 +24,7 @@ pub table job_mark(job: Job) -> Mark {
 
 pub fn tram_marks(tram: Tram, baseline: Baseline?, limits: Limits) -> List<Mark> {
   if tram.sheet is some(sheet) { return sheet_marks(sheet, baseline, limits) }
-  last = baseline else return List.filled(tram.wheel_count(), Mark.unmeasured)
-  last.plan.jobs.map(job_mark)
+  List.filled_by(tram.wheel_count(), wheel => baseline?.plan.jobs.get(wheel).map(job_mark) else :unmeasured)
 }
 
 pub fn sheet_marks(sheet: Sheet, baseline: Baseline?, limits: Limits) -> List<Mark> {

@@ -13,6 +13,8 @@ pub fn standing_of(tram: Tram, index: Int) -> Text? {
     "It has been reopened."
   } else if tram.sheet is not none {
     "A later one is open."
+  } else if tram.signed_sheet(index) is some(visit) and visit.bogies() != tram.bogies {
+    "It's for {visit.bogies().with_noun("bogie")}, and the tram now has {tram.bogies}."
   } else {
     return none
   }

@@ -89,6 +89,7 @@ view TramCard(tram: Tram) {
 fn summary(tram: Tram) -> Text {
   if tram.sheet is some(sheet) { return progress(tram, sheet) }
   last = tram.visits.last() else return "No readings yet"
+  if tram.status() == :uninspected { return "Lengthened since it passed" }
   work_summary(last.plan())
 }
 

@@ -45,7 +45,7 @@ pub view History(tram: Tram) {
   if @uncorrected.size > 1 {
     <section class="card stack">
       <h2>"Each bogie's smallest wheel, in mm"</h2>
-      <WearChart visits={@uncorrected} bogies={tram.bogies} scrap={depot.limits.scrap_diameter}/>
+      <WearChart visits={@uncorrected} scrap={depot.limits.scrap_diameter}/>
     </section>
   }
   <section class="card stack">

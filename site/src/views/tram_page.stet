@@ -6,6 +6,7 @@ import ../depot
 import ../rules/marks { tram_marks }
 import ../rules/tram { Tram }
 import ../rules/visit { is_pass }
+import ./cautions { standing_of }
 import ./draft_plan { DraftPlan }
 import ./history { History }
 import ./readings { Readings }
@@ -57,9 +58,10 @@ pub view TramPage(tram: Tram, edit stage: Stage) {
       />
       (:plan, some(sheet)) => <DraftPlan tram={tram} sheet={sheet} on.back={@stage = :readings}/>
       (:plan, none) if tram.visits.last() is some(visit) => {
+        if standing_of(tram, tram.visits.size - 1) is some(standing) { <p class="alert danger standing">{standing}</p> }
         <Signed tram={tram} index={tram.visits.size - 1} visit={visit}>
           <button class="primary" on.click={start()}>
-            if tram.status() == :passed { "Start an inspection" } else { "Measure after the work" }
+            if tram.status() == :work_ordered { "Measure after the work" } else { "Start an inspection" }
           </button>
         </Signed>
       }
@@ -83,6 +85,7 @@ view OrderedWork(tram: Tram) {
           {work_summary(last.plan()).lower_ascii()}
         </a>
         "."
+        if last.bogies() != tram.bogies { " The tram had {last.bogies().with_noun("bogie")} then." }
       </span>
     </p>
   }

@@ -1,7 +1,6 @@
 // A line for each bogie, which shows its wheels shrinking from visit to visit.
 import locale
 import time
-import ../rules/layout { BogieCount }
 import ../rules/measure { Measure }
 import ../rules/reading { Mm }
 import ../rules/visit { Visit }
@@ -10,12 +9,13 @@ import ./scale { Gridlines, Scale, chart_width, plot_bottom }
 const first_x = 70
 const last_x = 1070
 
-pub view WearChart(visits: [Visit], bogies: BogieCount, scrap: Mm) {
+pub view WearChart(visits: [Visit], scrap: Mm) {
   live scale = Scale.around(visits.flat_map(smallest_by_bogie))
   live days = visits.map(visit => visit.day).sorted()
 
   first = @days.first() else return
   last = @days.last() else return
+  bogies = visits.map(visit => visit.bogies()).max() else return
 
   <div class="chart" tabindex="0">
     <svg
@@ -25,12 +25,12 @@ pub view WearChart(visits: [Visit], bogies: BogieCount, scrap: Mm) {
     >
       <Gridlines scale={@scale} scrap={scrap}/>
       for bogie in 0..bogies {
-        points = visits.map(
-          visit => (x_for(visit.day, first, last), @scale.y(smallest_by_bogie(visit)[bogie]))
-        )
         <g class="series-{bogie + 1}">
-          <polyline points={points.map(((x, y)) => "{x},{y}").join(" ")}/>
-          for index, point in points key index { <circle cx={point.0} cy={point.1} r="5"/> }
+          for number, run in runs_of(bogie, visits) key number {
+            points = run.map(((day, size)) => (x_for(day, first, last), @scale.y(size)))
+            <polyline points={points.map(((x, y)) => "{x},{y}").join(" ")}/>
+            for index, point in points key index { <circle cx={point.0} cy={point.1} r="5"/> }
+          }
         </g>
       }
       <text class="day" x={first_x} y={plot_bottom + 22}>{locale.date(first)}</text>
@@ -40,6 +40,19 @@ pub view WearChart(visits: [Visit], bogies: BogieCount, scrap: Mm) {
   <ul class="legend">
     for bogie in 1..=bogies { <li class="series-{bogie}">"Bogie {bogie}"</li> }
   </ul>
+}
+
+// A bogie's smallest wheel on each day. A visit that lacks the bogie ends a run, since the next one
+// in its place may have other wheels.
+fn runs_of(bogie: Int, visits: [Visit]) -> List<List<(time.Date, Mm)>> {
+  var runs = List<List<(time.Date, Mm)>>()
+  for index, visit in visits {
+    size = smallest_by_bogie(visit).get(bogie) else continue
+    if index == 0 or visits[index - 1].bogies() <= bogie { runs.push([]) }
+    runs[runs.size - 1].push((visit.day, size))
+  }
+
+  runs
 }
 
 fn smallest_by_bogie(visit: Visit) -> List<Mm> {
