@@ -12,10 +12,11 @@ import ./views/history { PastVisit }
 import ./views/limits_form { LimitsForm }
 import ./views/tram_page { Stage, TramPage }
 
-// No sheet, signature or tram is thrown away without a yes to a question about that tram.
+// No sheet, signature, bogie or tram is thrown away without a yes to a question about that tram.
 claim before depot.discard_sheet(number) { was_agreed(number) }
 claim before depot.remove_tram(number) { was_agreed(number) }
 claim before depot.reopen(number) { was_agreed(number) }
+claim before depot.shorten(number, _) { was_agreed(number) }
 claim before depot.restore(_) { dialog.confirm returned true }
 
 claim before depot.restore(backup) {
@@ -26,9 +27,10 @@ spec fn was_agreed(number: Str) -> Bool {
   any ask_about(numbers, _, _, _) returned true { numbers.has(number) }
 }
 
-// Nor can other code discard a sheet or reopen one.
+// Nor can other code discard a sheet, reopen one or take off a bogie.
 claim never uses Tram.discard_sheet except [depot.discard_sheet]
 claim never uses Tram.reopen except [depot.reopen]
+claim never uses Tram.change_length except [depot.lengthen, depot.shorten]
 
 view Frame(children: view()) {
   <header class="bar">

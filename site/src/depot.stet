@@ -144,6 +144,17 @@ pub fn sign(number: Str, fitter: Str, reason: Str) {
   change_tram(number, tram => tram.sign(fitter, day, depot_limits, reason: reason))
 }
 
+// It never takes a bogie off, so it needs no question.
+pub fn lengthen(number: Str, bogies: BogieCount) {
+  claim before Tram.change_length(tram, length) { length > tram.bogies }
+
+  change_tram(number, tram => if bogies > tram.bogies { tram.change_length(bogies) })
+}
+
+pub fn shorten(number: Str, bogies: BogieCount) {
+  change_tram(number, tram => tram.change_length(bogies))
+}
+
 pub fn discard_sheet(number: Str) { change_tram(number, tram => tram.discard_sheet()) }
 
 pub fn reopen(number: Str) { change_tram(number, tram => tram.reopen()) }

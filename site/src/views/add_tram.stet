@@ -4,6 +4,7 @@ import ../depot
 import ../rules/layout { BogieCount }
 import ../rules/marks { Mark }
 import ../rules/tram { TramNumber }
+import ./length { LengthChoice }
 import ./tram_drawing { TramDrawing }
 
 pub view AddTram(on.close) {
@@ -33,14 +34,7 @@ pub view AddTram(on.close) {
         <input autofocus autocomplete="off" value={edit @typed} on.input={@problem = none}/>
       </label>
       if @problem is some(message) { <p class="danger" role="alert">{message}</p> }
-      <label>
-        "Bogies (wheel assemblies)"
-        <select value={edit @bogies}>
-          for count in 1..=6 {
-            <option value="{count}">"{count.with_noun("bogie")}, {count * 4} wheels"</option>
-          }
-        </select>
-      </label>
+      <LengthChoice bogies={edit @bogies}/>
       <footer>
         <button type="button" on.click={on.close()}>"Cancel"</button>
         <button class="primary">"Add and inspect"</button>

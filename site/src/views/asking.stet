@@ -1,4 +1,4 @@
-// Asks before a sheet or a tram is thrown away.
+// Asks before a sheet, a bogie or a tram is thrown away.
 import widgets/dialog
 import widgets/toasts
 import ../depot

@@ -1,6 +1,6 @@
 // The questions that are asked before something is thrown away, while another tab is at work.
 import test_tabs { BrowserTab, css, open_tab }
-import ./fitter { choose, correct, enter, measure, offer, open_new_tram, sign }
+import ./fitter { choose, choose_length, correct, enter, measure, offer, open_new_tram, sign }
 
 with test_tabs
 
@@ -23,6 +23,7 @@ table Request    | answer: Str {
   remove         | "Remove"
   remove_samples | "Remove"
   restore        | "Restore"
+  shorten        | "Take off"
 }
 
 type Meanwhile = nothing | other_tram | typing | signing | damage | removal
@@ -35,7 +36,7 @@ fn all_saved(tab: BrowserTab) -> List<Text?> {
 
 test "whatever was asked, a yes is carried out exactly when its tram hasn't changed" {
   set_time_limit(300s)
-  (request, meanwhile) = (Request.all[each(0..5)], Meanwhile.all[each(0..6)])
+  (request, meanwhile) = (Request.all[each(0..6)], Meanwhile.all[each(0..6)])
   (other, tab) = (open_new_tram(), open_tab("/trams/3112"))
   if request != :reopen { choose(tab, "Reopen the last sheet", "Reopen") }
   match request {
@@ -43,6 +44,7 @@ test "whatever was asked, a yes is carried out exactly when its tram hasn't chan
     :reopen => for target in ["More", "Reopen the last sheet"] { tab.click(target) }
     :remove => for target in ["More", "Remove this tram"] { tab.click(target) }
     :remove_samples => for target in ["Fleet", "Remove the samples"] { tab.click(target) }
+    :shorten => choose_length(tab, 2)
     :restore => {
       tab.click("Fleet")
       offer(

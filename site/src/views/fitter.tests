@@ -44,6 +44,13 @@ pub fn choose(tab: BrowserTab, item: Str, answer: Str) {
   for target in ["More", item, answer] { tab.click(target) }
 }
 
+// A shorter length is then asked about.
+pub fn choose_length(tab: BrowserTab, bogies: Int, button: Str = "Change") {
+  for target in ["More", "Change the length"] { tab.click(target) }
+  tab.type("Bogies (wheel assemblies)", "{bogies.with_noun("bogie")}, {bogies * 4} wheels")
+  tab.click(button)
+}
+
 // Picks a file to restore.
 pub fn offer(tab: BrowserTab, bytes: [u8]) {
   tab.add_file("backup.json", "application/json", bytes)

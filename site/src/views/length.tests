@@ -1,12 +1,13 @@
-// A tram whose length has changed since some of its sheets were signed.
+// Changing a tram's length.
 import json
 import test_tabs { BrowserTab, css, open_tab }
-import ../rules/layout { BogieCount }
+import ../rules/layout { BogieCount, wheel_name }
 import ../rules/reading { Diameter }
 import ../rules/sheet { Sheet }
 import ../rules/surveys { day, sound_survey }
 import ../rules/tram { Tram }
 import ../rules/visit { Visit }
+import ./fitter { choose_length, enter, measure, offer, open_new_tram, sign }
 
 with test_tabs
 
@@ -85,4 +86,187 @@ test "the chart has each bogie that was measured, with a gap where a sheet lacks
   expect tab.attribute(css(".series-2 polyline:first-of-type"), "points") == "70,56 403,82"
   expect tab.attribute(css(".series-2 polyline:last-of-type"), "points") == "1070,160"
   expect tab.count(css(".series-2 circle")) == 3
+}
+
+fn take_off_to(tab: BrowserTab, bogies: Int) {
+  choose_length(tab, bogies)
+  tab.click("Take off")
+}
+
+fn is_second_bogie_blank(tab: BrowserTab) -> Bool {
+  [4, 5, 6, 7].all(
+    wheel => ["diameter", "flange", "flat"].all(box => tab.value("{wheel_name(wheel)} {box}") == "")
+  )
+}
+
+fn targets(tab: BrowserTab) -> Text { tab.texts(css(".target")).join(" ") }
+
+test "every tram offers one to six bogies from its own length, and may be left as it is" {
+  (number, length) = each(("2041", 3), ("3108", 4))
+  tab = open_tab("/trams/{number}")
+  saved = tab.stored_file("trams/{number}")
+  for target in ["More", "Change the length"] { tab.click(target) }
+  expect tab.value("Bogies (wheel assemblies)") == "{length}"
+  for bogies in 1..=6 {
+    tab.type("Bogies (wheel assemblies)", "{bogies.with_noun("bogie")}, {bogies * 4} wheels")
+  }
+
+  tab.press("escape")
+  choose_length(tab, each(1, 6), button: "Cancel")
+  choose_length(tab, length)
+  expect tab.count(css("dialog")) == 0 and tab.stored_file("trams/{number}") == saved
+}
+
+// Nine wheels of twelve are begun, and the page is asking about two bogies.
+fn open_with_question() -> BrowserTab {
+  tab = open_new_tram(length: "3 bogies, 12 wheels")
+  measure(tab, List.filled(8, "620") + ["630"])
+  choose_length(tab, 2)
+  tab
+}
+
+test "a bogie is named before it's taken off, and a no keeps it" {
+  tab = open_with_question()
+  expect tab.is_visible("Take off bogie 3?")
+  tab.click("Cancel")
+  expect tab.is_visible("9 of 12 wheels measured") and tab.value("5L diameter") == "630"
+
+  take_off_to(tab, 2)
+  expect tab.is_visible("8 of 8 wheels measured")
+  sign(tab, "Pass this tram")
+  expect tab.texts(css("header .badge")) == ["Passed"]
+}
+
+test "a yes doesn't take off a bogie that another tab has changed since" {
+  (tab, other) = (open_with_question(), open_tab("/trams/7"))
+  enter(other, "5L diameter", "631")
+  tab.click("Take off")
+  expect tab.is_visible("Tram 7 has changed since you were asked, so nothing was done.")
+  expect tab.is_visible("9 of 12 wheels measured") and tab.value("5L diameter") == "631"
+}
+
+test "bogies that another tab adds during the choice are asked about too" {
+  (tab, other) = (open_new_tram(), open_tab("/trams/7"))
+  for target in ["More", "Change the length"] { tab.click(target) }
+  tab.type("Bogies (wheel assemblies)", "2 bogies, 8 wheels")
+  choose_length(other, 4)
+  other.type("8R flat", "0")
+  tab.click("Change")
+  expect tab.is_visible("Take off bogies 3 and 4?") and other.value("8R flat") == "0"
+
+  // The other tab is still at a wheel that goes.
+  other.type("8R flat", "0")
+  tab.click("Take off")
+  expect other.is_visible("0 of 8 wheels measured")
+}
+
+test "a longer tram keeps its readings and remarks, and is planned whole" {
+  tab = open_new_tram()
+  measure(tab, ["620", "620", "622", "622"])
+  enter(tab, "1L flange", "17")
+  tab.click("Plan")
+  tab.type("Remarks", "Noisy")
+  choose_length(tab, 2)
+  expect tab.is_visible("Still to measure: 3L, 3R, 4L and 4R.")
+  tab.click("Readings")
+  expect is_second_bogie_blank(tab)
+  for wheel in 4..8 {
+    for (box, text) in [("diameter", "625"), ("flange", "20"), ("flat", "0")] {
+      enter(tab, "{wheel_name(wheel)} {box}", text)
+    }
+  }
+
+  tab.click("Plan")
+  expect targets(tab) == "610.0 611.0 614.0 614.0 622.0 622.0 622.0 622.0"
+  expect tab.texts(css(".figure"))[0] == "47.0 mm" and tab.value("Remarks") == "Noisy"
+  expect tab.texts(css(".legend li"))[5..]
+    == ["Within the bogie's limit", "Within the tram's limit"]
+  expect not tab.texts(css(".legend li")).any(key => key.lower_ascii().contains("window"))
+}
+
+test "what was entered for a bogie that goes doesn't come back" {
+  tab = open_new_tram(length: "2 bogies, 8 wheels")
+  measure(tab, List.filled(8, "620"))
+  for target in ["Condemn axle 1", "Condemn axle 4", "Plan"] { tab.click(target) }
+  take_off_to(tab, 1)
+  expect tab.texts(css(".replacement")) == [
+    "Replace axle 1, on bogie 1. Fit one with both wheels from 616.0 to 624.0 mm, and within 1.0 mm of each other.",
+  ]
+
+  choose_length(tab, 2)
+  tab.click("Readings")
+  expect is_second_bogie_blank(tab)
+  expect tab.is_checked("Condemn axle 1") and not tab.is_checked("Condemn axle 4")
+}
+
+test "an added wheel is on its first visit, and History and a backup keep both lengths" {
+  set_time_limit(120s)
+  tab = open_new_tram()
+  measure(tab, List.filled(4, "620"))
+  enter(tab, "1L flange", "17")
+  sign(tab, "Order the work")
+  choose_length(tab, 2)
+  tab.click("Measure after the work")
+  expect tab.texts(css("#hint-0-diameter")) == ["expect 610.0"]
+  expect tab.texts(css("#hint-4-diameter")).join("") == ""
+  enter(tab, "3L diameter", "660.5")
+  expect tab.count(css(".question")) == 0
+  enter(tab, "3L diameter", "660.6")
+  expect tab.texts(css(".question p")) == ["660.6 is larger than a new wheel's 660.0."]
+
+  measure(tab, ["610", "611", "614", "614", "615", "615", "615", "615"])
+  enter(tab, "1L flange", "21")
+  expect tab.count(css(".question")) == 0
+  sign(tab, "Pass this tram")
+  tab.click("History")
+  expect tab.count(css(".series-1 circle")) == 2 and tab.count(css(".series-2 circle")) == 1
+
+  var sheets = List<Text>()
+  for (position, sizes) in [
+    (1, "610.0 611.0 614.0 614.0"),
+    (2, "610.0 611.0 614.0 614.0 615.0 615.0 615.0 615.0"),
+  ] {
+    tab.visit("/trams/7/visits/{position}")
+    expect targets(tab) == sizes
+    sheets.push(tab.screen())
+  }
+
+  for target in ["Fleet", "Save a backup", "Tram 7", "More", "Remove this tram", "Remove"] {
+    tab.click(target)
+  }
+
+  offer(tab, tab.downloads()[0].body)
+  tab.click("Restore")
+  tab.reload()
+  expect axles_drawn(tab) == ["sound", "sound", "sound", "sound"]
+  for index, sheet in sheets {
+    tab.visit("/trams/7/visits/{index + 1}")
+    expect tab.screen() == sheet
+  }
+}
+
+test "an axle that was ordered replaced, and has gone, needs no serial number" {
+  tab = open_new_tram(length: "2 bogies, 8 wheels")
+  measure(tab, List.filled(8, "620"))
+  tab.click("Condemn axle 4")
+  sign(tab, "Order the work")
+  take_off_to(tab, 1)
+  tab.click("Measure after the work")
+  expect tab.is_visible("0 of 4 wheels measured") and tab.count(css(".serial")) == 0
+
+  // It does again if the bogie is put back, and the number that was given for it is gone.
+  choose_length(tab, 2)
+  tab.type("New axle's serial number: axle 4", "AX-4")
+  take_off_to(tab, 1)
+  choose_length(tab, 2)
+  expect tab.value("New axle's serial number: axle 4") == ""
+  take_off_to(tab, 1)
+
+  measure(tab, List.filled(4, "620"))
+  tab.click("Plan")
+  expect tab.count(css(".choice")) == 0
+  sign(tab, "Pass this tram")
+  tab.visit("/trams/7/visits/1")
+  expect targets(tab) == "620.0 620.0 620.0 620.0 620.0 620.0 Replace Replace"
+  expect tab.texts(css(".verdict")) == ["Replace axle 4"]
 }

@@ -1,12 +1,15 @@
-// The things that are seldom done to a tram. Each loses something, so each asks first.
+// The things that are seldom done to a tram. Each asks first if it would lose something.
 import icons { Icon }
 import router
 import widgets/menus
 import ../depot
 import ../rules/tram { Tram }
 import ./asking { ask_about }
+import ./length { ChangeLength }
 
 pub view TramMenu(tram: Tram, on.reopen) {
+  var is_changing_length = false
+
   action reopen(number: Text) {
     skip if running
 
@@ -28,8 +31,10 @@ pub view TramMenu(tram: Tram, on.reopen) {
     } else if not tram.visits.is_empty() {
       <menus.MenuItem on.click={reopen(tram.number)}>"Reopen the last sheet"</menus.MenuItem>
     }
+    <menus.MenuItem on.click={@is_changing_length = true}>"Change the length"</menus.MenuItem>
     <menus.MenuItem on.click={remove(tram.number)}>"Remove this tram"</menus.MenuItem>
   </menus.Menu>
+  if @is_changing_length { <ChangeLength tram={tram} on.close={@is_changing_length = false}/> }
 }
 
 action discard(number: Text) {

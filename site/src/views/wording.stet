@@ -17,6 +17,12 @@ fn axle_list(axles: [Int]) -> Text {
   "{if axles.size == 1 { "axle" } else { "axles" }} {listed(axles.map(axle => "{axle + 1}"))}"
 }
 
+// The bogies that a longer tram has and a shorter one lacks, as in "bogies 2 and 3".
+pub fn bogie_list(shorter: Int, longer: Int) -> Text {
+  numbers = List.filled_by(longer - shorter, index => "{shorter + index + 1}")
+  "{if numbers.size == 1 { "bogie" } else { "bogies" }} {listed(numbers)}"
+}
+
 // As in "609.6 to 610.0", or just the one size if it has no width.
 pub fn span_text(span: Span) -> Text {
   if span.has_width() { "{span.bottom} to {span.top}" } else { "{span.top}" }
@@ -29,3 +35,5 @@ pub fn listed(items: [Text]) -> Text {
 
 expect axle_list([0]) == "axle 1"
 expect axle_list([0, 2, 5]) == "axles 1, 3 and 6"
+expect bogie_list(2, 3) == "bogie 3"
+expect bogie_list(1, 6) == "bogies 2, 3, 4, 5 and 6"
