@@ -6,8 +6,9 @@ import ./rules/limits { Limits }
 import ./rules/plan { Survey }
 import ./rules/reading { Reading }
 import ./rules/sheet { Sheet }
+import ./rules/surveys { day, sound_survey }
 import ./rules/visit { Visit }
-import ./views/fitter { measure }
+import ./views/fitter { choose, measure }
 
 with test_tabs
 
@@ -81,4 +82,31 @@ test "any tram that can be loaded can be shown" (
   for stage in Stage.all { tab.click(stage.label) }
   tab.visit("/trams/7/visits/1")
   expect tab.count(css(".target")) == 4
+}
+
+// The end axles are ordered replaced and every wheel is questioned, so that each screen looks back.
+test "a tram can be shown whatever the lengths of its sheets" {
+  set_time_limit(300s)
+  (first, second, bogies) = (each(1, 6), each(1, 3), each(1, 2, 6))
+  visits = [first, second].map(length => {
+    survey = Survey { ..sound_survey(List.filled(length * 4, 670)), condemned: [0, length * 2 - 1] }
+    Visit { day: day("2027-01-01"), fitter: "Ana", survey }
+  })
+
+  var sheet = Sheet.blank(bogies * 4)
+  for field in sheet.fields() {
+    sheet.enter(field, if field.measure == :diameter { "700" } else { "0" })
+  }
+
+  tab = open_tab("/trams/7")
+  tab.store_file("trams/7", json.encode(SavedTram { bogies, visits, sheet }))
+  expect tab.count(css(".wheel")) == bogies * 4
+  for has_sheet in [true, false] {
+    for stage in Stage.all { tab.click(stage.label) }
+    expect tab.count(css(".legend li")) == max(first, second)
+    for target in ["Fleet", "Tram 7"] { tab.click(target) }
+    if has_sheet { choose(tab, "Discard the open sheet", "Discard") }
+  }
+
+  expect tab.count(css(".target")) == second * 4
 }

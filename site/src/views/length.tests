@@ -7,7 +7,7 @@ import ../rules/sheet { Sheet }
 import ../rules/surveys { day, sound_survey }
 import ../rules/tram { Tram }
 import ../rules/visit { Visit }
-import ./fitter { choose_length, enter, measure, offer, open_new_tram, sign }
+import ./fitter { choose_length, correct, enter, measure, offer, open_new_tram, sign }
 
 with test_tabs
 
@@ -269,4 +269,26 @@ test "an axle that was ordered replaced, and has gone, needs no serial number" {
   tab.visit("/trams/7/visits/1")
   expect targets(tab) == "620.0 620.0 620.0 620.0 620.0 620.0 Replace Replace"
   expect tab.texts(css(".verdict")) == ["Replace axle 4"]
+}
+
+test "reopening says which bogies a correction loses or gains, and the earlier sheet stays whole" {
+  (bogies, difference) = each(
+    (BogieCount(1), "leaves out bogie 2, which the tram no longer has."),
+    (BogieCount(4), "also needs readings for bogies 3 and 4, which the tram now has."),
+  )
+  tab = open_with_history([List.filled(8, 620)], bogies)
+  for target in ["Tram 7", "More", "Reopen the last sheet"] { tab.click(target) }
+  expect tab.has_text(css("dialog"), difference)
+  tab.click("Reopen")
+  expect tab.is_visible("{min(bogies, 2) * 4} of {bogies * 4} wheels measured")
+
+  for target in ["More", "Discard the open sheet"] { tab.click(target) }
+  expect tab.has_text(css("dialog"), "but keeps its new length.")
+  tab.click("Cancel")
+
+  measure(tab, List.filled(bogies * 4, "620"))
+  correct(tab, "Pass this tram")
+  expect tab.texts(css("header .badge")) == ["Passed"] and tab.count(css(".target")) == bogies * 4
+  tab.visit("/trams/7/visits/1")
+  expect tab.count(css(".target")) == 8
 }

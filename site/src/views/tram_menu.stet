@@ -6,6 +6,7 @@ import ../depot
 import ../rules/tram { Tram }
 import ./asking { ask_about }
 import ./length { ChangeLength }
+import ./wording { bogie_list }
 
 pub view TramMenu(tram: Tram, on.reopen) {
   var is_changing_length = false
@@ -16,7 +17,7 @@ pub view TramMenu(tram: Tram, on.reopen) {
     if await ask_about(
       [number],
       "Reopen the last sheet?",
-      "It keeps its readings, and can be signed again as a correction.",
+      what_reopening_keeps(tram),
       "Reopen",
     ) {
       depot.reopen(number)
@@ -27,7 +28,7 @@ pub view TramMenu(tram: Tram, on.reopen) {
   <menus.Menu aria-label="More" class="ghost screen-only">
     view label() { <Icon name={icons.ellipsis}/> }
     if tram.sheet is not none {
-      <menus.MenuItem on.click={discard(tram.number)}>"Discard the open sheet"</menus.MenuItem>
+      <menus.MenuItem on.click={discard(tram.number, signed_length(tram) != tram.bogies)}>"Discard the open sheet"</menus.MenuItem>
     } else if not tram.visits.is_empty() {
       <menus.MenuItem on.click={reopen(tram.number)}>"Reopen the last sheet"</menus.MenuItem>
     }
@@ -37,15 +38,27 @@ pub view TramMenu(tram: Tram, on.reopen) {
   if @is_changing_length { <ChangeLength tram={tram} on.close={@is_changing_length = false}/> }
 }
 
-action discard(number: Text) {
+// The length that the tram was last signed with, or its present one if it never was.
+fn signed_length(tram: Tram) -> Int { tram.signed_sheet(tram.signed_count() - 1)?.bogies() else tram.bogies }
+
+fn what_reopening_keeps(tram: Tram) -> Text {
+  signed = signed_length(tram)
+  difference = if signed > tram.bogies {
+    " The correction leaves out {bogie_list(tram.bogies, signed)}, which the tram no longer has."
+  } else if signed < tram.bogies {
+    " The correction also needs readings for {bogie_list(signed, tram.bogies)}, which the tram now has."
+  } else {
+    ""
+  }
+
+  "It keeps its readings, and can be signed again as a correction.{difference}"
+}
+
+action discard(number: Text, has_new_length: Bool) {
   skip if running
 
-  if await ask_about(
-    [number],
-    "Discard the open sheet?",
-    "The tram goes back to how it was last signed.",
-    "Discard",
-  ) {
+  detail = "The tram goes back to how it was last signed{if has_new_length { ", but keeps its new length" } else { "" }}."
+  if await ask_about([number], "Discard the open sheet?", detail, "Discard") {
     depot.discard_sheet(number)
   }
 }
