@@ -8,7 +8,7 @@
 //
 // golden/2027-01-corrections/ has a tram from the first release with corrections, serial numbers
 // and the mark for example limits. golden/2027-01-windows/ has one from the first with windows and
-// ranges.
+// ranges, and golden/2027-01-lengths/ one from the first in which a tram's length could change.
 import test_tabs { BrowserTab, css, open_blank_tab, open_tab }
 import ./rules/settings { Setting }
 import ./views/fitter { choose, correct, offer }
@@ -20,6 +20,7 @@ const old_backup: [u8] = embed "golden/2027-01/backup.json"
 const old_trams = embed "golden/2027-01/trams/"
 const corrected_tram: [u8] = embed "golden/2027-01-corrections/trams/7.json"
 const tram_with_windows: [u8] = embed "golden/2027-01-windows/trams/7.json"
+const tram_of_three_lengths: [u8] = embed "golden/2027-01-lengths/trams/7.json"
 
 type Source = storage | backup
 
@@ -194,6 +195,26 @@ test "a saved order has the windows and the range that were signed" {
   expect tab.texts(css(".window"))
     == ["619.9 to 620.3", "622.8 to 623.2", "622.8 to 623.2", "626.7 to 627.1", "627.3 to 627.7"]
   expect tab.has_text(css(".replacement"), "both wheels from 623.7 to 630.7 mm")
+}
+
+test "a saved tram has its own length, and each sheet the one that it was signed with" {
+  tab = open_tab("/trams/7?show=plan")
+  tab.store_file("trams/7", tram_of_three_lengths)
+  expect tab.texts(css("header .badge, .standing"))
+    == ["Not inspected", "Sheet 2 of 2. It's for 1 bogie, and the tram now has 3."]
+  expect targets(tab) == "620.0 620.0 620.0 620.0"
+  tab.visit("/trams/7/visits/1")
+  expect targets(tab) == "620.0 620.0 620.0 620.0 620.0 620.0 Replace Replace"
+}
+
+test "an old open sheet keeps its boxes when its tram is lengthened" {
+  tab = open_old_depot(each(:storage, :backup))
+  tab.click("Tram 13")
+  fitter.choose_length(tab, 6)
+  tab.reload()
+  expect (tab.value("1L diameter"), tab.value("1R diameter")) == ("670,5", "67o")
+  expect tab.is_visible("✓ rechecked") and tab.is_checked("Condemn axle 2")
+  expect tab.value("12R flat") == ""
 }
 
 const failure_notice = "Your changes couldn't be saved on this device."
