@@ -69,7 +69,7 @@ These hold for all readings and limits that the page accepts. They're about the 
   - A diameter or a flange has grown by more than the gauge error, or shrunk by more than that plus the wear allowed for each 30 days begun. At least one month's wear is allowed.
   - A flat has vanished from a wheel that wasn't to be cut or replaced.
   - A wheel was to be replaced, and its diameter is one that the old wheel could have, by the same allowances.
-  - A wheel is larger than new by more than the gauge error. On a first visit, that's the only question.
+  - A wheel is larger than new by more than the gauge error. On a first visit, or for a wheel that the sheet before doesn't have, that's the only question.
 - Readings are compared with the last sheet that wasn't corrected, over the time between the two days of measuring. A reopened sheet isn't compared with itself, or with one that it corrected. After a work order, they're compared with what the work should have left: a diameter in the window or range that was signed, and a flange that's restored, and may be as much thicker as the window's deepest cut could make it. A replaced wheel's flange isn't questioned. A diameter that's in its window is never said to have grown or shrunk.
 - A flat is expected to be gone only if it was over the order's limit, or its axle was to be replaced. Otherwise its last reading is expected. The hints under the boxes are only tested.
 - "I measured it again" vouches for one box, and lapses if its number changes.
@@ -79,12 +79,18 @@ These hold for all readings and limits that the page accepts. They're about the 
 
 - Given the limits, a sheet can be signed exactly when every wheel is measured, every questioned reading has been measured again, and a name is given. A correction also needs a reason that isn't blank.
 - What's signed is what was written, with the name and limits that were given. If there were no limits, it has the examples and records that. A new sheet has the day that was given. A correction has that day and its reason too, but its day of measuring is the first signature's. A sheet lists as measured again just the readings that were questioned.
-- A tram is passed exactly when it has no open sheet, and its latest signed sheet has every wheel sound and matched, and no axle condemned.
-- No sheet is signed as a pass while an axle that the sheet before it ordered replaced has no serial number. Passes from before serial numbers were asked for still stand.
-- A new sheet's boxes are blank. A reopened one has the readings, ticks and serial numbers that were signed, and vouches only for the readings that were listed as measured again.
+- A tram is passed exactly when it has no open sheet, and its latest signed sheet has every wheel that the tram now has, with all of the sheet's wheels sound and matched, and no axle condemned.
+- No sheet is signed as a pass while the tram has an axle that the sheet before ordered replaced, with no serial number. An axle that it no longer has isn't condemned for want of one. Passes from before serial numbers were asked for still stand.
+- A new sheet's boxes are blank. A reopened one has the readings, ticks and serial numbers that were signed for the wheels and axles that the tram still has, and vouches only for the readings that were listed as measured again. Any other boxes are blank.
 - Short of removing a tram or restoring over it, no signed sheet is lost or altered, and only a signature adds one. So discarding a reopened sheet leaves the signed one standing, whatever was typed meanwhile.
 - A signed sheet's jobs, targets, windows, ranges and verdict are those that the rules it was signed under give for its readings and limits. Under the first rules, a replacement has one size. Each new sheet and correction is signed under the present ones. That a sheet from an earlier release loads with the first rules is only tested.
-- The page gets a yes about a tram before it discards or reopens that tram's sheet, removes it or restores over it. This rests on Stet's experimental model of pages. It covers the functions in depot.stet that do those things today, and wouldn't notice a new one there that removed or overwrote a tram by itself. What the question says, and that the tram hasn't changed since, are only tested.
+- The page gets a yes about a tram before it discards or reopens that tram's sheet, takes a bogie off it, removes it or restores over it. This rests on Stet's experimental model of pages. It covers the functions in depot.stet that do those things today, and wouldn't notice a new one there that removed or overwrote a tram by itself. What the question says, and that the tram hasn't changed since, are only tested.
+
+**Changing the length**
+
+- An open sheet keeps its remarks, and every reading, recheck, tick and serial number of the wheels and axles that remain. It keeps nothing of a bogie that goes, and an added one has nothing entered.
+- No signed sheet changes, and a work order stands. Choosing the present length changes nothing.
+- An open sheet always has the tram's present length, and is signed with it.
 
 ## What's only tested
 
@@ -95,10 +101,10 @@ Everything that's drawn or worded is only tested: the tables, charts, reasons an
 - A wheel that only the least cut takes so low is said to match the wheel that first forced its cut. The least cut is said to set a target whenever the cut is exactly that.
 - On a phone, each wheel's entry in the plan begins with its target and window, and twelve of them take less than two screens.
 - The page suggests replacing an axle if that would spare the other wheels at least 10 mm of cuts in all.
-- A printed work order has the tram, the signature, every target and window, the lathe's two limits and the axles to replace with their ranges, and fits the width of A4. A plan that's unsigned, superseded, reopened or corrected says so, and so does a signed sheet while a later one is open. Those cautions and the two marks are at the top, and again with the table of targets. That's tested with Chromium's print styles, which don't show where pages break. The longest tram's table, with its cautions, is short enough for one A4 or Letter page.
+- A printed work order has the tram, the signature, every target and window, the lathe's two limits and the axles to replace with their ranges, and fits the width of A4. A plan that's unsigned, superseded, reopened or corrected says so, and so does a signed sheet while a later one is open or the tram has another length. Those cautions and the two marks are at the top, and again with the table of targets. That's tested with Chromium's print styles, which don't show where pages break. The longest tram's table, with its cautions, is short enough for one A4 or Letter page.
 - A backup has the limits only if they've been set. If it leaves out limits or a tram that can't be read, the page says so, and the file's name ends in "incomplete".
 - Restoring a backup replaces the limits and the trams that are in it, and leaves other trams alone. It first names each tram that would lose a signed sheet.
-- Trams, limits and a backup that were saved in January 2027 still load, and show the targets and verdicts that were signed. Don't go back to an earlier release. One from before windows would show newer orders with the wrong targets, and drop their rules and the lathe's limits from any tram that it saved. One from before corrections would drop their reasons, the serial numbers and the marks too.
+- Trams, limits and a backup that were saved in January 2027 still load, and show the targets and verdicts that were signed. Don't go back to an earlier release. One from before changes of length can't read a tram whose signed sheets have another length, or a backup that has one. One from before windows would show newer orders with the wrong targets, and drop their rules and the lathe's limits from any tram that it saved. One from before corrections would drop their reasons, the serial numbers and the marks too.
 - If the device is full, the page says so until a save succeeds, and what was saved before isn't harmed. Changes to trams stay on the page, go in a backup, and are saved with the next change that has room. Limits have to be saved again, but apply meanwhile as the depot's own, with no "Example limits" mark. If another tab saves a tram first, the tab with unsaved changes stops until it's reloaded, and offers only a backup.
 - While the saved limits can't be read, the page says so, and no sheet can be signed.
 - If the browser refuses to read the saved trams, the page says so in place of its screens, and writes none. So it can't be used where a site may store nothing.
@@ -106,7 +112,7 @@ Everything that's drawn or worded is only tested: the tables, charts, reasons an
 
 ## What's checked at run time
 
-A saved tram, the saved limits and a backup are checked as they're read, and refused if a reading is out of range, the limits contradict each other, a sheet has the wrong number of wheels, a sheet under the first rules has a tolerance or a least cut, or a correction has changed its day of measuring. Beyond that a backup is trusted, a set of limits that lacks one gets the example's value for it, and a signature is just a typed name. If two tabs change one tram at the same instant, the later save wins.
+A saved tram, the saved limits and a backup are checked as they're read, and refused if a reading is out of range, the limits contradict each other, a sheet doesn't have one to six whole bogies, an open sheet doesn't have its tram's length, a sheet under the first rules has a tolerance or a least cut, or a correction has changed its day of measuring. Beyond that a backup is trusted, a set of limits that lacks one gets the example's value for it, and a signature is just a typed name. If two tabs change one tram at the same instant, the later save wins.
 
 ## The code
 
