@@ -24,7 +24,10 @@ pub table job_mark(job: Job) -> Mark {
 
 pub fn tram_marks(tram: Tram, baseline: Baseline?, limits: Limits) -> List<Mark> {
   if tram.sheet is some(sheet) { return sheet_marks(sheet, baseline, limits) }
-  List.filled_by(tram.wheel_count(), wheel => baseline?.plan.jobs.get(wheel).map(job_mark) else :unmeasured)
+  List.filled_by(
+    tram.wheel_count(),
+    wheel => baseline?.plan.jobs.get(wheel).map(job_mark) else :unmeasured,
+  )
 }
 
 pub fn sheet_marks(sheet: Sheet, baseline: Baseline?, limits: Limits) -> List<Mark> {

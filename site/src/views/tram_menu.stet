@@ -14,12 +14,7 @@ pub view TramMenu(tram: Tram, on.reopen) {
   action reopen(number: Text) {
     skip if running
 
-    if await ask_about(
-      [number],
-      "Reopen the last sheet?",
-      what_reopening_keeps(tram),
-      "Reopen",
-    ) {
+    if await ask_about([number], "Reopen the last sheet?", what_reopening_keeps(tram), "Reopen") {
       depot.reopen(number)
       await on.reopen()
     }
@@ -28,18 +23,24 @@ pub view TramMenu(tram: Tram, on.reopen) {
   <menus.Menu aria-label="More" class="ghost screen-only">
     view label() { <Icon name={icons.ellipsis}/> }
     if tram.sheet is not none {
-      <menus.MenuItem on.click={discard(tram.number, signed_length(tram) != tram.bogies)}>"Discard the open sheet"</menus.MenuItem>
+      <menus.MenuItem on.click={discard(tram.number, signed_length(tram) != tram.bogies)}>
+        "Discard the open sheet"
+      </menus.MenuItem>
     } else if not tram.visits.is_empty() {
       <menus.MenuItem on.click={reopen(tram.number)}>"Reopen the last sheet"</menus.MenuItem>
     }
     <menus.MenuItem on.click={@is_changing_length = true}>"Change the length"</menus.MenuItem>
     <menus.MenuItem on.click={remove(tram.number)}>"Remove this tram"</menus.MenuItem>
   </menus.Menu>
-  if @is_changing_length { <ChangeLength tram={tram} on.close={@is_changing_length = false}/> }
+  if @is_changing_length {
+    <ChangeLength tram={tram} on.close={@is_changing_length = false}/>
+  }
 }
 
 // The length that the tram was last signed with, or its present one if it never was.
-fn signed_length(tram: Tram) -> Int { tram.signed_sheet(tram.signed_count() - 1)?.bogies() else tram.bogies }
+fn signed_length(tram: Tram) -> Int {
+  tram.signed_sheet(tram.signed_count() - 1)?.bogies() else tram.bogies
+}
 
 fn what_reopening_keeps(tram: Tram) -> Text {
   signed = signed_length(tram)

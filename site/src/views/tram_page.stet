@@ -58,10 +58,16 @@ pub view TramPage(tram: Tram, edit stage: Stage) {
       />
       (:plan, some(sheet)) => <DraftPlan tram={tram} sheet={sheet} on.back={@stage = :readings}/>
       (:plan, none) if tram.visits.last() is some(visit) => {
-        if standing_of(tram, tram.visits.size - 1) is some(standing) { <p class="alert danger standing">{standing}</p> }
+        if standing_of(tram, tram.visits.size - 1) is some(standing) {
+          <p class="alert danger standing">{standing}</p>
+        }
         <Signed tram={tram} index={tram.visits.size - 1} visit={visit}>
           <button class="primary" on.click={start()}>
-            if tram.status() == :work_ordered { "Measure after the work" } else { "Start an inspection" }
+            if tram.status() == :work_ordered {
+              "Measure after the work"
+            } else {
+              "Start an inspection"
+            }
           </button>
         </Signed>
       }
