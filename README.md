@@ -47,44 +47,57 @@ The owner hasn't been asked about these, which follow a change of length.
 
 ## What's proved
 
-These hold for all readings and limits that the page accepts. They're about the rules in site/src/rules. That the screens hand those rules the right tram, day and limits, and show their answers, is only tested. Planning and signing are proved never to panic, and planning always ends. The other proofs say nothing of a call that panics.
+These hold for all readings and limits that the page accepts. They share four gaps.
+
+- They're about the rules in site/src/rules. That the screens pass on what the fitter does, with the right tram, day and limits, and show the answers, is only tested.
+- They don't cover saving. A full device, or two tabs that change a tram at the same instant, can still lose a reading or a signed sheet.
+- They know a wheel or an axle only by its name, like 3L or axle 4. They can't tell whether a bogie that's put back is the one that was taken off.
+- Planning and signing are proved never to crash, and planning always ends. The other proofs say nothing of a step that crashes.
 
 **The plan**
 
 - The targets satisfy the axle, bogie and tram limits at once, counting any replacements.
 - If the wheels finish anywhere in their windows and ranges, with each new axle's two within its limit, the tram is matched, each fault is cut out, and no wheel is below scrap.
 - No wheel's target exceeds its present diameter, and none is below the scrap size.
-- Every wheel that stays is cut enough to restore it, by the rule above.
+- Every faulty wheel that stays is cut enough to restore it, as "Cut depths" says.
 - Each cut is at least the least cut, unless its window's bottom is right at the scrap size.
 - The cuts are the smallest. With the same axles replaced, no other targets that keep these rules leave any wheel larger, or the top of any range.
 - A window is its target plus and minus the tolerance. A range is never empty or above new, and its bottom is the smallest size, down to scrap, that matches the other axles' tops.
-- With both of the lathe's limits at 0, every job, target and verdict is what the first rules gave.
-- An axle is replaced exactly when the fitter condemns it, it lacks a serial number, or one of its wheels is below the scrap size or has a fault that no window at or above it would cure. Both of its new wheels have the same largest size, and the list of axles to replace has each such axle once, and no other.
+- With both of the lathe's limits at 0, every job, target and verdict is what the first rules gave, which had no windows or ranges.
+- An axle is replaced in just these cases:
+  - The fitter condemns it.
+  - The sheet before ordered it replaced, and no serial number is given.
+  - One of its wheels is below the scrap size, or has a fault that no window at or above scrap would cure.
+- The list of axles to replace has each of those once, and no other. Both wheels of a new axle have the same largest size.
 - Each cut is the wheel's diameter less its target. The total, the number of wheels to cut and the widest mismatches are right.
 
 **Readings and questions**
 
-- A wheel is measured exactly when all three of its boxes can be read. A box can't be read if it's blank, or has anything but digits, points and commas between any outer spaces. A length that's in range is read correctly if it's typed as the page shows it, like 612.4. Other spellings, like 612 and 612,4, are only tested.
+- A wheel is measured exactly when all three of its boxes can be read. A box can't be read if it's blank, or has anything but digits, points and commas, apart from spaces at either end. A number that's in range is read correctly if it's typed as the page shows it, like 612.4. Other spellings, like 612 and 612,4, are only tested.
 - A reading is questioned in just these cases, by the depot's present limits:
   - A diameter or a flange has grown by more than the gauge error, or shrunk by more than that plus the wear allowed for each 30 days begun. At least one month's wear is allowed.
   - A flat has vanished from a wheel that wasn't to be cut or replaced.
   - A wheel was to be replaced, and its diameter is one that the old wheel could have, by the same allowances.
   - A wheel is larger than new by more than the gauge error. On a first visit, or for a wheel that the sheet before doesn't have, that's the only question.
-- Readings are compared with the last sheet that wasn't corrected, over the time between the two days of measuring. A reopened sheet isn't compared with itself, or with one that it corrected. After a work order, they're compared with what the work should have left: a diameter in the window or range that was signed, and a flange that's restored, and may be as much thicker as the window's deepest cut could make it. A replaced wheel's flange isn't questioned. A diameter that's in its window is never said to have grown or shrunk.
+- Readings are compared with the last sheet that wasn't corrected. A reopened sheet isn't compared with itself, or with one that it corrected.
+- Wear is allowed for the time between the two days of measuring. That's the day a sheet is first signed, or today if it never has been, however long ago its readings were typed.
+- After a work order, readings are compared with what the work should have left: a diameter in the window or range that was signed, and a flange that's restored, and may be as much thicker as the window's deepest cut could make it. A replaced wheel's flange isn't questioned. A diameter that's in its window is never said to have grown or shrunk.
 - A flat is expected to be gone only if it was over the order's limit, or its axle was to be replaced. Otherwise its last reading is expected. The hints under the boxes are only tested.
 - "I measured it again" vouches for one box, and lapses if its number changes.
 - An open sheet has targets exactly when every wheel is measured and every question answered.
 
 **Signing**
 
-- Given the limits, a sheet can be signed exactly when every wheel is measured, every questioned reading has been measured again, and a name is given. A correction also needs a reason that isn't blank.
-- What's signed is what was written, with the name and limits that were given. If there were no limits, it has the examples and records that. A new sheet has the day that was given. A correction has that day and its reason too, but its day of measuring is the first signature's. A sheet lists as measured again just the readings that were questioned.
-- A tram is passed exactly when it has no open sheet, and its latest signed sheet has every wheel that the tram now has, with all of the sheet's wheels sound and matched, and no axle condemned.
-- No sheet is signed as a pass while the tram has an axle that the sheet before ordered replaced, with no serial number. An axle that it no longer has isn't condemned for want of one. Passes from before serial numbers were asked for still stand.
-- A new sheet's boxes are blank. A reopened one has the readings, ticks and serial numbers that were signed for the wheels and axles that the tram still has, and vouches only for the readings that were listed as measured again. Any other boxes are blank.
+- So long as the saved limits can be read, a sheet can be signed exactly when every wheel is measured, every questioned reading has been measured again, and a name is given. A correction also needs a reason that isn't blank.
+- A signed sheet has the readings, ticks and serial numbers that were written, the fitter's name and the depot's limits. If the depot has none, it has the examples and records that.
+- Signing copies the remarks, and lists as measured again just the readings that were questioned. That those two then reach the tram's history is only tested.
+- A new sheet's day of measuring is the day that it's signed. A correction keeps the first signature's, and records its own day and reason.
+- A tram is passed exactly when it has no open sheet, and its latest signed sheet is a pass that has every wheel that the tram now has. On a pass, no axle is condemned, and all the wheels are sound and matched by the limits that it was signed under, which may not be today's.
+- No sheet is signed as a pass while the tram has an axle that the sheet before ordered replaced, with no serial number. Only the sheet before counts, so an older order asks for no number, and nor does a correction of the order itself. An axle that the tram no longer has needs none. Passes from before serial numbers were asked for still stand.
+- A new sheet has no readings or serial numbers. A reopened one has the readings, ticks and serial numbers that were signed for the wheels and axles that the tram still has, and vouches only for the readings that were listed as measured again. Any other boxes are blank.
 - Short of removing a tram or restoring over it, no signed sheet is lost or altered, and only a signature adds one. So discarding a reopened sheet leaves the signed one standing, whatever was typed meanwhile.
 - A signed sheet's jobs, targets, windows, ranges and verdict are those that the rules it was signed under give for its readings and limits. Under the first rules, a replacement has one size. Each new sheet and correction is signed under the present ones. That a sheet from an earlier release loads with the first rules is only tested.
-- The page gets a yes about a tram before it discards or reopens that tram's sheet, takes a bogie off it, removes it or restores over it. This rests on Stet's experimental model of pages. It covers the functions in depot.stet that do those things today, and wouldn't notice a new one there that removed or overwrote a tram by itself. What the question says, and that the tram hasn't changed since, are only tested.
+- The page gets a yes about a tram before it discards or reopens that tram's sheet, takes a bogie off it, removes it or restores over it. This rests on Stet's experimental model of pages. It covers the functions in depot.stet that do those things today, and wouldn't notice any other one there removing or overwriting a tram. So it's only tested that adding a tram overwrites none. What the question says, and that the tram hasn't changed since, are only tested too.
 
 **Changing the length**
 
