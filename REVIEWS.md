@@ -44,3 +44,34 @@ These follow from rules or gaps that README.md names. I saw each one, and each c
 7. **Two tabs can lose a signature silently.** When one tab signed an order and another typed in the same sheet up to 20 ms later, both ended with the sheet open, and neither said so. At 100 ms the order was kept, so one person is unlikely to meet this.
 8. **The release before changes of length offers to remove a sound tram.** It reports a tram that's longer than its signed sheet as unreadable, beside a Remove button.
 9. **Two kinds of trust.** A serial number of "-" passes an axle that was ordered replaced. And a hand-written backup that gives only some of the limits is offered for restoring like any other, with no word that the rest will be the examples.
+
+## 9 January 2027, a second review, of c78c1b8
+
+I found no new bug. The code hasn't changed since the review above, so its two bugs and nine questions stand, and I looked elsewhere.
+
+### What I tried
+
+All of it was on the built page in Chromium.
+
+- The "Why" of 7,064 wheels on 500 random signed sheets, with odd limits. The wheel to match, the limit, and what's said of the least cut and the scrap size all agreed with the targets.
+- 1,111 random steps on one tram from two tabs: readings, ticks, serial numbers, signing, reopening, discarding, and changes of length and limits. After each, a tab's text, boxes and drawings were the same as on a fresh load, and nothing crashed.
+- Typing with no pause between keys, as a gauge would, on a slowed processor, on two trams in two tabs at once, and while another tab loads. Also editing mid-number, and a Japanese input method. No key was lost.
+- Killing the browser just after signing and saving limits, which both survived. Clearing the site's data while the page is open.
+- A double click and a double tap on "I measured it again", with a second question moving under the pointer, and a double click on "Keep axle". Each acted once.
+- The limits form's refusals and its question before leaving, bad addresses, and jumping between trams with Back.
+- A History of 32 sheets, printing from dark mode, a screen 320 pixels wide, and German, Arabic, Thai and Persian browsers.
+- 300 six-bogie trams with 120 sheets each. A key takes about 8 ms, and the 55 MB backup is saved in 2 s.
+
+### For the owner to decide
+
+I saw each of these, and README.md rules none of them out. They start with a new tram and the example limits. Flanges are 20 and flats 0 unless given.
+
+1. **A condemned axle can pass under its own serial number.** On one bogie at 620, condemn axle 1 and sign. Measure again with the number S1 and that axle at 623, condemn it again and sign. Then give S1 once more, with 620 all round. The tram passes with no question, and says "Axle 1 is new, with serial number S1". Should the number of the axle that was ordered off be refused?
+2. **A flat that grows is never questioned.** Pass three bogies at 620. On the next sheet type 200 for 1L's flat of 20.0. A tram that needs no work gets cuts on all twelve wheels, 293.4 mm in all, with no question.
+3. **Nor is a slip on a first visit.** On three bogies at 620, typing 602 for 1L cuts the other eleven wheels by 93.0 mm in all. On one bogie, typing 47 for a thin flange of 17 gives "No work needed", though a restored flange is 21. Should a reading be questioned when it's far from its neighbors, or from the restored flange?
+4. **One sheet signed on a wrong clock switches off the next one's questions about wear.** Pass 631 all round. With the device's date at 1 January 2020, pass it again, and the page doesn't remark that this is before the sheet before. With the date put right, a correction still says "Measured on Jan 1, 2020". On the next sheet 613 for 631 isn't questioned, and the plan cuts 45.0 mm from three good wheels.
+5. **A restore can undo a Condemn and loosen the limits, and names neither.** Have a backup of a passed tram, with a scrap size of 580. Start a sheet on that tram, and condemn an axle. Restoring says only "It replaces the limits, and 1 of the trams here with all their sheets", and the tram then reads "Passed". A scrap size of 600 goes back to 580, even if another tab saved it while the question was showing.
+6. **Readings shows targets without the two marks.** Sample tram 2041's Readings tab says "Cut to 596.9" and so on, on the screen and on paper, with neither "Sample tram" nor "Example limits". A depot's own tram lacks "Example limits" there too. Does that count as an unsigned plan?
+7. **A correction can stand in for the sheet after the work.** Enter 579, 579, 582, 582, and sign the order to replace axle 1. Reopen it, type 585 for that axle, and give the reason "Work done". The tram passes with no question or serial number, and axle 2 isn't measured again.
+8. **Tab and then Enter can vouch for a reading by accident.** Pass 620 all round. On the next sheet, type 615, Tab, 20, Tab, 0, Tab, 620, Enter. The third Tab lands on "I measured it again", so the 620 goes nowhere, and the 615 is marked as rechecked. Using Enter throughout avoids it.
+9. **Two small ones.** Pass a tram and order work on the same day, and sort History by "Measured", latest first: the pass is on top, and no column shows which was later. And a correction's reason and the fitter's name are forgotten on a look back at Readings, though the remarks are kept.
