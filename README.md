@@ -110,6 +110,7 @@ These hold for all readings and limits that the page accepts. They share four ga
 Everything that's drawn or worded is only tested: the tables, charts, reasons and advice. So are saving, the limits form, use from two tabs, and these rules.
 
 - Readings and limits are in tenths of a millimeter, with a point or a comma. "612", "612.", "612.40" and ".5" are read too. A finer number is refused, and never rounded.
+- A number isn't questioned until the fitter pauses or moves on. Its question waits for a click or a tap on the sheet to finish, so that nothing moves from under it.
 - Changing the limits replans open sheets and questions them afresh, and leaves signed ones as they were.
 - A wheel that only the least cut takes so low is said to match the wheel that first forced its cut. The least cut is said to set a target whenever the cut is exactly that.
 - On a phone, each wheel's entry in the plan begins with its target and window, and twelve of them take less than two screens.
