@@ -1,6 +1,6 @@
 // What's printed for the lathe. These run in Chromium, with the page's print styles.
 import test_tabs { BrowserTab, css, open_tab }
-import ./fitter { choose, correct, enter, measure, open_new_tram, sign }
+import ./fitter { choose, choose_length, correct, enter, measure, open_new_tram, sign }
 
 with test_tabs
 
@@ -154,6 +154,35 @@ test "the paper says if it's unsigned, signed by the example limits or for a sam
   print(tab)
   expect tab.has_text(css(".certificate"), "Sample tram")
     and table_page(tab).contains("Sample tram")
+}
+
+test "an order says that the tram has another length, even while a sheet is open" {
+  set_time_limit(120s)
+  tab = open_new_tram(length: "2 bogies, 8 wheels")
+  measure(tab, List.filled(8, "620"))
+  tab.click("Condemn axle 1")
+  sign(tab, "Order the work")
+  tab.click("Measure after the work")
+  choose_length(tab, 1)
+  tab.click("Take off")
+
+  length = "It's for 2 bogies, and the tram now has 1."
+  expect_caution(tab, "Sheet 1 of 1. A later one is open. {length}")
+  choose(tab, "Discard the open sheet", "Discard")
+  expect_caution(tab, "Sheet 1 of 1. {length}")
+  choose(tab, "Reopen the last sheet", "Reopen")
+  expect_caution(tab, "Sheet 1 of 1. It has been reopened. {length}")
+}
+
+// Opens the only signed sheet from History, and reads it on the screen and on paper.
+fn expect_caution(tab: BrowserTab, caution: Text) {
+  for target in ["History", "Mar 1, 2027"] { tab.click(target) }
+  for is_printing in [true, false] {
+    tab.set_printing(is_printing)
+    expect tab.texts(css("main > hgroup p, .card:has(.targets) > .danger")) == [caution, caution]
+  }
+
+  tab.click("Back to the history")
 }
 
 type Fate = unsigned | latest | followed | superseded | reopened | corrected
