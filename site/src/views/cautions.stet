@@ -5,21 +5,26 @@ import ../rules/tram { Tram }
 pub data Cautions { is_sample: Bool, has_example_limits: Bool, standing: Text? }
 
 pub fn standing_of(tram: Tram, index: Int) -> Text? {
-  caution = if tram.was_corrected(index) {
-    "It was corrected, and a later one has taken its place."
-  } else if index + 1 < tram.signed_count() {
-    "A later one has taken its place."
+  var cautions = List<Text>()
+  is_latest = index + 1 == tram.signed_count()
+  if tram.was_corrected(index) {
+    cautions.push("It was corrected, and a later one has taken its place.")
+  } else if not is_latest {
+    cautions.push("A later one has taken its place.")
   } else if tram.reopened is not none {
-    "It has been reopened."
+    cautions.push("It has been reopened.")
   } else if tram.sheet is not none {
-    "A later one is open."
-  } else if tram.signed_sheet(index) is some(visit) and visit.bogies() != tram.bogies {
-    "It's for {visit.bogies().with_noun("bogie")}, and the tram now has {tram.bogies}."
-  } else {
-    return none
+    cautions.push("A later one is open.")
   }
 
-  "{sheet_name(tram, index)} {caution}"
+  visit = try tram.signed_sheet(index)
+  if is_latest and visit.bogies() != tram.bogies {
+    cautions.push(
+      "It's for {visit.bogies().with_noun("bogie")}, and the tram now has {tram.bogies}."
+    )
+  }
+
+  if cautions.is_empty() { none } else { "{sheet_name(tram, index)} {cautions.join(" ")}" }
 }
 
 pub fn sheet_name(tram: Tram, index: Int) -> Text { "Sheet {index + 1} of {tram.signed_count()}." }
