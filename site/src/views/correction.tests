@@ -1,15 +1,8 @@
 // Reopening a signed sheet, and signing it again.
-import test_tabs { BrowserTab, css, open_tab, wait }
-import ./fitter { choose, correct, enter, measure, open_new_tram, sign }
+import test_tabs { BrowserTab, css, open_tab }
+import ./fitter { choose, come_back, correct, enter, measure, open_new_tram, sign }
 
 with test_tabs
-
-// The clock starts on March 1st. The tab is away meanwhile, or its timers would run all that time.
-fn come_back(tab: BrowserTab, days: Int) -> BrowserTab {
-  tab.close()
-  wait(24h * days)
-  open_tab("/trams/7")
-}
 
 fn reopen(tab: BrowserTab) { choose(tab, "Reopen the last sheet", "Reopen") }
 

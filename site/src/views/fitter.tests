@@ -1,5 +1,5 @@
 // Steps that the page tests share.
-import test_tabs { BrowserTab, css, open_tab }
+import test_tabs { BrowserTab, css, open_tab, wait }
 import ../rules/layout { wheel_name }
 
 // Opens the blank sheet of a new tram, number 7.
@@ -49,6 +49,18 @@ pub fn choose_length(tab: BrowserTab, bogies: Int, button: Str = "Change") {
   for target in ["More", "Change the length"] { tab.click(target) }
   tab.type("Bogies (wheel assemblies)", "{bogies.with_noun("bogie")}, {bogies * 4} wheels")
   tab.click(button)
+}
+
+pub fn take_off_to(tab: BrowserTab, bogies: Int) {
+  choose_length(tab, bogies)
+  tab.click("Take off")
+}
+
+// The clock starts on March 1st. The tab is away meanwhile, or its timers would run all that time.
+pub fn come_back(tab: BrowserTab, days: Int) -> BrowserTab {
+  tab.close()
+  wait(24h * days)
+  open_tab("/trams/7")
 }
 
 // Picks a file to restore.

@@ -7,7 +7,10 @@ import ../rules/sheet { Sheet }
 import ../rules/surveys { day, sound_survey }
 import ../rules/tram { Tram }
 import ../rules/visit { Visit }
-import ./fitter { choose_length, correct, enter, measure, offer, open_new_tram, sign }
+import ./fitter {
+  choose, choose_length, come_back, correct, enter, measure, offer, open_new_tram, sign,
+  take_off_to,
+}
 
 with test_tabs
 
@@ -86,11 +89,6 @@ test "the chart has each bogie that was measured, with a gap where a sheet lacks
   expect tab.attribute(css(".series-2 polyline:first-of-type"), "points") == "70,56 403,82"
   expect tab.attribute(css(".series-2 polyline:last-of-type"), "points") == "1070,160"
   expect tab.count(css(".series-2 circle")) == 3
-}
-
-fn take_off_to(tab: BrowserTab, bogies: Int) {
-  choose_length(tab, bogies)
-  tab.click("Take off")
 }
 
 fn is_second_bogie_blank(tab: BrowserTab) -> Bool {
@@ -291,4 +289,66 @@ test "reopening says which bogies a correction loses or gains, and the earlier s
   expect tab.texts(css("header .badge")) == ["Passed"] and tab.count(css(".target")) == bogies * 4
   tab.visit("/trams/7/visits/1")
   expect tab.count(css(".target")) == 8
+}
+
+fn badge(tab: BrowserTab) -> Text { tab.texts(css("header .badge")).join("") }
+
+// Two bogies passed on March 1st. The second was taken off, and one was added 100 days later.
+fn open_with_bogie_put_back() -> BrowserTab {
+  march = open_new_tram(length: "2 bogies, 8 wheels")
+  measure(march, List.filled(8, "620"))
+  sign(march, "Pass this tram")
+  take_off_to(march, 1)
+  expect badge(march) == "Passed"
+
+  tab = come_back(march, 100)
+  choose_length(tab, 2)
+  tab
+}
+
+const not_covered = "A bogie has been added since, so this pass doesn't cover bogie 2."
+
+fn expect_not_covered(tab: BrowserTab) {
+  expect badge(tab) == "Not inspected"
+  expect tab.texts(css(".standing, .card:has(.targets) > .danger"))
+    == List.filled(2, "Sheet 1 of 1. {not_covered}")
+}
+
+test "a pass doesn't cover a bogie that's put back, wherever and whenever it's read" {
+  set_time_limit(120s)
+  tab = open_with_bogie_put_back()
+  tab.click("Plan")
+  expect_not_covered(tab)
+  tab.reload()
+  expect_not_covered(tab)
+  tab.click("Start an inspection")
+  choose(tab, "Discard the open sheet", "Discard")
+  tab.click("Plan")
+  expect_not_covered(tab)
+
+  for target in ["Fleet", "Save a backup"] { tab.click(target) }
+  expect axles_drawn(tab) == ["sound", "sound", "unmeasured", "unmeasured"]
+  tablet = open_tab("/", browser: "tablet")
+  offer(tablet, tab.downloads()[0].body)
+  for target in ["Restore", "Tram 7"] { tablet.click(target) }
+  expect_not_covered(tablet)
+  tablet.set_printing(true)
+  expect_not_covered(tablet)
+
+  tab.click("Tram 7")
+  take_off_to(tab, 1)
+  expect badge(tab) == "Passed" and not tab.screen().contains("has been added")
+}
+
+test "a bogie that's put back is hinted at by its name, and only a new pass covers it" {
+  set_time_limit(120s)
+  tab = open_with_bogie_put_back()
+  tab.click("Start an inspection")
+  expect is_second_bogie_blank(tab) and tab.texts(css("#hint-4-diameter")) == ["last 620.0"]
+  measure(tab, List.filled(8, "620"))
+  sign(tab, "Pass this tram")
+  expect badge(tab) == "Passed" and tab.count(css(".standing, .card > .danger")) == 0
+
+  tab.visit("/trams/7/visits/1")
+  expect tab.is_visible("Sheet 1 of 2. A later one has taken its place. {not_covered}")
 }
