@@ -180,6 +180,9 @@ pub fn Tram.change_length(edit self, bogies: BogieCount) {
     some(earlier) => @sheet is some(open) and is_resized_from(open, earlier)
   }
 
+  // Nobody has measured a bogie that has just been added, whatever it's called.
+  claim if bogies > old @bogies { @status() != :passed }
+
   // The fitter never has to enter anything again for a wheel that remains, or for its axle.
   claim if old @sheet is some(earlier) {
     @sheet is some(open) and every wheel in 0..min(bogies, old @bogies) * 4 {

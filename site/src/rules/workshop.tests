@@ -1,0 +1,83 @@
+// Takes a tram through random changes of length, sheets and corrections, beside a plain model of
+// what the workshop did to it. The model gives each bogie that's added a number of its own.
+import json
+import ./layout { BogieCount }
+import ./sheet { Sheet }
+import ./surveys { day, sound_survey }
+import ./tram { Tram }
+import ./visit { Visit }
+
+type Length = Int where 1 <= it <= 3
+type Axle = Int where 0 <= it < 6
+
+// A signature opens a new sheet if there's none.
+type Step = change_length(Length) | start | reopen | discard | sign | condemn_and_sign(Axle)
+
+type Open = nothing | new_sheet | correction
+
+data Workshop {
+  bogies: List<Int> = [0, 1],
+  next_bogie: Int = 2,
+  open: Open = :nothing,
+
+  // The bogies that each signed sheet measured.
+  measured: List<List<Int>> = [],
+  was_last_a_pass: Bool = false,
+}
+
+fn Workshop.take_step(edit self, step: Step, edit tram: Tram) {
+  match step {
+    :change_length(length) => {
+      tram.change_length(length)
+      @bogies.truncate(length)
+      while @bogies.size < length {
+        @bogies.push(@next_bogie)
+        @next_bogie += 1
+      }
+    }
+    :start => {
+      tram.open_sheet()
+      if @open == :nothing { @open = :new_sheet }
+    }
+    :reopen => {
+      tram.reopen()
+      if @open == :nothing and not @measured.is_empty() { @open = :correction }
+    }
+    :discard => {
+      tram.discard_sheet()
+      @open = :nothing
+    }
+    :sign => @sign(edit tram, [])
+    :condemn_and_sign(axle) => @sign(edit tram, if axle < @bogies.size * 2 { [axle] } else { [] })
+  }
+}
+
+// Every wheel is sound and vouched for.
+fn Workshop.sign(edit self, edit tram: Tram, condemned: List<Int>) {
+  (today, survey) = (day("2027-01-01"), sound_survey(List.filled(@bogies.size * 4, 620)))
+  var written = Sheet { ..Sheet.from_visit(Visit { day: today, fitter: "", survey }), condemned }
+  for field in written.fields() { written.recheck(field) }
+  for axle in 0..@bogies.size * 2 { written.serials[axle] = "AX" }
+  tram.open_sheet()
+  tram.update_sheet(written)
+
+  tram.sign("Ana", today, none, reason: "A slip")
+  @measured.push(@bogies)
+  @was_last_a_pass = condemned.is_empty()
+  @open = :nothing
+}
+
+fn Workshop.is_covered(self) -> Bool {
+  @measured.last() is some(latest) and @bogies.all(bogie => latest.has(bogie))
+}
+
+test "a tram's record is true to what the workshop did" (steps: [Step; 40]) {
+  set_time_limit(120s)
+  var tram = Tram("1", 2), workshop = Workshop {}
+  for step in steps {
+    workshop.take_step(step, edit tram)
+    tram = json.decode<Tram>(json.encode(tram))
+    expect (tram.status() == :passed)
+      == (workshop.open == :nothing and workshop.was_last_a_pass and workshop.is_covered())
+  }
+}
