@@ -33,7 +33,8 @@ The brief is silent on these, and the owner has settled them.
 - **Limits.** The depot has one set, and they can't get tighter from axle to bogie to tram. The examples apply until it saves its own, even unchanged. A tram has one to six bogies (wheel assemblies), each with two axles.
 - **A tram's length** can be changed at any time. Bogies are added or taken off at the rear, and the page names any that would go and asks first. An open sheet keeps its remarks and all that's entered for the wheels and axles that remain. Added boxes are blank, and what was entered for a bogie that goes doesn't come back. Signed sheets keep the wheels that they had.
 - **The latest signed sheet says if the tram's length isn't its own,** on paper too, and also while it's reopened or a later one is open.
-- **Wheels go by their names.** One that the sheet before doesn't have is hinted at and questioned as on a first visit. An axle that the tram no longer has needs no serial number.
+- **A pass never covers a bogie that's added after it was signed,** whatever its name, since it may be another one. While the tram has such a bogie, that pass says so, on paper too, and can't make the tram read "Passed". If it's the latest sheet, the tram reads "Not inspected". Earlier releases didn't record this, so a bogie that was taken off and put back under one of them, with no sheet signed between, can't be told apart from one that stayed.
+- **Hints and questions go by names.** A wheel that the sheet before doesn't have is hinted at and questioned as on a first visit. An axle that the tram no longer has needs no serial number.
 - **Marks.** A sheet that's signed by the example limits says "Example limits", for good. So do the samples' own sheets, and an unsigned plan while the examples apply. Sheets from before the mark existed don't get it. A sample tram's sheets say "Sample tram".
 - **A yes is for the tram as it was.** If a tram has changed since the page asked to discard, reopen, shorten, remove or restore over it, a yes changes nothing, and the page says so. If the question was about several trams, none of them is touched, and nor are the limits.
 - **A restore doesn't merge.** A tram in the backup replaces the one here, after a warning if signed sheets would go. Corrected sheets count for that too.
@@ -41,7 +42,7 @@ The brief is silent on these, and the owner has settled them.
 
 The owner hasn't been asked about these, which follow a change of length.
 
-- **A pass covers only the wheels that it measured,** since the brief says that a tram with an unmeasured wheel can't be passed. So a passed tram reads "Not inspected" while it's longer than its pass. A shortened one stays passed, and a work order stands either way. This goes by names too, so a bogie that's taken off and put back with no sheet signed between is still covered.
+- **A shortened tram stays passed,** and a work order stands at any length.
 - **A reopened sheet has the tram's present length,** just as if the length were changed after reopening. The question says so first, and the earlier sheet stays whole in History.
 - **Discarding a sheet doesn't undo a change of length.**
 - **The wear chart** has a line for each bogie that any sheet measured, with a gap where a sheet lacks it.

@@ -200,8 +200,11 @@ test "a saved order has the windows and the range that were signed" {
 test "a saved tram has its own length, and each sheet the one that it was signed with" {
   tab = open_tab("/trams/7?show=plan")
   tab.store_file("trams/7", tram_of_three_lengths)
-  expect tab.texts(css("header .badge, .standing"))
-    == ["Not inspected", "Sheet 2 of 2. It's for 1 bogie, and the tram now has 3."]
+  expect tab.texts(css("header .badge, .standing")) == [
+    "Not inspected",
+    "Sheet 2 of 2. It's for 1 bogie, and the tram now has 3. "
+      + "A bogie has been added since, so this pass doesn't cover bogies 2 and 3.",
+  ]
   expect targets(tab) == "620.0 620.0 620.0 620.0"
   tab.visit("/trams/7/visits/1")
   expect targets(tab) == "620.0 620.0 620.0 620.0 620.0 620.0 Replace Replace"

@@ -1,5 +1,5 @@
 // Sums up each wheel's state, for the drawings to color.
-import ./layout { axle_of, partner_of }
+import ./layout { axle_of, bogie_of, partner_of }
 import ./limits { Limits }
 import ./plan { Job, Plan }
 import ./questions { Baseline }
@@ -24,10 +24,13 @@ pub table job_mark(job: Job) -> Mark {
 
 pub fn tram_marks(tram: Tram, baseline: Baseline?, limits: Limits) -> List<Mark> {
   if tram.sheet is some(sheet) { return sheet_marks(sheet, baseline, limits) }
-  List.filled_by(
-    tram.wheel_count(),
-    wheel => baseline?.plan.jobs.get(wheel).map(job_mark) else :unmeasured,
-  )
+  List.filled_by(tram.wheel_count(), wheel => {
+    job = baseline?.plan.jobs.get(wheel) else return Mark.unmeasured
+
+    // Work that was ordered stands for a bogie that's put back, but nobody has found it sound.
+    is_added = bogie_of(wheel) >= tram.bogies_kept_since(tram.visits.size - 1)
+    if is_added and job == :leave { :unmeasured } else { job_mark(job) }
+  })
 }
 
 pub fn sheet_marks(sheet: Sheet, baseline: Baseline?, limits: Limits) -> List<Mark> {

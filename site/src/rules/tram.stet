@@ -28,10 +28,16 @@ pub type Tram {
 
   // The visit that the open sheet was reopened from. It stands again if that sheet is discarded.
   pub readonly reopened: Visit? = none,
+
+  // For each signed sheet, by its place among them, the shortest that the tram has been lengthened
+  // from while that was its latest.
+  lengthened_from: Map<Int, BogieCount> = Map(),
 }
   claim if @sheet is some(open) { open.rows.size == @bogies * 4 }
   claim @reopened is none or @sheet is not none
-  claim every method except [change_length] { @bogies == old @bogies }
+  claim every method except [change_length] {
+    @bogies == old @bogies and @lengthened_from == old @lengthened_from
+  }
   // A correction has the day of the sheet that it corrects, and so of the first signature.
   claim every index, visit in @visits {
     visit.correction is none or (index > 0 and visit.day == @visits[index - 1].day)
@@ -45,6 +51,7 @@ pub type Tram {
   claim every method except [sign] {
     all_signed(@visits, @reopened) == all_signed(old @visits, old @reopened)
   }
+  claim every index, _ in @lengthened_from { index < all_signed(@visits, @reopened).size }
 
 pub Tram is Json
 
@@ -89,6 +96,33 @@ pub fn Tram.was_corrected(self, index: Int) -> Bool {
   @signed_sheet(index + 1) is some(next) and next.correction is not none
 }
 
+// How many bogies, from the front, have stayed on the tram ever since a sheet was signed. The rest
+// were added later, and may be other ones than it measured. The sheets' lengths count too, since
+// they're all that a tram from an earlier release has.
+pub fn Tram.bogies_kept_since(self, index: Int) -> Int {
+  require index >= 0
+  claim every count: Int {
+    (count <= result)
+      == (count <= @bogies
+        and every later in index..@signed_count() { kept_through(self, later, count) })
+  }
+
+  var kept: Int = @bogies
+  for later in index..@signed_count() {
+    visit = @signed_sheet(later) else panic("it's one of the signed sheets")
+    kept = min(kept, visit.bogies())
+    if @lengthened_from.get(later) is some(shortest) { kept = min(kept, shortest) }
+  }
+
+  kept
+}
+
+// Whether a signed sheet has this many bogies, and no bogie among them was added before the next.
+spec fn kept_through(tram: Tram, index: Int, count: Int) -> Bool {
+  count * 4 <= all_signed(tram.visits, tram.reopened)[index].survey.readings.size
+    and (tram.lengthened_from.get(index) is not some(shortest) or count <= shortest)
+}
+
 // The signed sheets that still count, which is one for each time that the tram was measured.
 pub fn Tram.uncorrected_sheets(self) -> List<Visit> {
   var kept = List<Visit>()
@@ -124,7 +158,7 @@ pub fn Tram.status(self) -> Status {
     == (@sheet is none
       and @visits.last() is some(last)
       and is_pass(last.survey)
-      and last.survey.readings.size >= @bogies * 4)
+      and @bogies_kept_since(@visits.size - 1) == @bogies)
 
   // A tram with an unmeasured wheel isn't passed, even if the wheel was added after its pass.
   claim if result == :passed {
@@ -138,7 +172,7 @@ pub fn Tram.status(self) -> Status {
   if @sheet is not none { return :in_progress }
   latest = @visits.last() else return :uninspected
   if not is_pass(latest.survey) { return :work_ordered }
-  if latest.bogies() < @bogies { :uninspected } else { :passed }
+  if @bogies_kept_since(@visits.size - 1) < @bogies { :uninspected } else { :passed }
 }
 
 // It goes by the order of signing, even if the clock was wrong on an earlier visit.
@@ -173,7 +207,13 @@ pub fn Tram.update_sheet(edit self, take updated: Sheet) {
 
 // Bogies are added or taken off at the rear, so the other wheels keep their names.
 pub fn Tram.change_length(edit self, bogies: BogieCount) {
-  claim identical(self, Tram { ..old self, bogies, sheet: @sheet })
+  claim identical(self, Tram {
+    ..old self,
+    bogies,
+    sheet: @sheet,
+    lengthened_from: @lengthened_from,
+  })
+
   claim if bogies == old @bogies { identical(self, old self) }
   claim match old @sheet {
     none => @sheet is none
@@ -183,6 +223,11 @@ pub fn Tram.change_length(edit self, bogies: BogieCount) {
   // Nobody has measured a bogie that has just been added, whatever it's called.
   claim if bogies > old @bogies { @status() != :passed }
 
+  // Nor does any signed sheet ever cover it, though each still covers the bogies that remain.
+  claim every index in 0..@signed_count() {
+    @bogies_kept_since(index) == min(bogies, (old self).bogies_kept_since(index))
+  }
+
   // The fitter never has to enter anything again for a wheel that remains, or for its axle.
   claim if old @sheet is some(earlier) {
     @sheet is some(open) and every wheel in 0..min(bogies, old @bogies) * 4 {
@@ -190,6 +235,11 @@ pub fn Tram.change_length(edit self, bogies: BogieCount) {
         and open.condemned.has(wheel / 2) == earlier.condemned.has(wheel / 2)
         and open.serials.get(wheel / 2) == earlier.serials.get(wheel / 2)
     }
+  }
+
+  if bogies > @bogies and @signed_count() > 0 {
+    latest = @signed_count() - 1
+    @lengthened_from[latest] = min(@bogies, @lengthened_from.get(latest) else @bogies)
   }
 
   @bogies = bogies
@@ -253,6 +303,9 @@ pub fn Tram.sign(
         and visit.correction == Correction { day: today, reason: reason.trim() }
     }
   }
+
+  // It covers every bogie that the tram has.
+  claim if succeeds { @bogies_kept_since(@visits.size - 1) == @bogies }
 
   // The sheet is closed, and a visit that it was reopened from can't come back over it.
   claim if succeeds { @sheet is none and @reopened is none }

@@ -79,5 +79,8 @@ test "a tram's record is true to what the workshop did" (steps: [Step; 40]) {
     tram = json.decode<Tram>(json.encode(tram))
     expect (tram.status() == :passed)
       == (workshop.open == :nothing and workshop.was_last_a_pass and workshop.is_covered())
+    for index, measured in workshop.measured {
+      expect tram.bogies_kept_since(index) == workshop.bogies.count(bogie => measured.has(bogie))
+    }
   }
 }

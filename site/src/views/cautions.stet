@@ -1,5 +1,7 @@
 // What someone should know about a plan before working from it.
 import ../rules/tram { Tram }
+import ../rules/visit { is_pass }
+import ./wording { bogie_list }
 
 // `standing` says why this isn't simply the tram's latest signed sheet, if it isn't.
 pub data Cautions { is_sample: Bool, has_example_limits: Bool, standing: Text? }
@@ -22,6 +24,12 @@ pub fn standing_of(tram: Tram, index: Int) -> Text? {
     cautions.push(
       "It's for {visit.bogies().with_noun("bogie")}, and the tram now has {tram.bogies}."
     )
+  }
+
+  kept = tram.bogies_kept_since(index)
+  if kept < tram.bogies and is_pass(visit.survey) {
+    added = bogie_list(kept, tram.bogies)
+    cautions.push("A bogie has been added since, so this pass doesn't cover {added}.")
   }
 
   if cautions.is_empty() { none } else { "{sheet_name(tram, index)} {cautions.join(" ")}" }

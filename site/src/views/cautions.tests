@@ -24,6 +24,8 @@ test "at any length, a signed sheet gives each caution that's true, and no other
   if fate is :superseded | :corrected { sign_two_bogies(edit tram, []) }
 
   bogies = BogieCount(each(1..=3))
+  was_shortened = each(true, false)
+  if was_shortened { tram.change_length(1) }
   tram.change_length(bogies)
   standing = standing_of(tram, 0) else ""
   for (caution, is_true) in [
@@ -32,6 +34,7 @@ test "at any length, a signed sheet gives each caution that's true, and no other
     ("has been reopened", fate == :reopened),
     ("was corrected", fate == :corrected),
     ("It's for 2 bogies, and the tram now has {bogies}.", bogies != 2 and tram.signed_count() == 1),
+    ("A bogie has been added", not is_order and bogies > if was_shortened { 1 } else { 2 }),
   ] {
     expect (caution, standing.contains(caution)) == (caution, is_true)
   }

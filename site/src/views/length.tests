@@ -322,8 +322,9 @@ test "a pass doesn't cover a bogie that's put back, wherever and whenever it's r
   tab.reload()
   expect_not_covered(tab)
   tab.click("Start an inspection")
-  choose(tab, "Discard the open sheet", "Discard")
-  tab.click("Plan")
+  for target in ["More", "Discard the open sheet"] { tab.click(target) }
+  expect tab.has_text(css("dialog"), "but bogie 2 will still need measuring.")
+  for target in ["Discard", "Plan"] { tab.click(target) }
   expect_not_covered(tab)
 
   for target in ["Fleet", "Save a backup"] { tab.click(target) }

@@ -23,7 +23,7 @@ pub view TramMenu(tram: Tram, on.reopen) {
   <menus.Menu aria-label="More" class="ghost screen-only">
     view label() { <Icon name={icons.ellipsis}/> }
     if tram.sheet is not none {
-      <menus.MenuItem on.click={discard(tram.number, signed_length(tram) != tram.bogies)}>
+      <menus.MenuItem on.click={discard(tram.number, what_discarding_keeps(tram))}>
         "Discard the open sheet"
       </menus.MenuItem>
     } else if not tram.visits.is_empty() {
@@ -55,10 +55,22 @@ fn what_reopening_keeps(tram: Tram) -> Text {
   "It keeps its readings, and can be signed again as a correction.{difference}"
 }
 
-action discard(number: Text, has_new_length: Bool) {
+fn what_discarding_keeps(tram: Tram) -> Text {
+  kept = tram.bogies_kept_since(max(0, tram.signed_count() - 1))
+  difference = if signed_length(tram) != tram.bogies {
+    ", but keeps its new length"
+  } else if kept < tram.bogies {
+    ", but {bogie_list(kept, tram.bogies)} will still need measuring"
+  } else {
+    ""
+  }
+
+  "The tram goes back to how it was last signed{difference}."
+}
+
+action discard(number: Text, detail: Text) {
   skip if running
 
-  detail = "The tram goes back to how it was last signed{if has_new_length { ", but keeps its new length" } else { "" }}."
   if await ask_about([number], "Discard the open sheet?", detail, "Discard") {
     depot.discard_sheet(number)
   }
