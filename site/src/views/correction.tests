@@ -1,6 +1,8 @@
 // Reopening a signed sheet, and signing it again.
 import test_tabs { BrowserTab, css, open_tab }
-import ./fitter { choose, come_back, correct, enter, measure, open_new_tram, sign }
+import ./fitter {
+  choose, choose_length, come_back, correct, enter, measure, open_new_tram, sign, take_off_to,
+}
 
 with test_tabs
 
@@ -109,4 +111,63 @@ test "a correction that's reopened still follows the sheet before its first sign
   reopen(tab)
   expect tab.count(css(".ordered")) == 0
   expect tab.texts(css("#hint-8-flat")) == ["last 0.0"]
+}
+
+// Fills in the reopened sheet of two bogies, and finds no way to sign it.
+fn expect_no_correction(tab: BrowserTab) {
+  refusal = "No correction can be signed while the tram has bogie 2, which was added since the sheet was signed. "
+    + "It would be backdated to Mar 1, 2027. A new inspection is needed."
+  measure(tab, List.filled(8, "620"))
+  tab.click("Plan")
+  expect not tab.is_visible("Pass this tram") and not tab.is_visible("Order the work")
+  for stage in ["Plan", "Readings"] {
+    tab.click(stage)
+    expect tab.has_text(css(".no-correction"), refusal)
+  }
+
+  tab.click("Fleet")
+  expect tab.texts(css(".summary"))[0] == "Can't be corrected, so it needs a new inspection"
+  tab.click("Tram 7")
+}
+
+test "a correction can't backdate a bogie that was added, before reopening or after" {
+  set_time_limit(120s)
+  march = open_new_tram()
+  pass(march, "620")
+  tab = come_back(march, 100)
+  is_reopened_first = each(false, true)
+  if is_reopened_first { reopen(tab) }
+  choose_length(tab, 2)
+  if not is_reopened_first { reopen(tab) }
+  expect_no_correction(tab)
+
+  choose(tab, "Discard the open sheet", "Discard")
+  tab.click("Plan")
+  expect tab.texts(css("header .badge, .stamp, .certificate p"))
+    == ["Not inspected", "Passed", "Signed by Ana on Mar 1, 2027."]
+  expect tab.texts(css(".target")) == List.filled(4, "620.0")
+
+  tab.click("Start an inspection")
+  measure(tab, List.filled(8, "620"))
+  sign(tab, "Pass this tram")
+  expect tab.texts(css("header .badge, .certificate p"))
+    == ["Passed", "Signed by Ana on Jun 9, 2027."]
+}
+
+test "nor one that was taken off and put back, which would lose its Condemn" {
+  set_time_limit(120s)
+  tab = open_new_tram(length: "2 bogies, 8 wheels")
+  measure(tab, List.filled(8, "620"))
+  tab.click("Condemn axle 4")
+  sign(tab, "Order the work")
+  take_off_to(tab, 1)
+  reopen(tab)
+  expect tab.count(css(".no-correction")) == 0
+  choose_length(tab, 2)
+  expect_no_correction(tab)
+
+  choose(tab, "Discard the open sheet", "Discard")
+  expect tab.texts(css("header .badge")) == ["Awaiting work"]
+  tab.click("Start an inspection")
+  expect tab.count(css(".serial")) == 1 and tab.is_visible("New axle's serial number: axle 4")
 }
