@@ -304,6 +304,12 @@ pub fn Tram.sign(
     }
   }
 
+  // Nor can new readings be passed off as old ones. A correction has only bogies that were on the
+  // sheet that it corrects, and have been on the tram ever since.
+  claim if succeeds and old @reopened is some(earlier) {
+    earlier.bogies() >= @bogies and (old self).bogies_kept_since((old @visits).size) == @bogies
+  }
+
   // It covers every bogie that the tram has.
   claim if succeeds { @bogies_kept_since(@visits.size - 1) == @bogies }
 

@@ -61,6 +61,12 @@ fn Workshop.sign(edit self, edit tram: Tram, condemned: List<Int>) {
   tram.open_sheet()
   tram.update_sheet(written)
 
+  // A correction says that its bogies were measured on the day of the sheet that it corrects.
+  if @open == :correction and not @is_covered() {
+    expect tram.sign("Ana", today, none, reason: "A slip") fails
+    return
+  }
+
   tram.sign("Ana", today, none, reason: "A slip")
   @measured.push(@bogies)
   @was_last_a_pass = condemned.is_empty()
