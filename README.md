@@ -32,6 +32,7 @@ The brief is silent on these, and the owner has settled them.
 - **Serial numbers.** Each axle that the sheet before ordered replaced, for whatever cause, gets a box for the new axle's serial number. While that's blank the axle counts as condemned, on a correction too, and the plan says why. The signed sheet shows the number, and reopening keeps it. The new axle can itself be condemned. A number answers no question about a reading.
 - **Limits.** The depot has one set, and they can't get tighter from axle to bogie to tram. The examples apply until it saves its own, even unchanged. A tram has one to six bogies (wheel assemblies), each with two axles.
 - **A tram's length** can be changed at any time. Bogies are added or taken off at the rear, and the page names any that would go and asks first. An open sheet keeps its remarks and all that's entered for the wheels and axles that remain. Added boxes are blank, and what was entered for a bogie that goes doesn't come back. Signed sheets keep the wheels that they had.
+- **No correction can be signed while the tram has a bogie that was added since the sheet was first signed,** before or after reopening, even if it was taken off and put back. The correction would backdate that bogie's readings. The page can't tell this from a length that was wrong all along, so it refuses both, says why, and says that a new inspection is needed. A shortened tram can still be corrected.
 - **The latest signed sheet says if the tram's length isn't its own,** on paper too, and also while it's reopened or a later one is open.
 - **A pass never covers a bogie that's added after it was signed,** whatever its name, since it may be another one. While the tram has such a bogie, that pass says so, on paper too, and can't make the tram read "Passed". If it's the latest sheet, the tram reads "Not inspected". Earlier releases didn't record this, so a bogie that was taken off and put back under one of them, with no sheet signed between, can't be told apart from one that stayed.
 - **Hints and questions go by names.** A wheel that the sheet before doesn't have is hinted at and questioned as on a first visit. An axle that the tram no longer has needs no serial number.

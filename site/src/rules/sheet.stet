@@ -23,7 +23,7 @@ pub data Sheet {
   remarks: Text = "",
 } where is_whole_tram(rows.size)
 
-pub type Refusal = unmeasured | questioned | unsigned | no_reason | no_limits
+pub type Refusal = unmeasured | questioned | unsigned | no_reason | added_bogie | no_limits
 
 pub fn Row.entry(self, measure: Measure) -> edit Entry {
   match measure {

@@ -153,6 +153,24 @@ pub fn Tram.day_of_measuring(self, today: time.Date) -> time.Date {
   @reopened?.day else today
 }
 
+// Which signed sheet gave the latest one its day of measuring: the last that isn't a correction.
+pub fn Tram.first_signature(self) -> Int {
+  spec signed = all_signed(@visits, @reopened)
+  claim result == 0 or (0 < result < signed.size and signed[result].correction is none)
+  claim every later in result + 1..signed.size { signed[later].correction is not none }
+
+  for index in reverse 1..@signed_count() {
+    if not @was_corrected(index - 1) { return index }
+  }
+
+  0
+}
+
+// A correction keeps its day of measuring, which would be false of a bogie that was added since.
+pub fn Tram.would_backdate(self) -> Bool {
+  @reopened is not none and @bogies_kept_since(@first_signature()) < @bogies
+}
+
 pub fn Tram.status(self) -> Status {
   claim (result == :passed)
     == (@sheet is none
@@ -271,7 +289,9 @@ pub fn Tram.sign(
       and is_measured(written)
       and is_beyond_doubt(written, (old self).baseline(today), applied)
       and not fitter.is_blank()
-      and (old @reopened is none or not reason.is_blank()))
+      and (old @reopened is none
+        or (not reason.is_blank()
+          and (old self).bogies_kept_since((old self).first_signature()) == @bogies)))
 
   // A tram with an unmeasured wheel can't be signed off, and what's signed is what was written.
   claim if succeeds {
@@ -318,6 +338,7 @@ pub fn Tram.sign(
 
   claim if fails { identical(self, old self) }
 
+  if @would_backdate() { fail Refusal.added_bogie }
   open = @sheet else fail Refusal.unmeasured
   var visit =
     open.signed(fitter, @day_of_measuring(today), @baseline(today), depot_limits else Limits {})

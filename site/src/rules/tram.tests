@@ -212,7 +212,7 @@ test "a reopened sheet has the present length, whether that changed before or af
     expect tram.status() == :passed
   } else {
     expect tram.sheet?.unmeasured_wheels() == [8, 9, 10, 11] and tram.sheet?.condemned == [3]
-    expect tram.sign("Bo", day("2027-01-02"), Limits {}, reason: "It has three") fails :unmeasured
+    expect tram.sign("Bo", day("2027-01-02"), Limits {}, reason: "It has three") fails :added_bogie
     tram.discard_sheet()
     expect tram.bogies == 3
   }

@@ -63,7 +63,7 @@ fn Workshop.sign(edit self, edit tram: Tram, condemned: List<Int>) {
 
   // A correction says that its bogies were measured on the day of the sheet that it corrects.
   if @open == :correction and not @is_covered() {
-    expect tram.sign("Ana", today, none, reason: "A slip") fails
+    expect tram.sign("Ana", today, none, reason: "A slip") fails :added_bogie
     return
   }
 

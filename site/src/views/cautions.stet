@@ -1,4 +1,5 @@
 // What someone should know about a plan before working from it.
+import locale
 import ../rules/tram { Tram }
 import ../rules/visit { is_pass }
 import ./wording { bogie_list }
@@ -33,6 +34,16 @@ pub fn standing_of(tram: Tram, index: Int) -> Text? {
   }
 
   if cautions.is_empty() { none } else { "{sheet_name(tram, index)} {cautions.join(" ")}" }
+}
+
+// Why the latest signed sheet can't be corrected, or none if it can.
+pub fn why_no_correction(tram: Tram) -> Text? {
+  first = tram.first_signature()
+  (day, kept) = (try tram.signed_sheet(first)?.day, tram.bogies_kept_since(first))
+  if kept == tram.bogies { return none }
+
+  "No correction can be signed while the tram has {bogie_list(kept, tram.bogies)}, added since the sheet was signed. "
+    + "The new readings would be backdated to {locale.date(day)}. A new inspection is needed."
 }
 
 pub fn sheet_name(tram: Tram, index: Int) -> Text { "Sheet {index + 1} of {tram.signed_count()}." }

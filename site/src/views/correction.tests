@@ -115,8 +115,9 @@ test "a correction that's reopened still follows the sheet before its first sign
 
 // Fills in the reopened sheet of two bogies, and finds no way to sign it.
 fn expect_no_correction(tab: BrowserTab) {
-  refusal = "No correction can be signed while the tram has bogie 2, which was added since the sheet was signed. "
-    + "It would be backdated to Mar 1, 2027. A new inspection is needed."
+  refusal =
+    "No correction can be signed while the tram has bogie 2, added since the sheet was signed. "
+      + "The new readings would be backdated to Mar 1, 2027. A new inspection is needed."
   measure(tab, List.filled(8, "620"))
   tab.click("Plan")
   expect not tab.is_visible("Pass this tram") and not tab.is_visible("Order the work")

@@ -40,7 +40,9 @@ pub view DraftPlan(tram: Tram, sheet: Sheet, on.back) {
       <Choices number={tram.number} plan={plan}/>
       if plan.survey.limits.lathe_tolerance == 0 and plan.wheels_cut() > 0 { <NoTolerance/> }
     </Report>
-    <SignOff tram={tram} plan={plan} remarks={sheet.remarks}/>
+    if not tram.would_backdate() {
+      <SignOff tram={tram} plan={plan} remarks={sheet.remarks}/>
+    }
   } else {
     <Unfinished inspection={@inspection} on.back={on.back()}/>
   }

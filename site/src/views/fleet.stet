@@ -87,6 +87,7 @@ view TramCard(tram: Tram) {
 }
 
 fn summary(tram: Tram) -> Text {
+  if tram.would_backdate() { return "Can't be corrected, so it needs a new inspection" }
   if tram.sheet is some(sheet) { return progress(tram, sheet) }
   last = tram.visits.last() else return "No readings yet"
   if tram.status() == :uninspected { return "Lengthened since it passed" }

@@ -21,8 +21,8 @@ pub data Inspection {
 }
 
 pub fn Inspection.new(tram: Tram, sheet: Sheet, today: time.Date, limits: Limits) -> Inspection {
-  // The screens get a plan for just the sheets that could be signed, and it's the one that would
-  // be.
+  // The screens get a plan for just the sheets whose readings could be signed, and it's the one
+  // that would be.
   claim (result.plan is not none)
     == (is_measured(sheet) and is_beyond_doubt(sheet, tram.baseline(today), limits))
   claim if result.plan is some(plan) {

@@ -269,10 +269,10 @@ test "an axle that was ordered replaced, and has gone, needs no serial number" {
   expect tab.texts(css(".verdict")) == ["Replace axle 4"]
 }
 
-test "reopening says which bogies a correction loses or gains, and the earlier sheet stays whole" {
+test "reopening says which bogies a correction loses or is refused for, and the earlier sheet stays whole" {
   (bogies, difference) = each(
     (BogieCount(1), "leaves out bogie 2, which the tram no longer has."),
-    (BogieCount(4), "also needs readings for bogies 3 and 4, which the tram now has."),
+    (BogieCount(4), "No correction can be signed while the tram has bogies 3 and 4,"),
   )
   tab = open_with_history([List.filled(8, 620)], bogies)
   for target in ["Tram 7", "More", "Reopen the last sheet"] { tab.click(target) }
@@ -284,9 +284,12 @@ test "reopening says which bogies a correction loses or gains, and the earlier s
   expect tab.has_text(css("dialog"), "but keeps its new length.")
   tab.click("Cancel")
 
-  measure(tab, List.filled(bogies * 4, "620"))
+  // The refusal ends once the added bogies are off again.
+  length = min(bogies, 2)
+  if length < bogies { take_off_to(tab, length) }
+  measure(tab, List.filled(length * 4, "620"))
   correct(tab, "Pass this tram")
-  expect tab.texts(css("header .badge")) == ["Passed"] and tab.count(css(".target")) == bogies * 4
+  expect tab.texts(css("header .badge")) == ["Passed"] and tab.count(css(".target")) == length * 4
   tab.visit("/trams/7/visits/1")
   expect tab.count(css(".target")) == 8
 }

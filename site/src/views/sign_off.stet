@@ -65,9 +65,10 @@ pub view SignOff(tram: Tram, plan: Plan, remarks: Str) {
 }
 
 table explain(refusal: Refusal) -> Str {
-  :unmeasured => "Every wheel has to be measured first."
-  :questioned => "A reading is still questioned."
-  :unsigned   => "Write your name to sign."
-  :no_reason  => "Give a reason for the correction."
-  :no_limits  => "Set the depot's limits again first."
+  :unmeasured  => "Every wheel has to be measured first."
+  :questioned  => "A reading is still questioned."
+  :unsigned    => "Write your name to sign."
+  :no_reason   => "Give a reason for the correction."
+  :added_bogie => "A bogie has been added since the sheet was signed, so a new inspection is needed."
+  :no_limits   => "Set the depot's limits again first."
 }

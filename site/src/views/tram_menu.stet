@@ -5,6 +5,7 @@ import widgets/menus
 import ../depot
 import ../rules/tram { Tram }
 import ./asking { ask_about }
+import ./cautions { why_no_correction }
 import ./length { ChangeLength }
 import ./wording { bogie_list }
 
@@ -43,11 +44,11 @@ fn signed_length(tram: Tram) -> Int {
 }
 
 fn what_reopening_keeps(tram: Tram) -> Text {
+  if why_no_correction(tram) is some(why) { return why }
+
   signed = signed_length(tram)
   difference = if signed > tram.bogies {
     " The correction leaves out {bogie_list(tram.bogies, signed)}, which the tram no longer has."
-  } else if signed < tram.bogies {
-    " The correction also needs readings for {bogie_list(signed, tram.bogies)}, which the tram now has."
   } else {
     ""
   }

@@ -6,7 +6,7 @@ import ../depot
 import ../rules/marks { tram_marks }
 import ../rules/tram { Tram }
 import ../rules/visit { is_pass }
-import ./cautions { standing_of }
+import ./cautions { standing_of, why_no_correction }
 import ./draft_plan { DraftPlan }
 import ./history { History }
 import ./readings { Readings }
@@ -44,7 +44,14 @@ pub view TramPage(tram: Tram, edit stage: Stage) {
     view label(tab) { {tab.label} }
   </tabs.Tabs>
   <tabs.Panel id="stages" class="screen">
-    if tram.sheet is not none and @stage != :history { <OrderedWork tram={tram}/> }
+    if tram.sheet is not none and @stage != :history {
+      if tram.would_backdate() and why_no_correction(tram) is some(why) {
+        <p class="alert danger no-correction" role="alert">
+          "{why} Discard this sheet to start one."
+        </p>
+      }
+      <OrderedWork tram={tram}/>
+    }
     match (@stage, tram.sheet) {
       (:readings, some(sheet)) => <Readings
         // It remembers a wheel, which a restore in another tab may take away.
