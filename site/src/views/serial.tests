@@ -1,6 +1,6 @@
 // The serial number of an axle that was ordered replaced.
 import test_tabs { BrowserTab, css }
-import ./fitter { choose, correct, enter, measure, open_new_tram, sign }
+import ./fitter { choose, choose_length, correct, enter, measure, open_new_tram, sign, take_off_to }
 
 with test_tabs
 
@@ -91,4 +91,57 @@ test "a worn-out axle gets a box too, which Enter stops at" {
   expect tab.texts(css(".outcome")) == ["Sound", "Sound", "Replace axle", "Not measured"]
   enter(tab, "New axle's serial number: axle 2", "AX-2")
   expect tab.texts(css(".outcome"))[2] == "Sound"
+}
+
+// Axle 4 was ordered replaced, and its bogie was then taken off.
+fn open_without_condemned_axle() -> BrowserTab {
+  tab = open_new_tram(length: "2 bogies, 8 wheels")
+  measure(tab, List.filled(8, "620"))
+  tab.click("Condemn axle 4")
+  sign(tab, "Order the work")
+  take_off_to(tab, 1)
+  tab
+}
+
+fn put_back_and_expect_order(tab: BrowserTab) {
+  choose_length(tab, 2)
+  tab.click("Start an inspection")
+  expect tab.texts(css(".ordered"))
+    == ["Check that the order of Mar 1, 2027 was carried out: replace axle 4."]
+  expect tab.attribute(css(".ordered a"), "href") == "/trams/7/visits/1"
+  expect tab.count(css(".serial")) == 1 and tab.is_visible("New axle's serial number: axle 4")
+}
+
+test "an order to replace an axle stands through a sheet that lacks the axle" {
+  set_time_limit(120s)
+  tab = open_without_condemned_axle()
+  tab.click("Measure after the work")
+  expect tab.count(css(".serial")) == 0
+  measure(tab, List.filled(4, "620"))
+  sign(tab, "Pass this tram")
+
+  put_back_and_expect_order(tab)
+  expect tab.texts(css("#hint-4-diameter")).join("") == ""
+  measure(tab, List.filled(8, "620"))
+  expect tab.count(css(".question")) == 0
+  tab.click("Plan")
+  expect tab.texts(css(".replacement")) == [
+    "Replace axle 4, on bogie 2. Fit one with both wheels from 616.0 to 624.0 mm, and within 1.0 mm of each other.",
+  ]
+  expect tab.texts(css(".why"))[6] == no_serial and not tab.is_visible("Pass this tram")
+
+  tab.click("Enter axle 4's number")
+  tab.type("New axle's serial number: axle 4", "AX-9")
+  sign(tab, "Pass this tram")
+  expect tab.is_visible("Axle 4 is new, with serial number AX-9.")
+  tab.click("Start an inspection")
+  expect tab.is_visible("4L diameter") and tab.count(css(".serial, .ordered")) == 0
+}
+
+test "and through a correction of the order that lacks it" {
+  set_time_limit(120s)
+  tab = open_without_condemned_axle()
+  choose(tab, "Reopen the last sheet", "Reopen")
+  correct(tab, "Pass this tram")
+  put_back_and_expect_order(tab)
 }
