@@ -315,6 +315,17 @@ pub fn Tram.sign(
     }
   }
 
+  // That goes for an older order too, however many sheets and corrections have lacked the axle.
+  claim if succeeds and @status() == :passed and (old self).sheet_before() is some(before) {
+    every order in 0..=before {
+      every axle in (old @visits)[order].plan().replaced_axles() {
+        axle >= @bogies * 2
+          or (any later in order + 1..=before { axle < (old @visits)[later].bogies() * 2 })
+          or (@visits.last()?.serials.get(axle) is some(serial) and not serial.is_blank())
+      }
+    }
+  }
+
   // Old readings can't be passed off as today's.
   claim if succeeds and @visits.last() is some(visit) {
     match old @reopened {

@@ -10,8 +10,15 @@ import ./visit { Visit }
 type Length = Int where 1 <= it <= 3
 type Axle = Int where 0 <= it < 6
 
-// A signature opens a new sheet if there's none.
-type Step = change_length(Length) | start | reopen | discard | sign | condemn_and_sign(Axle)
+// A signature opens a new sheet if there's none. Only `replace_and_sign` gives serial numbers.
+type Step =
+  | change_length(Length)
+  | start
+  | reopen
+  | discard
+  | sign
+  | condemn_and_sign(Axle)
+  | replace_and_sign
 
 type Open = nothing | new_sheet | correction
 
@@ -23,6 +30,11 @@ data Workshop {
   // The bogies that each signed sheet measured.
   measured: List<List<Int>> = [],
   was_last_a_pass: Bool = false,
+
+  // The axles that are waiting to be replaced, on the tram or off it. A correction starts from
+  // those that were waiting before its sheet was first signed.
+  waiting: List<Int> = [],
+  waiting_before: List<Int> = [],
 }
 
 fn Workshop.take_step(edit self, step: Step, edit tram: Tram) {
@@ -48,16 +60,18 @@ fn Workshop.take_step(edit self, step: Step, edit tram: Tram) {
       @open = :nothing
     }
     :sign => @sign(edit tram, [])
+    :replace_and_sign => @sign(edit tram, [], gives_serials: true)
     :condemn_and_sign(axle) => @sign(edit tram, if axle < @bogies.size * 2 { [axle] } else { [] })
   }
 }
 
 // Every wheel is sound and vouched for.
-fn Workshop.sign(edit self, edit tram: Tram, condemned: List<Int>) {
+fn Workshop.sign(edit self, edit tram: Tram, condemned: List<Int>, gives_serials: Bool = false) {
   (today, survey) = (day("2027-01-01"), sound_survey(List.filled(@bogies.size * 4, 620)))
   var written = Sheet { ..Sheet.from_visit(Visit { day: today, fitter: "", survey }), condemned }
   for field in written.fields() { written.recheck(field) }
-  for axle in 0..@bogies.size * 2 { written.serials[axle] = "AX" }
+  axles = List.filled_by(@bogies.size * 2, axle => axle)
+  if gives_serials { written.serials = Map.of(axles, axle => (axle, "AX")) }
   tram.open_sheet()
   tram.update_sheet(written)
 
@@ -68,8 +82,15 @@ fn Workshop.sign(edit self, edit tram: Tram, condemned: List<Int>) {
   }
 
   tram.sign("Ana", today, none, reason: "A slip")
+  if @open != :correction { @waiting_before = @waiting }
+  owed = axles.filter(axle => @waiting_before.has(axle))
+  ordered = axles.filter(axle => condemned.has(axle) or (owed.has(axle) and not gives_serials))
+  expect tram.visits.last()?.plan().replaced_axles() == ordered
+  expect tram.visits.last()?.serials.keys().sorted() == if gives_serials { owed } else { [] }
+
+  @waiting = ordered + @waiting.filter(axle => not axles.has(axle))
   @measured.push(@bogies)
-  @was_last_a_pass = condemned.is_empty()
+  @was_last_a_pass = ordered.is_empty()
   @open = :nothing
 }
 
