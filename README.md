@@ -30,12 +30,13 @@ The brief is silent on these, and the owner has settled them.
 - **A tram that needs work passes only on a new sheet or a correction.** Its sheet is a work order, and the next one reminds the fitter of it.
 - **Corrections.** The latest sheet can be reopened, and signed again with a reason. The earlier sheet stays in History, whole, and says that it was corrected. It no longer counts for the tram's status, the questions or the wear chart. A correction is planned by the present rules and the depot's present limits, and keeps its day of measuring, which is the day of the first signature. It shows that day, and who corrected it, when and why. The wear allowance, the chart, History and the fleet's cards go by days of measuring.
 - **Serial numbers.** Each axle that the sheet before ordered replaced, for whatever cause, gets a box for the new axle's serial number. While that's blank the axle counts as condemned, on a correction too, and the plan says why. The signed sheet shows the number, and reopening keeps it. The new axle can itself be condemned. A number answers no question about a reading.
+- **An order to replace an axle stands** through any sheets and corrections that lack that axle. No number is asked for while the axle is off the tram. Once it's back, the sheet has a reminder of the order and a box for the number.
 - **Limits.** The depot has one set, and they can't get tighter from axle to bogie to tram. The examples apply until it saves its own, even unchanged. A tram has one to six bogies (wheel assemblies), each with two axles.
 - **A tram's length** can be changed at any time. Bogies are added or taken off at the rear, and the page names any that would go and asks first. An open sheet keeps its remarks and all that's entered for the wheels and axles that remain. Added boxes are blank, and what was entered for a bogie that goes doesn't come back. Signed sheets keep the wheels that they had.
 - **No correction can be signed while the tram has a bogie that was added since the sheet was first signed,** before or after reopening, even if it was taken off and put back. The correction would backdate that bogie's readings. The page can't tell this from a length that was wrong all along, so it refuses both, says why, and says that a new inspection is needed. A shortened tram can still be corrected.
 - **The latest signed sheet says if the tram's length isn't its own,** on paper too, and also while it's reopened or a later one is open.
 - **A pass never covers a bogie that's added after it was signed,** whatever its name, since it may be another one. While the tram has such a bogie, that pass says so, on paper too, and can't make the tram read "Passed". If it's the latest sheet, the tram reads "Not inspected". Earlier releases didn't record this, so a bogie that was taken off and put back under one of them, with no sheet signed between, can't be told apart from one that stayed.
-- **Hints and questions go by names.** A wheel that the sheet before doesn't have is hinted at and questioned as on a first visit. An axle that the tram no longer has needs no serial number.
+- **Hints and questions go by names.** A wheel that the sheet before doesn't have is hinted at and questioned as on a first visit.
 - **Marks.** A sheet that's signed by the example limits says "Example limits", for good. So do the samples' own sheets, and an unsigned plan while the examples apply. Sheets from before the mark existed don't get it. A sample tram's sheets say "Sample tram".
 - **A yes is for the tram as it was.** If a tram has changed since the page asked to discard, reopen, shorten, remove or restore over it, a yes changes nothing, and the page says so. If the question was about several trams, none of them is touched, and nor are the limits.
 - **A restore doesn't merge.** A tram in the backup replaces the one here, after a warning if signed sheets would go. Corrected sheets count for that too.
@@ -45,6 +46,7 @@ The owner hasn't been asked about these, which follow a change of length.
 
 - **A shortened tram stays passed,** and a work order stands at any length.
 - **A reopened sheet has the tram's present length,** just as if the length were changed after reopening. The question says so first, and the earlier sheet stays whole in History.
+- **The last sheet that had an axle says whether it's to be replaced,** even if it was then corrected by one without that axle. So a serial number that was signed isn't asked for again, and a pass that an earlier release signed without one ends the order, unless it's corrected. Only replacements stand in this way, and cuts don't.
 - **Discarding a sheet doesn't undo a change of length.**
 - **The wear chart** has a line for each bogie that any sheet measured, with a gap where a sheet lacks it.
 

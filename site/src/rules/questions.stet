@@ -17,7 +17,8 @@ pub type Question =
   | not_replaced(old_diameter: Mm)
 
 // The last visit's plan, and the months of wear since. A month that has begun counts in full.
-pub data Baseline { plan: Plan, months: Int } where months >= 1
+// `still_to_replace` has the axles that the last visit lacks, and an earlier one ordered replaced.
+pub data Baseline { plan: Plan, months: Int, still_to_replace: List<Int> = [] } where months >= 1
 
 pub fn Baseline.new(last: Visit, today: time.Date) -> Baseline {
   claim is_baseline_from(result, last, today)
@@ -39,17 +40,17 @@ pub fn Baseline.has_wheel(self, wheel: Int) -> Bool {
   0 <= wheel < @plan.jobs.size
 }
 
-// The axles that the last visit ordered replaced, for whatever cause.
+// The axles that were ordered replaced, for whatever cause, and that no sheet has had since.
 pub fn new_axles(baseline: Baseline?) -> List<Int> {
   claim every axle: Int { result.has(axle) == was_ordered_replaced(axle, baseline) }
 
-  if baseline is some(last) { last.plan.replaced_axles() } else { [] }
+  if baseline is some(last) { last.plan.replaced_axles() + last.still_to_replace } else { [] }
 }
 
 pub spec fn was_ordered_replaced(axle: Int, baseline: Baseline?) -> Bool {
   baseline is some(last)
-    and 0 <= axle < last.plan.jobs.size / 2
-    and last.plan.jobs[axle * 2] == :replace
+    and (last.still_to_replace.has(axle)
+      or (0 <= axle < last.plan.jobs.size / 2 and last.plan.jobs[axle * 2] == :replace))
 }
 
 // What a field should have read once the last visit's work was done. A replacement's flange isn't

@@ -146,6 +146,37 @@ pub fn Tram.sheet_before(self) -> Int? {
   none
 }
 
+// Which visit ordered an axle replaced, if the sheet before lacks that axle and the order stands.
+// It's the last visit that had the axle, even if that one was corrected by a sheet without it.
+pub fn Tram.older_order_for(self, axle: Int) -> Int? {
+  claim every order: Int { (result == order) == is_older_order(self, order, axle) }
+
+  before = try @sheet_before()
+  for index in reverse 0..=before {
+    visit = @visits[index]
+    if axle >= visit.bogies() * 2 { continue }
+    return if index < before and visit.plan().replaced_axles().has(axle) { index } else { none }
+  }
+
+  none
+}
+
+spec fn is_older_order(tram: Tram, order: Int, axle: Int) -> Bool {
+  tram.sheet_before() is some(before)
+    and 0 <= order < before
+    and tram.visits[order].plan().replaced_axles().has(axle)
+    and every later in order + 1..=before { axle >= tram.visits[later].bogies() * 2 }
+}
+
+// The axles that have come back to the tram with such an order standing.
+pub fn Tram.axles_with_older_orders(self) -> List<Int> {
+  claim every axle: Int {
+    result.has(axle) == (0 <= axle < @bogies * 2 and @older_order_for(axle) is not none)
+  }
+
+  List.filled_by(@bogies * 2, axle => axle).filter(axle => @older_order_for(axle) is not none)
+}
+
 // A reopened sheet's wheels were measured on the day that it was first signed.
 pub fn Tram.day_of_measuring(self, today: time.Date) -> time.Date {
   claim result == if @reopened is some(visit) { visit.day } else { today }
@@ -198,9 +229,12 @@ pub fn Tram.baseline(self, today: time.Date) -> Baseline? {
   claim (result is none) == (@sheet_before() is none)
   claim if result is some(baseline) and @sheet_before() is some(index) {
     is_baseline_from(baseline, @visits[index], @day_of_measuring(today))
+      and baseline.still_to_replace == @axles_with_older_orders()
   }
 
-  Baseline(@visits[try @sheet_before()], @day_of_measuring(today))
+  var baseline = Baseline(@visits[try @sheet_before()], @day_of_measuring(today))
+  baseline.still_to_replace = @axles_with_older_orders()
+  baseline
 }
 
 pub fn Tram.open_sheet(edit self) {

@@ -145,3 +145,26 @@ test "and through a correction of the order that lacks it" {
   correct(tab, "Pass this tram")
   put_back_and_expect_order(tab)
 }
+
+test "each order that stands has its own reminder, for just the axles that are back" {
+  set_time_limit(120s)
+  tab = open_new_tram(length: "3 bogies, 12 wheels")
+  for (length, condemned) in [(3, [5, 6]), (2, [3, 4])] {
+    measure(tab, List.filled(length * 4, "620"))
+    for axle in condemned { tab.click("Condemn axle {axle}") }
+    sign(tab, "Order the work")
+    take_off_to(tab, length - 1)
+    tab.click("Measure after the work")
+  }
+
+  measure(tab, ["620", "620", "620", "621.5"])
+  tab.click("I measured it again: 2R diameter")
+  sign(tab, "Order the work")
+  choose_length(tab, 2)
+  tab.click("Measure after the work")
+  expect tab.texts(css(".ordered a")) == ["cut 1 wheel", "replace axles 3 and 4"]
+  choose_length(tab, 3)
+  expect tab.texts(css(".ordered a"))
+    == ["cut 1 wheel", "replace axles 3 and 4", "replace axles 5 and 6"]
+  expect tab.count(css(".serial")) == 4
+}

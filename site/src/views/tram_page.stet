@@ -14,7 +14,7 @@ import ./signed { Signed }
 import ./status_badge { StatusBadge }
 import ./tram_drawing { TramDrawing }
 import ./tram_menu { TramMenu }
-import ./wording { work_summary }
+import ./wording { axle_list, work_summary }
 
 pub table Stage | label: Str {
   readings      | "Readings"
@@ -88,20 +88,29 @@ pub view TramPage(tram: Tram, edit stage: Stage) {
 view OrderedWork(tram: Tram) {
   index = tram.sheet_before() else return
   last = tram.visits[index]
+  axles = tram.axles_with_older_orders()
 
   if not is_pass(last.survey) {
-    <p class="notice ordered" data-mark="cut">
-      <Icon name={icons.wrench}/>
-      <span>
-        "Check that the order of {locale.date(last.day)} was carried out: "
-        <a href="/trams/{tram.number}/visits/{index + 1}">
-          {work_summary(last.plan()).lower_ascii()}
-        </a>
-        "."
-        if last.bogies() != tram.bogies { " The tram had {last.bogies().with_noun("bogie")} then." }
-      </span>
-    </p>
+    <Reminder tram={tram} index={index} work={work_summary(last.plan()).lower_ascii()}/>
   }
+  for order in Set.of(axles.filter_map(axle => tram.older_order_for(axle))) {
+    ordered = axles.filter(axle => tram.older_order_for(axle) == order)
+    <Reminder tram={tram} index={order} work="replace {axle_list(ordered)}"/>
+  }
+}
+
+view Reminder(tram: Tram, index: Int, work: Str) {
+  order = tram.visits[index]
+
+  <p class="notice ordered" data-mark="cut">
+    <Icon name={icons.wrench}/>
+    <span>
+      "Check that the order of {locale.date(order.day)} was carried out: "
+      <a href="/trams/{tram.number}/visits/{index + 1}">{work}</a>
+      "."
+      if order.bogies() != tram.bogies { " The tram had {order.bogies().with_noun("bogie")} then." }
+    </span>
+  </p>
 }
 
 view NoSheet(tram: Tram, on.start) {

@@ -13,7 +13,7 @@ pub fn work_summary(plan: Plan) -> Text {
   }
 }
 
-fn axle_list(axles: [Int]) -> Text {
+pub fn axle_list(axles: [Int]) -> Text {
   "{if axles.size == 1 { "axle" } else { "axles" }} {listed(axles.map(axle => "{axle + 1}"))}"
 }
 
