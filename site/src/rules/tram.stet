@@ -101,11 +101,10 @@ pub fn Tram.was_corrected(self, index: Int) -> Bool {
 // they're all that a tram from an earlier release has.
 pub fn Tram.bogies_kept_since(self, index: Int) -> Int {
   require index >= 0
-  claim every count: Int {
-    (count <= result)
-      == (count <= @bogies
-        and every later in index..@signed_count() { kept_through(self, later, count) })
-  }
+  claim result <= @bogies
+  claim every later in index..@signed_count() { result <= fewest_under(self, later) }
+  claim result == @bogies
+    or any later in index..@signed_count() { result == fewest_under(self, later) }
 
   var kept: Int = @bogies
   for later in index..@signed_count() {
@@ -117,10 +116,10 @@ pub fn Tram.bogies_kept_since(self, index: Int) -> Int {
   kept
 }
 
-// Whether a signed sheet has this many bogies, and no bogie among them was added before the next.
-spec fn kept_through(tram: Tram, index: Int, count: Int) -> Bool {
-  count * 4 <= all_signed(tram.visits, tram.reopened)[index].survey.readings.size
-    and (tram.lengthened_from.get(index) is not some(shortest) or count <= shortest)
+// A signed sheet's length, or the shortest that the tram was lengthened from before the next one.
+spec fn fewest_under(tram: Tram, index: Int) -> Int {
+  signed = all_signed(tram.visits, tram.reopened)[index].survey.readings.size / 4
+  if tram.lengthened_from.get(index) is some(shortest) { min(signed, shortest) } else { signed }
 }
 
 // The signed sheets that still count, which is one for each time that the tram was measured.
@@ -146,26 +145,27 @@ pub fn Tram.sheet_before(self) -> Int? {
   none
 }
 
-// Which visit ordered an axle replaced, if the sheet before lacks that axle and the order stands.
-// It's the last visit that had the axle, even if that one was corrected by a sheet without it.
-pub fn Tram.older_order_for(self, axle: Int) -> Int? {
-  claim every order: Int { (result == order) == is_older_order(self, order, axle) }
+// The last visit that had an axle, up to the sheet before. It may be one that was corrected by a
+// sheet without the axle.
+fn Tram.last_visit_with(self, axle: Int) -> Int? {
+  spec before = @sheet_before() else -1
+  claim if result is some(index) { 0 <= index <= before and axle < @visits[index].bogies() * 2 }
+  claim every later in 0..=before {
+    later <= (result else -1) or axle >= @visits[later].bogies() * 2
+  }
 
-  before = try @sheet_before()
-  for index in reverse 0..=before {
-    visit = @visits[index]
-    if axle >= visit.bogies() * 2 { continue }
-    return if index < before and visit.plan().replaced_axles().has(axle) { index } else { none }
+  for index in reverse 0..=(try @sheet_before()) {
+    if axle < @visits[index].bogies() * 2 { return index }
   }
 
   none
 }
 
-spec fn is_older_order(tram: Tram, order: Int, axle: Int) -> Bool {
-  tram.sheet_before() is some(before)
-    and 0 <= order < before
-    and tram.visits[order].plan().replaced_axles().has(axle)
-    and every later in order + 1..=before { axle >= tram.visits[later].bogies() * 2 }
+// Which visit ordered an axle replaced, if the sheet before lacks that axle and the order stands.
+pub fn Tram.older_order_for(self, axle: Int) -> Int? {
+  index = try @last_visit_with(axle)
+  if index == @sheet_before() { return none }
+  if @visits[index].plan().replaced_axles().has(axle) { index } else { none }
 }
 
 // The axles that have come back to the tram with such an order standing.
