@@ -9,6 +9,7 @@
 // golden/2027-01-corrections/ has a tram from the first release with corrections, serial numbers
 // and the mark for example limits. golden/2027-01-windows/ has one from the first with windows and
 // ranges, and golden/2027-01-lengths/ one from the first in which a tram's length could change.
+// golden/2027-01-added-bogies/ has one from the first that recorded a bogie being put back.
 import test_tabs { BrowserTab, css, open_blank_tab, open_tab }
 import ./rules/settings { Setting }
 import ./views/fitter { choose, correct, offer }
@@ -21,6 +22,7 @@ const old_trams = embed "golden/2027-01/trams/"
 const corrected_tram: [u8] = embed "golden/2027-01-corrections/trams/7.json"
 const tram_with_windows: [u8] = embed "golden/2027-01-windows/trams/7.json"
 const tram_of_three_lengths: [u8] = embed "golden/2027-01-lengths/trams/7.json"
+const tram_with_bogie_put_back: [u8] = embed "golden/2027-01-added-bogies/trams/7.json"
 
 type Source = storage | backup
 
@@ -208,6 +210,62 @@ test "a saved tram has its own length, and each sheet the one that it was signed
   expect targets(tab) == "620.0 620.0 620.0 620.0"
   tab.visit("/trams/7/visits/1")
   expect targets(tab) == "620.0 620.0 620.0 620.0 620.0 620.0 Replace Replace"
+}
+
+test "an old order stands for an axle that the sheet after it lacked" {
+  tab = open_tab("/trams/7")
+  tab.store_file("trams/7", tram_of_three_lengths)
+  tab.click("Start an inspection")
+  expect tab.texts(css(".ordered a")) == ["replace axle 4"]
+  expect tab.count(css(".serial")) == 1 and tab.is_visible("New axle's serial number: axle 4")
+}
+
+// A sheet of March 1st as an earlier release saved it, with every wheel at 620.
+fn old_visit(bogies: Int, condemned: Str = "", is_correction: Bool = false) -> Text {
+  wheels = List.filled(bogies * 4, `{"diameter":620,"flange":20,"flat":0}`).join(",")
+  survey = `{"limits":{},"condemned":[` + condemned + `],"readings":[` + wheels + "]}"
+  correction = if is_correction {
+    `,"correction":{"day":"2027-06-09","reason":"A slip"}`
+  } else {
+    ""
+  }
+
+  `{"day":"2027-03-01","fitter":"Ana","survey":` + survey + correction + "}"
+}
+
+fn open_old_tram(bogies: Int, visits: [Text]) -> BrowserTab {
+  tab = open_tab("/trams/7?show=plan")
+  tab.store_file("trams/7", `{"number":"7","bogies":` + "{bogies},\"visits\":[{visits.join(",")}]}")
+  tab
+}
+
+test "an old pass doesn't cover a bogie that was off the tram when it was saved" {
+  tab = open_old_tram(1, [old_visit(2)])
+  expect tab.texts(css("header .badge")) == ["Passed"]
+  fitter.choose_length(tab, 2)
+  expect tab.texts(css("header .badge, .stamp")) == ["Not inspected", "Passed"]
+}
+
+test "an old correction that took in a bogie keeps its day and verdict, but can't be signed again" {
+  tab = open_old_tram(2, [old_visit(1), old_visit(2, is_correction: true)])
+  expect tab.texts(css("header .badge, .stamp, .certificate p"))[..3]
+    == ["Passed", "Passed", "Measured on Mar 1, 2027."]
+  choose(tab, "Reopen the last sheet", "Reopen")
+  expect tab.has_text(css(".no-correction"), "while the tram has bogie 2")
+}
+
+test "an old pass of an axle that came back is still a pass, but a correction of it needs a number" {
+  tab = open_old_tram(2, [old_visit(2, condemned: "3"), old_visit(1), old_visit(2)])
+  expect tab.texts(css("header .badge, .stamp")) == ["Passed", "Passed"]
+  choose(tab, "Reopen the last sheet", "Reopen")
+  expect tab.value("New axle's serial number: axle 4") == ""
+}
+
+test "a saved tram remembers a bogie that was put back" {
+  tab = open_tab("/trams/7?show=plan")
+  tab.store_file("trams/7", tram_with_bogie_put_back)
+  expect tab.texts(css("header .badge, .stamp")) == ["Not inspected", "Passed"]
+  expect tab.has_text(css(".standing"), "this pass doesn't cover bogie 2.")
 }
 
 test "an old open sheet keeps its boxes when its tram is lengthened" {
