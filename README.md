@@ -56,7 +56,7 @@ These hold for all readings and limits that the page accepts. They share four ga
 
 - They're about the rules in site/src/rules. That the screens pass on what the fitter does, with the right tram, day and limits, and show the answers, is only tested.
 - They don't cover saving. A full device, or two tabs that change a tram at the same instant, can still lose a reading or a signed sheet.
-- They know a wheel or an axle only by its name, like 3L or axle 4. They can't tell whether a bogie that's put back is the one that was taken off.
+- They know a wheel or an axle only by its name, like 3L or axle 4. They know that a bogie was added only from a change of length, so not if it was swapped without one, or if a restore has brought back the tram as it was before.
 - Planning and signing are proved never to crash, and planning always ends. The other proofs say nothing of a step that crashes.
 
 **The plan**
@@ -71,7 +71,7 @@ These hold for all readings and limits that the page accepts. They share four ga
 - With both of the lathe's limits at 0, every job, target and verdict is what the first rules gave, which had no windows or ranges.
 - An axle is replaced in just these cases:
   - The fitter condemns it.
-  - The sheet before ordered it replaced, and no serial number is given.
+  - The sheet before ordered it replaced, or an older one did and every sheet since has lacked it, and no serial number is given.
   - One of its wheels is below the scrap size, or has a fault that no window at or above scrap would cure.
 - The list of axles to replace has each of those once, and no other. Both wheels of a new axle have the same largest size.
 - Each cut is the wheel's diameter less its target. The total, the number of wheels to cut and the widest mismatches are right.
@@ -93,12 +93,12 @@ These hold for all readings and limits that the page accepts. They share four ga
 
 **Signing**
 
-- So long as the saved limits can be read, a sheet can be signed exactly when every wheel is measured, every questioned reading has been measured again, and a name is given. A correction also needs a reason that isn't blank.
+- So long as the saved limits can be read, a sheet can be signed exactly when every wheel is measured, every questioned reading has been measured again, and a name is given. A correction also needs a reason that isn't blank, and a tram with no bogie that was added since the sheet was first signed.
 - A signed sheet has the readings, ticks and serial numbers that were written, the fitter's name and the depot's limits. If the depot has none, it has the examples and records that.
 - Signing copies the remarks, and lists as measured again just the readings that were questioned. That those two then reach the tram's history is only tested.
 - A new sheet's day of measuring is the day that it's signed. A correction keeps the first signature's, and records its own day and reason.
-- A tram is passed exactly when it has no open sheet, and its latest signed sheet is a pass that has every wheel that the tram now has. On a pass, no axle is condemned, and all the wheels are sound and matched by the limits that it was signed under, which may not be today's.
-- No sheet is signed as a pass while the tram has an axle that the sheet before ordered replaced, with no serial number. Only the sheet before counts, so an older order asks for no number, and nor does a correction of the order itself. An axle that the tram no longer has needs none. Passes from before serial numbers were asked for still stand.
+- A tram is passed exactly when it has no open sheet, and its latest signed sheet is a pass that has every wheel that the tram now has, with no bogie on the tram that was added since. On a pass, no axle is condemned, and all the wheels are sound and matched by the limits that it was signed under, which may not be today's.
+- No sheet is signed as a pass while the tram has an axle that was ordered replaced, with no serial number. That goes for the sheet before's order, and for any older one, corrected or not, if every sheet since has lacked the axle. A correction of the order itself asks for no number, and can only have the axle if its bogie has stayed on. An axle that's off the tram needs none. Passes from earlier releases still stand.
 - A new sheet has no readings or serial numbers. A reopened one has the readings, ticks and serial numbers that were signed for the wheels and axles that the tram still has, and vouches only for the readings that were listed as measured again. Any other boxes are blank.
 - Short of removing a tram or restoring over it, no signed sheet is lost or altered, and only a signature adds one. So discarding a reopened sheet leaves the signed one standing, whatever was typed meanwhile.
 - A signed sheet's jobs, targets, windows, ranges and verdict are those that the rules it was signed under give for its readings and limits. Under the first rules, a replacement has one size. Each new sheet and correction is signed under the present ones. That a sheet from an earlier release loads with the first rules is only tested.
@@ -108,6 +108,7 @@ These hold for all readings and limits that the page accepts. They share four ga
 
 - An open sheet keeps its remarks, and every reading, recheck, tick and serial number of the wheels and axles that remain. It keeps nothing of a bogie that goes, and an added one has nothing entered.
 - No signed sheet changes, and a work order stands. Choosing the present length changes nothing.
+- Adding a bogie never leaves a tram passed, and no sheet that was signed before ever covers that bogie. Each still covers the bogies that have stayed, and a new one covers them all.
 - An open sheet always has the tram's present length, and is signed with it.
 
 ## What's only tested
@@ -117,13 +118,14 @@ Everything that's drawn or worded is only tested: the tables, charts, reasons an
 - Readings and limits are in tenths of a millimeter, with a point or a comma. "612", "612.", "612.40" and ".5" are read too. A finer number is refused, and never rounded.
 - A number isn't questioned until the fitter pauses or moves on. Its question waits for a click or a tap on the sheet to finish, so that nothing moves from under it.
 - Changing the limits replans open sheets and questions them afresh, and leaves signed ones as they were.
+- Each order that stands has its own reminder. A correction that would be refused says why from the start, and has no form to sign. A card never draws an added bogie as sound before it's measured.
 - A wheel that only the least cut takes so low is said to match the wheel that first forced its cut. The least cut is said to set a target whenever the cut is exactly that.
 - On a phone, each wheel's entry in the plan begins with its target and window, and twelve of them take less than two screens.
 - The page suggests replacing an axle if that would spare the other wheels at least 10 mm of cuts in all.
-- A printed work order has the tram, the signature, every target and window, the lathe's two limits and the axles to replace with their ranges, and fits the width of A4. A plan that's unsigned, superseded, reopened or corrected says so, and so does a signed sheet while a later one is open or the tram has another length. Those cautions and the two marks are at the top, and again with the table of targets. That's tested with Chromium's print styles, which don't show where pages break. The longest tram's table, with its cautions, is short enough for one A4 or Letter page.
+- A printed work order has the tram, the signature, every target and window, the lathe's two limits and the axles to replace with their ranges, and fits the width of A4. A plan that's unsigned, superseded, reopened or corrected says so, and so does the latest signed sheet while a later one is open or the tram has another length, and any pass while the tram has a bogie that was added since. Those cautions and the two marks are at the top, and again with the table of targets. That's tested with Chromium's print styles, which don't show where pages break. The longest tram's table, with its cautions, is short enough for one A4 or Letter page.
 - A backup has the limits only if they've been set. If it leaves out limits or a tram that can't be read, the page says so, and the file's name ends in "incomplete".
 - Restoring a backup replaces the limits and the trams that are in it, and leaves other trams alone. It first names each tram that would lose a signed sheet.
-- Trams, limits and a backup that were saved in January 2027 still load, and show the targets and verdicts that were signed. Don't go back to an earlier release. One from before changes of length can't read a tram whose signed sheets have another length, or a backup that has one. One from before windows would show newer orders with the wrong targets, and drop their rules and the lathe's limits from any tram that it saved. One from before corrections would drop their reasons, the serial numbers and the marks too.
+- Trams, limits and a backup that were saved in January 2027 still load, and show the targets and verdicts that were signed. Don't go back to an earlier release. Any of them would pass a bogie that was put back, and forget that it was in any tram that it saved. One from before changes of length can't read a tram whose signed sheets have another length, or a backup that has one. One from before windows would show newer orders with the wrong targets, and drop their rules and the lathe's limits from any tram that it saved. One from before corrections would drop their reasons, the serial numbers and the marks too.
 - If the device is full, the page says so until a save succeeds, and what was saved before isn't harmed. Changes to trams stay on the page, go in a backup, and are saved with the next change that has room. Limits have to be saved again, but apply meanwhile as the depot's own, with no "Example limits" mark. If another tab saves a tram first, the tab with unsaved changes stops until it's reloaded, and offers only a backup.
 - While the saved limits can't be read, the page says so, and no sheet can be signed.
 - If the browser refuses to read the saved trams, the page says so in place of its screens, and writes none. So it can't be used where a site may store nothing.
@@ -131,7 +133,7 @@ Everything that's drawn or worded is only tested: the tables, charts, reasons an
 
 ## What's checked at run time
 
-A saved tram, the saved limits and a backup are checked as they're read, and refused if a reading is out of range, the limits contradict each other, a sheet doesn't have one to six whole bogies, an open sheet doesn't have its tram's length, a sheet under the first rules has a tolerance or a least cut, or a correction has changed its day of measuring. Beyond that a backup is trusted, a set of limits that lacks one gets the example's value for it, and a signature is just a typed name. If two tabs change one tram at the same instant, the later save wins.
+A saved tram, the saved limits and a backup are checked as they're read, and refused if a reading is out of range, the limits contradict each other, a sheet doesn't have one to six whole bogies, an open sheet doesn't have its tram's length, a sheet under the first rules has a tolerance or a least cut, a lengthening is recorded after a sheet that isn't there, or a correction has changed its day of measuring. Beyond that a backup is trusted, a set of limits that lacks one gets the example's value for it, and a signature is just a typed name. If two tabs change one tram at the same instant, the later save wins.
 
 ## The code
 

@@ -163,6 +163,11 @@ fn Tram.last_visit_with(self, axle: Int) -> Int? {
 
 // Which visit ordered an axle replaced, if the sheet before lacks that axle and the order stands.
 pub fn Tram.older_order_for(self, axle: Int) -> Int? {
+  claim if result is some(order) { order == @last_visit_with(axle) and order != @sheet_before() }
+  claim if @last_visit_with(axle) is some(last) and last != @sheet_before() {
+    (result is not none) == @visits[last].plan().replaced_axles().has(axle)
+  }
+
   index = try @last_visit_with(axle)
   if index == @sheet_before() { return none }
   if @visits[index].plan().replaced_axles().has(axle) { index } else { none }

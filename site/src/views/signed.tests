@@ -1,6 +1,6 @@
 // What's printed for the lathe. These run in Chromium, with the page's print styles.
 import test_tabs { BrowserTab, css, open_tab }
-import ./fitter { choose, choose_length, correct, enter, measure, open_new_tram, sign }
+import ./fitter { choose, choose_length, correct, enter, measure, open_new_tram, sign, take_off_to }
 
 with test_tabs
 
@@ -85,6 +85,23 @@ test "the longest table fits one page with its cautions, even if the least cut i
   expect fits_on_paper(tab) and tab.bounding_box(css(".card:has(.targets)")).height < paper_height
 }
 
+test "so does the longest pass, with the most that it can have to say" {
+  set_time_limit(120s)
+  tab = open_new_tram(length: "6 bogies, 24 wheels")
+  measure(tab, List.filled(24, "620"))
+  sign(tab, "Pass this tram")
+  take_off_to(tab, 1)
+  choose_length(tab, 5)
+  tab.click("Start an inspection")
+  tab.visit("/trams/7/visits/1")
+  print(tab)
+  expect table_page(tab).contains(
+    "A later one is open. It's for 6 bogies, and the tram now has 5. "
+      + "A bogie has been added since, so this pass doesn't cover bogies 2, 3, 4 and 5."
+  )
+  expect fits_on_paper(tab) and tab.bounding_box(css(".card:has(.targets)")).height < paper_height
+}
+
 test "a printed order has each window and range, and the lathe's limits" {
   set_time_limit(120s)
   tab = open_new_tram()
@@ -163,8 +180,7 @@ test "an order says that the tram has another length, even while a sheet is open
   tab.click("Condemn axle 1")
   sign(tab, "Order the work")
   tab.click("Measure after the work")
-  choose_length(tab, 1)
-  tab.click("Take off")
+  take_off_to(tab, 1)
 
   length = "It's for 2 bogies, and the tram now has 1."
   expect_caution(tab, "Sheet 1 of 1. A later one is open. {length}")
