@@ -172,3 +172,44 @@ test "nor one that was taken off and put back, which would lose its Condemn" {
   tab.click("Start an inspection")
   expect tab.count(css(".serial")) == 1 and tab.is_visible("New axle's serial number: axle 4")
 }
+
+test "a bogie that's put back after a correction left it out isn't covered, and bars another" {
+  set_time_limit(120s)
+  tab = open_new_tram(length: "2 bogies, 8 wheels")
+  measure(tab, List.filled(8, "620"))
+  sign(tab, "Pass this tram")
+  take_off_to(tab, 1)
+  reopen(tab)
+  correct(tab, "Pass this tram")
+  choose_length(tab, 2)
+  expect tab.texts(css("header .badge")) == ["Not inspected"]
+
+  tab.visit("/trams/7/visits/1")
+  expect tab.texts(css("main > hgroup p")) == [
+    "Sheet 1 of 2. It was corrected, and a later one has taken its place. "
+      + "A bogie has been added since, so this pass doesn't cover bogie 2.",
+  ]
+  for target in ["Back to the history", "More", "Reopen the last sheet"] { tab.click(target) }
+  expect tab.has_text(css("dialog"), "No correction can be signed while the tram has bogie 2,")
+  tab.click("Cancel")
+
+  take_off_to(tab, 1)
+  for target in ["More", "Reopen the last sheet"] { tab.click(target) }
+  expect tab.is_visible("It keeps its readings, and can be signed again as a correction.")
+}
+
+test "a reopened sheet still gives its day of measuring, on the card and on the form to sign" {
+  first = open_new_tram()
+  pass(first, "620")
+  second = come_back(first, 20)
+  second.click("Start an inspection")
+  pass(second, "619")
+  tab = come_back(second, 10)
+  reopen(tab)
+
+  tab.click("Fleet")
+  expect tab.texts(css(".fleet .badge, .summary, .summary + small"))[..3]
+    == ["Sheet open", "Ready to sign: no work needed", "Last measured Mar 21, 2027"]
+  for target in ["Tram 7", "Plan"] { tab.click(target) }
+  expect tab.has_text(css("form"), "this one keeps its day of measuring, Mar 21, 2027.")
+}

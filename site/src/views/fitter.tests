@@ -68,3 +68,13 @@ pub fn offer(tab: BrowserTab, bytes: [u8]) {
   tab.add_file("backup.json", "application/json", bytes)
   tab.type(css("input[type=file]"), "backup.json")
 }
+
+// Each axle's mark on the first card, from the front.
+pub fn axles_drawn(tab: BrowserTab) -> List<Text> {
+  axles = ".fleet li:first-child .tram > .axle"
+  count = tab.count(css(axles))
+  List.filled_by(
+    count,
+    axle => tab.attribute(css("{axles}:nth-last-of-type({count - axle})"), "data-mark") else "",
+  )
+}

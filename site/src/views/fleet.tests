@@ -1,4 +1,5 @@
 import test_tabs { css, open_tab, role }
+import ./fitter { choose }
 
 with test_tabs
 
@@ -64,4 +65,27 @@ test "a tram that's awaiting work is drawn with the axles that are to be cut" {
     mark = tab.attribute(css(".tram > g:nth-last-of-type({9 - axle})"), "data-mark")
     expect mark == if axle is 5 | 6 { "cut" } else { "sound" }
   }
+}
+
+test "shorter numbers come first, and a tram with no sheet says so" {
+  tab = open_tab("/")
+  for number in ["ab-1", "100", "99"] {
+    for target in ["Fleet", "Add a tram"] { tab.click(target) }
+    tab.type("Fleet number", number)
+    tab.click("Add and inspect")
+  }
+
+  choose(tab, "Discard the open sheet", "Discard")
+  tab.click("Fleet")
+  expect tab.texts(css(".fleet h2"))
+    == ["99", "100", "2041", "2057", "3108", "3112", "AB-1"].map(number => "Tram {number}")
+  expect tab.texts(css(".fleet .badge, .summary"))[..2] == ["Not inspected", "No readings yet"]
+}
+
+test "a number with a slash is refused" {
+  tab = open_tab("/")
+  tab.click("Add a tram")
+  tab.type("Fleet number", "a/1")
+  tab.click("Add and inspect")
+  expect tab.texts(role(:alert)) == ["Use 1 to 12 digits, dashes or letters from A to Z."]
 }

@@ -8,8 +8,8 @@ import ../rules/surveys { day, sound_survey }
 import ../rules/tram { Tram }
 import ../rules/visit { Visit }
 import ./fitter {
-  choose, choose_length, come_back, correct, enter, measure, offer, open_new_tram, sign,
-  take_off_to,
+  axles_drawn, choose, choose_length, come_back, correct, enter, measure, offer, open_new_tram,
+  sign, take_off_to,
 }
 
 with test_tabs
@@ -35,16 +35,6 @@ fn open_with_history(sheets: [List<Diameter>], bogies: BogieCount) -> BrowserTab
   tab.store_file("trams/7", json.encode(tram))
   tab.type("Find a tram", "7")
   tab
-}
-
-// Each axle's mark on the first card, from the front.
-fn axles_drawn(tab: BrowserTab) -> List<Text> {
-  axles = ".fleet li:first-child .tram > .axle"
-  count = tab.count(css(axles))
-  List.filled_by(
-    count,
-    axle => tab.attribute(css("{axles}:nth-last-of-type({count - axle})"), "data-mark") else "",
-  )
 }
 
 test "a tram that's longer than its pass isn't shown as passed" {

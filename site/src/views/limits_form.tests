@@ -29,6 +29,19 @@ test "limits that don't fit together are refused whole" {
   expect (tab.value("On one axle"), tab.value("Scrap size")) == ("1.0", "580.0")
 }
 
+test "a limit that's refused says why" {
+  (box, text, refusal) = each(
+    ("Scrap size", "660", "This has to be less than the new diameter."),
+    ("Restored flange", "17.9", "This can't be less than the thinnest."),
+    ("On the whole tram", "3.9", "This can't be tighter than the bogie's limit."),
+    ("Least cut", "20.1", "Enter 0.0 to 20.0, with one decimal at most."),
+  )
+  tab = open_tab("/limits")
+  tab.type(box, text)
+  tab.click("Save the limits")
+  expect tab.texts(role(:alert)) == [refusal] and tab.is_focused(box)
+}
+
 test "the tolerance is at most half the axle's limit, whichever of them is changed" {
   tab = open_tab("/limits")
   expect (tab.value("Lathe tolerance"), tab.value("Least cut")) == ("0.0", "0.0")

@@ -69,6 +69,25 @@ test "a half-typed number isn't questioned until the fitter pauses" {
     == ["1.0 is 18.9 mm thinner than the 19.9 at the last visit. That's more than wear explains."]
 }
 
+test "a doubtful number counts as not measured until the pause, and then as questioned" {
+  tab = open_new_tram()
+  measure(tab, List.filled(4, "620"))
+  enter(tab, "1L flange", "17")
+  sign(tab, "Order the work")
+  tab.click("Measure after the work")
+  measure(tab, ["610", "611", "614", "614"])
+  enter(tab, "1L flange", "21")
+
+  tab.type("2R diameter", "641")
+  wait(1.9s)
+  expect tab.count(css(".question, .questions")) == 0 and tab.is_visible("3 of 4 wheels measured")
+  wait(200ms)
+  expect tab.is_visible("4 of 4 wheels measured") and tab.is_visible("1 questioned")
+  expect tab.texts(css(".question p")) == [
+    "641.0 is 27.0 mm larger than the 614.0 expected after the last work order. Was the work done as ordered?",
+  ]
+}
+
 test "two tabs can fill in one sheet" {
   (left, right) = (open_new_tram(), open_tab("/trams/7"))
   left.type("1L diameter", "620")

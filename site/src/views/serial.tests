@@ -1,6 +1,8 @@
 // The serial number of an axle that was ordered replaced.
 import test_tabs { BrowserTab, css }
-import ./fitter { choose, choose_length, correct, enter, measure, open_new_tram, sign, take_off_to }
+import ./fitter {
+  axles_drawn, choose, choose_length, correct, enter, measure, open_new_tram, sign, take_off_to,
+}
 
 with test_tabs
 
@@ -167,4 +169,46 @@ test "each order that stands has its own reminder, for just the axles that are b
   expect tab.texts(css(".ordered a"))
     == ["cut 1 wheel", "replace axles 3 and 4", "replace axles 5 and 6"]
   expect tab.count(css(".serial")) == 4
+}
+
+// The first card's badge and summary.
+fn card(tab: BrowserTab) -> List<Text> {
+  tab.click("Fleet")
+  tab.texts(css(".fleet .badge, .summary"))[..2]
+}
+
+test "a card draws a bogie that's put back with its order, and otherwise as not measured" {
+  tab = open_without_condemned_axle()
+  choose_length(tab, 2)
+  expect card(tab) == ["Awaiting work", "Replace axle 4"]
+  expect axles_drawn(tab) == ["sound", "sound", "unmeasured", "replace"]
+}
+
+test "a correction of the sheet that answered an older order still has that order to answer" {
+  set_time_limit(120s)
+  tab = open_without_condemned_axle()
+  tab.click("Measure after the work")
+  measure(tab, List.filled(4, "620"))
+  sign(tab, "Pass this tram")
+  choose_length(tab, 2)
+  expect card(tab) == ["Not inspected", "Lengthened since it passed"]
+  expect axles_drawn(tab) == ["sound", "sound", "unmeasured", "unmeasured"]
+
+  box = "New axle's serial number: axle 4"
+  for target in ["Tram 7", "Start an inspection"] { tab.click(target) }
+  measure(tab, List.filled(8, "620"))
+  tab.type(box, "AX-9")
+  sign(tab, "Pass this tram")
+  choose(tab, "Reopen the last sheet", "Reopen")
+  expect tab.texts(css(".ordered"))
+    == ["Check that the order of Mar 1, 2027 was carried out: replace axle 4."]
+  expect tab.value(box) == "AX-9"
+
+  tab.type(box, "")
+  tab.click("Plan")
+  expect tab.texts(css(".replacement")) == [
+    "Replace axle 4, on bogie 2. Fit one with both wheels from 616.0 to 624.0 mm, and within 1.0 mm of each other.",
+  ]
+  correct(tab, "Order the work")
+  expect tab.texts(css("header .badge")) == ["Awaiting work"]
 }
