@@ -89,7 +89,7 @@ fn sheet_of(readings: [Reading], day: time.Date) -> Sheet {
 }
 
 fn sign(edit tram: Tram, day: time.Date) {
-  fitter = fitters[tram.visits.size % fitters.size]
+  fitter = fitters[tram.signed_count() % fitters.size]
   tram.sign(fitter, day, none) catch _ { panic("a sample breaks the rules") }
 }
 

@@ -28,7 +28,7 @@ pub fn tram_marks(tram: Tram, baseline: Baseline?, limits: Limits) -> List<Mark>
     job = baseline?.plan.jobs.get(wheel) else return Mark.unmeasured
 
     // Work that was ordered stands for a bogie that's put back, but nobody has found it sound.
-    is_added = bogie_of(wheel) >= tram.bogies_kept_since(tram.visits.size - 1)
+    is_added = bogie_of(wheel) >= tram.bogies_kept_since(tram.signed_count() - 1)
     if is_added and job == :leave { :unmeasured } else { job_mark(job) }
   })
 }

@@ -19,17 +19,20 @@ pub type TramNumber = Text
 
 pub type Status = uninspected | in_progress | work_ordered | passed
 
-// Other files can only give a tram a new visit by calling `sign`. The visits are in the order that
-// they were signed, so a correction comes just after the sheet that it corrects. Each has the
-// length that the tram had then, and the open sheet has the present one.
+// Other files can only give a tram a new signed sheet by calling `sign`. Each has the length that
+// the tram had then, and the open sheet has the present one.
 pub type Tram {
   pub readonly number: TramNumber,
   pub readonly bogies: BogieCount,
-  pub readonly visits: List<Visit> = [],
+
+  // The signed sheets as they're saved, which is without `reopened`. So read them by `signed_sheet`
+  // and its neighbors in tram/record.stet, which have them all.
+  visits: List<Visit> = [],
+
   pub readonly sheet: Sheet? = none,
   pub is_sample: Bool = false,
 
-  // The visit that the open sheet was reopened from. It stands again if that sheet is discarded.
+  // The latest signed sheet, if the open sheet is a correction of it.
   pub readonly reopened: Visit? = none,
 
   // For each signed sheet, by its place among them, the shortest that the tram has been lengthened
@@ -122,8 +125,7 @@ pub fn Tram.change_length(edit self, bogies: BogieCount) {
     }
   }
 
-  if bogies > @bogies and @signed_count() > 0 {
-    latest = @signed_count() - 1
+  if bogies > @bogies and @latest_index() is some(latest) {
     @lengthened_from[latest] = min(@bogies, @lengthened_from.get(latest) else @bogies)
   }
 

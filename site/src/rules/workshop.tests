@@ -85,8 +85,8 @@ fn Workshop.sign(edit self, edit tram: Tram, condemned: List<Int>, gives_serials
   if @open != :correction { @waiting_before = @waiting }
   owed = axles.filter(axle => @waiting_before.has(axle))
   ordered = axles.filter(axle => condemned.has(axle) or (owed.has(axle) and not gives_serials))
-  expect tram.visits.last()?.plan().replaced_axles() == ordered
-  expect tram.visits.last()?.serials.keys().sorted() == if gives_serials { owed } else { [] }
+  expect tram.latest_sheet()?.plan().replaced_axles() == ordered
+  expect tram.latest_sheet()?.serials.keys().sorted() == if gives_serials { owed } else { [] }
 
   @waiting = ordered + @waiting.filter(axle => not axles.has(axle))
   @measured.push(@bogies)

@@ -9,7 +9,7 @@ pub data Cautions { is_sample: Bool, has_example_limits: Bool, standing: Text? }
 
 pub fn standing_of(tram: Tram, index: Int) -> Text? {
   var cautions = List<Text>()
-  is_latest = index + 1 == tram.signed_count()
+  is_latest = index == tram.latest_index()
   if tram.was_corrected(index) {
     cautions.push("It was corrected, and a later one has taken its place.")
   } else if not is_latest {

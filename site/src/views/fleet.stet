@@ -79,7 +79,7 @@ view TramCard(tram: Tram) {
     <TramDrawing marks={tram_marks(tram, tram.baseline(depot.today), depot.limits)}/>
     <div class="row">
       <p class="summary">{summary(tram)}</p>
-      if tram.signed_sheet(tram.signed_count() - 1) is some(last) {
+      if tram.latest_sheet() is some(last) {
         <small class="muted end">"Last measured {locale.date(last.day)}"</small>
       }
     </div>
@@ -89,7 +89,7 @@ view TramCard(tram: Tram) {
 fn summary(tram: Tram) -> Text {
   if tram.would_backdate() { return "Can't be corrected, so it needs a new inspection" }
   if tram.sheet is some(sheet) { return progress(tram, sheet) }
-  last = tram.visits.last() else return "No readings yet"
+  last = tram.latest_sheet() else return "No readings yet"
   if tram.status() == :uninspected { return "Lengthened since it passed" }
   work_summary(last.plan())
 }

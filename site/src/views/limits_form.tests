@@ -159,6 +159,7 @@ test "whatever is left of the saved limits, a sheet is signed by them or not at 
   if number == "3112" { correct(tab, button) } else { sign(tab, button) }
 
   file = tab.stored_file("trams/{number}") else panic("the tram isn't saved")
-  new_visit = json.decode<Tram>(file.text()).visits.get(if number == "3112" { 6 } else { 5 })
+  tram = json.decode<Tram>(file.text())
+  new_visit = tram.signed_sheet(if number == "3112" { 6 } else { 5 })
   expect new_visit.map(visit => visit.survey.limits) == if saved == whole { limits } else { none }
 }

@@ -27,7 +27,7 @@ pub view TramMenu(tram: Tram, on.reopen) {
       <menus.MenuItem on.click={discard(tram.number, what_discarding_keeps(tram))}>
         "Discard the open sheet"
       </menus.MenuItem>
-    } else if not tram.visits.is_empty() {
+    } else if tram.latest_sheet() is not none {
       <menus.MenuItem on.click={reopen(tram.number)}>"Reopen the last sheet"</menus.MenuItem>
     }
     <menus.MenuItem on.click={@is_changing_length = true}>"Change the length"</menus.MenuItem>
@@ -39,9 +39,7 @@ pub view TramMenu(tram: Tram, on.reopen) {
 }
 
 // The length that the tram was last signed with, or its present one if it never was.
-fn signed_length(tram: Tram) -> Int {
-  tram.signed_sheet(tram.signed_count() - 1)?.bogies() else tram.bogies
-}
+fn signed_length(tram: Tram) -> Int { tram.latest_sheet()?.bogies() else tram.bogies }
 
 fn what_reopening_keeps(tram: Tram) -> Text {
   if why_no_correction(tram) is some(why) { return why }

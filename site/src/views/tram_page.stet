@@ -64,11 +64,12 @@ pub view TramPage(tram: Tram, edit stage: Stage) {
         }
       />
       (:plan, some(sheet)) => <DraftPlan tram={tram} sheet={sheet} on.back={@stage = :readings}/>
-      (:plan, none) if tram.visits.last() is some(visit) => {
-        if standing_of(tram, tram.visits.size - 1) is some(standing) {
+      (:plan, none)
+          if tram.latest_index() is some(index) and tram.latest_sheet() is some(visit) => {
+        if standing_of(tram, index) is some(standing) {
           <p class="alert danger standing">{standing}</p>
         }
-        <Signed tram={tram} index={tram.visits.size - 1} visit={visit}>
+        <Signed tram={tram} index={index} visit={visit}>
           <button class="primary" on.click={start()}>
             if tram.status() == :work_ordered {
               "Measure after the work"
@@ -87,7 +88,7 @@ pub view TramPage(tram: Tram, edit stage: Stage) {
 // Readings can't show that a cracked axle is still on the tram, so the next fitter is told.
 view OrderedWork(tram: Tram) {
   index = tram.sheet_before() else return
-  last = tram.visits[index]
+  last = tram.signed_sheet(index) else return
   axles = tram.axles_with_older_orders()
 
   if not is_pass(last.survey) {
@@ -100,7 +101,7 @@ view OrderedWork(tram: Tram) {
 }
 
 view Reminder(tram: Tram, index: Int, work: Str) {
-  order = tram.visits[index]
+  order = tram.signed_sheet(index) else return
 
   <p class="notice ordered" data-mark="cut">
     <Icon name={icons.wrench}/>

@@ -1,9 +1,13 @@
-// A tram's signed sheets, and what they say of it.
+// A tram's signed sheets, and what they say of it. They're indexed in the order of signing, so a
+// correction comes just after the sheet that it corrects. A sheet that has been reopened is always
+// among them, and is still the latest.
 part of tram
 
-// A sheet that has been reopened still counts, so the one before it doesn't become the latest.
+// The signed sheets, for claims to speak of.
+spec fn Tram.record(self) -> [Visit] { all_signed(@visits, @reopened) }
+
 pub fn Tram.signed_sheets(self) -> List<Visit> {
-  claim result == all_signed(@visits, @reopened)
+  claim result == @record()
 
   var signed = copy @visits
   if @reopened is some(visit) { signed.push(visit) }
@@ -11,21 +15,39 @@ pub fn Tram.signed_sheets(self) -> List<Visit> {
 }
 
 pub fn Tram.signed_sheet(self, index: Int) -> read Visit? {
-  claim result == all_signed(@visits, @reopened).get(index)
+  claim result == @record().get(index)
 
   if index == @visits.size and @reopened is some(visit) { return visit }
   @visits.get(index)
 }
 
 pub fn Tram.signed_count(self) -> Int {
-  claim result == all_signed(@visits, @reopened).size
+  claim result == @record().size
 
   if @reopened is none { @visits.size } else { @visits.size + 1 }
 }
 
+pub fn Tram.latest_index(self) -> Int? {
+  claim result == if @record().is_empty() { none } else { some(@record().size - 1) }
+
+  if @signed_count() == 0 { none } else { @signed_count() - 1 }
+}
+
+pub fn Tram.latest_sheet(self) -> read Visit? {
+  claim result == @record().last()
+
+  @signed_sheet(try @latest_index())
+}
+
+// For an index that's known to be a signed sheet's.
+fn Tram.sheet_at(self, index: Int) -> read Visit {
+  claim result == @record()[index]
+
+  @signed_sheet(index) else panic("it's one of the signed sheets")
+}
+
 pub fn Tram.was_corrected(self, index: Int) -> Bool {
-  claim result
-    == (all_signed(@visits, @reopened).get(index + 1) is some(next) and next.correction is not none)
+  claim result == (@record().get(index + 1) is some(next) and next.correction is not none)
 
   @signed_sheet(index + 1) is some(next) and next.correction is not none
 }
@@ -42,8 +64,7 @@ pub fn Tram.bogies_kept_since(self, index: Int) -> Int {
 
   var kept: Int = @bogies
   for later in index..@signed_count() {
-    visit = @signed_sheet(later) else panic("it's one of the signed sheets")
-    kept = min(kept, visit.bogies())
+    kept = min(kept, @sheet_at(later).bogies())
     if @lengthened_from.get(later) is some(shortest) { kept = min(kept, shortest) }
   }
 
@@ -52,7 +73,7 @@ pub fn Tram.bogies_kept_since(self, index: Int) -> Int {
 
 // A signed sheet's length, or the shortest that the tram was lengthened from before the next one.
 spec fn fewest_under(tram: Tram, index: Int) -> Int {
-  signed = all_signed(tram.visits, tram.reopened)[index].survey.readings.size / 4
+  signed = tram.record()[index].survey.readings.size / 4
   if tram.lengthened_from.get(index) is some(shortest) { min(signed, shortest) } else { signed }
 }
 
@@ -66,30 +87,45 @@ pub fn Tram.uncorrected_sheets(self) -> List<Visit> {
   kept
 }
 
-// Which visit the open sheet follows, or the next one will. A reopened sheet follows the same one
-// as when it was first signed.
-pub fn Tram.sheet_before(self) -> Int? {
-  claim if result is some(index) { 0 <= index < @visits.size and not @was_corrected(index) }
-  claim every later in 0..@visits.size { later <= (result else -1) or @was_corrected(later) }
+// Which signed sheet gave the latest one its day of measuring: the last that isn't a correction.
+pub fn Tram.first_signature(self) -> Int {
+  claim result == 0 or (0 < result < @record().size and @record()[result].correction is none)
+  claim every later in result + 1..@record().size { @record()[later].correction is not none }
 
-  for index in reverse 0..@visits.size {
-    if not @was_corrected(index) { return index }
+  for index in reverse 1..@signed_count() {
+    if not @was_corrected(index - 1) { return index }
   }
 
-  none
+  0
+}
+
+// Which signed sheet the open sheet follows, or the next one will. A correction follows the same
+// one as the sheet that it corrects.
+pub fn Tram.sheet_before(self) -> Int? {
+  // A reopened sheet doesn't follow itself.
+  spec candidates = if @reopened is none { @record().size } else { @record().size - 1 }
+  claim if result is some(index) { 0 <= index < candidates and not @was_corrected(index) }
+  claim every later in 0..candidates { later <= (result else -1) or @was_corrected(later) }
+
+  if @reopened is none { return @latest_index() }
+  first = @first_signature()
+  if first == 0 { none } else { first - 1 }
 }
 
 // The last visit that had an axle, up to the sheet before. It may be one that was corrected by a
 // sheet without the axle.
 fn Tram.last_visit_with(self, axle: Int) -> Int? {
   spec before = @sheet_before() else -1
-  claim if result is some(index) { 0 <= index <= before and axle < @visits[index].bogies() * 2 }
+  claim if result is some(index) {
+    0 <= index <= before and axle < @record()[index].bogies() * 2
+  }
+
   claim every later in 0..=before {
-    later <= (result else -1) or axle >= @visits[later].bogies() * 2
+    later <= (result else -1) or axle >= @record()[later].bogies() * 2
   }
 
   for index in reverse 0..=(try @sheet_before()) {
-    if axle < @visits[index].bogies() * 2 { return index }
+    if axle < @sheet_at(index).bogies() * 2 { return index }
   }
 
   none
@@ -99,12 +135,12 @@ fn Tram.last_visit_with(self, axle: Int) -> Int? {
 pub fn Tram.older_order_for(self, axle: Int) -> Int? {
   claim if result is some(order) { order == @last_visit_with(axle) and order != @sheet_before() }
   claim if @last_visit_with(axle) is some(last) and last != @sheet_before() {
-    (result is not none) == @visits[last].plan().replaced_axles().has(axle)
+    (result is not none) == @record()[last].plan().replaced_axles().has(axle)
   }
 
   index = try @last_visit_with(axle)
   if index == @sheet_before() { return none }
-  if @visits[index].plan().replaced_axles().has(axle) { index } else { none }
+  if @sheet_at(index).plan().replaced_axles().has(axle) { index } else { none }
 }
 
 // The axles that have come back to the tram with such an order standing.
@@ -123,19 +159,6 @@ pub fn Tram.day_of_measuring(self, today: time.Date) -> time.Date {
   @reopened?.day else today
 }
 
-// Which signed sheet gave the latest one its day of measuring: the last that isn't a correction.
-pub fn Tram.first_signature(self) -> Int {
-  spec signed = all_signed(@visits, @reopened)
-  claim result == 0 or (0 < result < signed.size and signed[result].correction is none)
-  claim every later in result + 1..signed.size { signed[later].correction is not none }
-
-  for index in reverse 1..@signed_count() {
-    if not @was_corrected(index - 1) { return index }
-  }
-
-  0
-}
-
 // A correction keeps its day of measuring, which would be false of a bogie that was added since.
 pub fn Tram.would_backdate(self) -> Bool {
   @reopened is not none and @bogies_kept_since(@first_signature()) < @bogies
@@ -144,34 +167,34 @@ pub fn Tram.would_backdate(self) -> Bool {
 pub fn Tram.status(self) -> Status {
   claim (result == :passed)
     == (@sheet is none
-      and @visits.last() is some(last)
+      and @record().last() is some(last)
       and is_pass(last.survey)
-      and @bogies_kept_since(@visits.size - 1) == @bogies)
+      and @bogies_kept_since(@record().size - 1) == @bogies)
 
   // A tram with an unmeasured wheel isn't passed, even if the wheel was added after its pass.
   claim if result == :passed {
-    every wheel in 0..@wheel_count() { @visits.last()?.survey.readings.get(wheel) is not none }
+    every wheel in 0..@wheel_count() { @record().last()?.survey.readings.get(wheel) is not none }
   }
 
   // No change of length makes a work order go away.
   claim (result == :work_ordered)
-    == (@sheet is none and @visits.last() is some(last) and not is_pass(last.survey))
+    == (@sheet is none and @record().last() is some(last) and not is_pass(last.survey))
 
   if @sheet is not none { return :in_progress }
-  latest = @visits.last() else return :uninspected
+  latest = @latest_sheet() else return :uninspected
   if not is_pass(latest.survey) { return :work_ordered }
-  if @bogies_kept_since(@visits.size - 1) < @bogies { :uninspected } else { :passed }
+  if @bogies_kept_since(@signed_count() - 1) < @bogies { :uninspected } else { :passed }
 }
 
 // It goes by the order of signing, even if the clock was wrong on an earlier visit.
 pub fn Tram.baseline(self, today: time.Date) -> Baseline? {
   claim (result is none) == (@sheet_before() is none)
   claim if result is some(baseline) and @sheet_before() is some(index) {
-    is_baseline_from(baseline, @visits[index], @day_of_measuring(today))
+    is_baseline_from(baseline, @record()[index], @day_of_measuring(today))
       and baseline.still_to_replace == @axles_with_older_orders()
   }
 
-  var baseline = Baseline(@visits[try @sheet_before()], @day_of_measuring(today))
+  var baseline = Baseline(@sheet_at(try @sheet_before()), @day_of_measuring(today))
   baseline.still_to_replace = @axles_with_older_orders()
   baseline
 }
