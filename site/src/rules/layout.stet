@@ -12,6 +12,11 @@ pub fn partner_of(wheel: Int) -> Int {
   if is_left(wheel) { wheel + 1 } else { wheel - 1 }
 }
 
+// The bogies that a longer tram has and a shorter one lacks.
+pub fn bogies_between(shorter: Int, longer: Int) -> List<Int> {
+  List.filled_by(longer - shorter, index => shorter + index)
+}
+
 pub fn is_whole_tram(wheel_count: Int) -> Bool { 4 <= wheel_count <= 24 and wheel_count % 4 == 0 }
 
 // "3R" is the right wheel of the third axle.
@@ -20,3 +25,4 @@ pub fn wheel_name(wheel: Int) -> Text {
 }
 
 expect [0, 1, 2, 11].map(wheel_name) == ["1L", "1R", "2L", "6R"]
+expect bogies_between(2, 3) == [2] and bogies_between(1, 6) == [1, 2, 3, 4, 5]

@@ -24,12 +24,12 @@ pub table job_mark(job: Job) -> Mark {
 
 pub fn tram_marks(tram: Tram, baseline: Baseline?, limits: Limits) -> List<Mark> {
   if tram.sheet is some(sheet) { return sheet_marks(sheet, baseline, limits) }
+  added = tram.added_bogies()
   List.filled_by(tram.wheel_count(), wheel => {
     job = baseline?.plan.jobs.get(wheel) else return Mark.unmeasured
 
     // Work that was ordered stands for a bogie that's put back, but nobody has found it sound.
-    is_added = bogie_of(wheel) >= tram.bogies_kept_since(tram.signed_count() - 1)
-    if is_added and job == :leave { :unmeasured } else { job_mark(job) }
+    if added.has(bogie_of(wheel)) and job == :leave { :unmeasured } else { job_mark(job) }
   })
 }
 

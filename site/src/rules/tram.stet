@@ -1,10 +1,10 @@
 // A tram, with its signed sheets and the sheet that's open on it. This file has all that changes a
 // tram, and its parts only look back through the signed sheets.
-part tram/record
+part tram/record, tram/added_bogies
 
 import json { Json }
 import time
-import ./layout { BogieCount }
+import ./layout { BogieCount, bogies_between }
 import ./limits { Limits }
 import ./questions { Baseline, is_baseline_from }
 import ./sheet {
@@ -35,8 +35,9 @@ pub type Tram {
   // The latest signed sheet, if the open sheet is a correction of it.
   pub readonly reopened: Visit? = none,
 
-  // For each signed sheet, by its place among them, the shortest that the tram has been lengthened
-  // from while that was its latest.
+  // This is how a bogie that was taken off and put back is told from one that stayed, since both
+  // leave the length as it was signed. For each signed sheet, by its index, it has the shortest
+  // that the tram was lengthened from while that sheet was the latest.
   lengthened_from: Map<Int, BogieCount> = Map(),
 }
   claim if @sheet is some(open) { open.rows.size == @bogies * 4 }
@@ -218,8 +219,8 @@ pub fn Tram.sign(
 
   claim if fails { identical(self, old self) }
 
-  if @would_backdate() { fail Refusal.added_bogie }
   open = @sheet else fail Refusal.unmeasured
+  if @backdating() is not none { fail Refusal.added_bogie }
   var visit =
     open.signed(fitter, @day_of_measuring(today), @baseline(today), depot_limits else Limits {})
   visit.has_example_limits = depot_limits is none

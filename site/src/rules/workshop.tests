@@ -107,7 +107,9 @@ test "a tram's record is true to what the workshop did" (steps: [Step; 40]) {
     expect (tram.status() == :passed)
       == (workshop.open == :nothing and workshop.was_last_a_pass and workshop.is_covered())
     for index, measured in workshop.measured {
-      expect tram.bogies_kept_since(index) == workshop.bogies.count(bogie => measured.has(bogie))
+      places = List.filled_by(workshop.bogies.size, place => place)
+      expect tram.bogies_added_since(index)
+        == places.filter(place => not measured.has(workshop.bogies[place]))
     }
   }
 }

@@ -1,6 +1,6 @@
 // What someone should know about a plan before working from it.
 import locale
-import ../rules/tram { Tram }
+import ../rules/tram { Backdating, Tram }
 import ../rules/visit { is_pass }
 import ./wording { bogie_list }
 
@@ -27,23 +27,17 @@ pub fn standing_of(tram: Tram, index: Int) -> Text? {
     )
   }
 
-  kept = tram.bogies_kept_since(index)
-  if kept < tram.bogies and is_pass(visit.survey) {
-    added = bogie_list(kept, tram.bogies)
-    cautions.push("A bogie has been added since, so this pass doesn't cover {added}.")
+  added = tram.bogies_added_since(index)
+  if not added.is_empty() and is_pass(visit.survey) {
+    cautions.push("A bogie has been added since, so this pass doesn't cover {bogie_list(added)}.")
   }
 
   if cautions.is_empty() { none } else { "{sheet_name(tram, index)} {cautions.join(" ")}" }
 }
 
-// Why the latest signed sheet can't be corrected, or none if it can.
-pub fn why_no_correction(tram: Tram) -> Text? {
-  first = tram.first_signature()
-  (day, kept) = (try tram.signed_sheet(first)?.day, tram.bogies_kept_since(first))
-  if kept == tram.bogies { return none }
-
-  "No correction can be signed while the tram has {bogie_list(kept, tram.bogies)}, added since the sheet was signed. "
-    + "The new readings would be backdated to {locale.date(day)}. A new inspection is needed."
+pub fn why_no_correction(backdating: Backdating) -> Text {
+  "No correction can be signed while the tram has {bogie_list(backdating.bogies)}, added since the sheet was signed. "
+    + "The new readings would be backdated to {locale.date(backdating.day)}. A new inspection is needed."
 }
 
 pub fn sheet_name(tram: Tram, index: Int) -> Text { "Sheet {index + 1} of {tram.signed_count()}." }

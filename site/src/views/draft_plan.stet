@@ -40,7 +40,7 @@ pub view DraftPlan(tram: Tram, sheet: Sheet, on.back) {
       <Choices number={tram.number} plan={plan}/>
       if plan.survey.limits.lathe_tolerance == 0 and plan.wheels_cut() > 0 { <NoTolerance/> }
     </Report>
-    if not tram.would_backdate() {
+    if tram.backdating() is none {
       <SignOff tram={tram} plan={plan} remarks={sheet.remarks}/>
     }
   } else {

@@ -87,7 +87,6 @@ view TramCard(tram: Tram) {
 }
 
 fn summary(tram: Tram) -> Text {
-  if tram.would_backdate() { return "Can't be corrected, so it needs a new inspection" }
   if tram.sheet is some(sheet) { return progress(tram, sheet) }
   last = tram.latest_sheet() else return "No readings yet"
   if tram.status() == :uninspected { return "Lengthened since it passed" }
@@ -95,6 +94,8 @@ fn summary(tram: Tram) -> Text {
 }
 
 fn progress(tram: Tram, sheet: Sheet) -> Text {
+  if tram.backdating() is not none { return "Can't be corrected, so it needs a new inspection" }
+
   baseline = tram.baseline(depot.today)
   questions = sheet.open_questions(baseline, depot.limits).size
   measured = "{sheet.wheels_measured()} of {sheet.rows.size} wheels measured"

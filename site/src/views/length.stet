@@ -1,7 +1,7 @@
 // Choosing how many bogies a tram has.
 import widgets/dialog
 import ../depot
-import ../rules/layout { BogieCount }
+import ../rules/layout { BogieCount, bogies_between }
 import ../rules/marks { Mark }
 import ../rules/tram { Tram }
 import ./asking { ask_about }
@@ -50,7 +50,6 @@ action shorten(number: Text, from: BogieCount, to: BogieCount) {
   skip if running
 
   detail = "Anything that an open sheet has for those wheels and axles goes for good. Signed sheets keep all their wheels."
-  if await ask_about([number], "Take off {bogie_list(to, from)}?", detail, "Take off") {
-    depot.shorten(number, to)
-  }
+  question = "Take off {bogie_list(bogies_between(to, from))}?"
+  if await ask_about([number], question, detail, "Take off") { depot.shorten(number, to) }
 }

@@ -3,6 +3,7 @@ import icons { Icon }
 import router
 import widgets/menus
 import ../depot
+import ../rules/layout { bogies_between }
 import ../rules/tram { Tram }
 import ./asking { ask_about }
 import ./cautions { why_no_correction }
@@ -42,11 +43,12 @@ pub view TramMenu(tram: Tram, on.reopen) {
 fn signed_length(tram: Tram) -> Int { tram.latest_sheet()?.bogies() else tram.bogies }
 
 fn what_reopening_keeps(tram: Tram) -> Text {
-  if why_no_correction(tram) is some(why) { return why }
+  if tram.backdating() is some(backdating) { return why_no_correction(backdating) }
 
   signed = signed_length(tram)
   difference = if signed > tram.bogies {
-    " The correction leaves out {bogie_list(tram.bogies, signed)}, which the tram no longer has."
+    gone = bogies_between(tram.bogies, signed)
+    " The correction leaves out {bogie_list(gone)}, which the tram no longer has."
   } else {
     ""
   }
@@ -55,11 +57,11 @@ fn what_reopening_keeps(tram: Tram) -> Text {
 }
 
 fn what_discarding_keeps(tram: Tram) -> Text {
-  kept = tram.bogies_kept_since(max(0, tram.signed_count() - 1))
+  added = tram.added_bogies()
   difference = if signed_length(tram) != tram.bogies {
     ", but keeps its new length"
-  } else if kept < tram.bogies {
-    ", but {bogie_list(kept, tram.bogies)} will still need measuring"
+  } else if not added.is_empty() {
+    ", but {bogie_list(added)} will still need measuring"
   } else {
     ""
   }

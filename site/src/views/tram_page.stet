@@ -45,9 +45,9 @@ pub view TramPage(tram: Tram, edit stage: Stage) {
   </tabs.Tabs>
   <tabs.Panel id="stages" class="screen">
     if tram.sheet is not none and @stage != :history {
-      if tram.would_backdate() and why_no_correction(tram) is some(why) {
+      if tram.backdating() is some(backdating) {
         <p class="alert danger no-correction" role="alert">
-          "{why} Discard this sheet to start one."
+          "{why_no_correction(backdating)} Discard this sheet to start one."
         </p>
       }
       <OrderedWork tram={tram}/>

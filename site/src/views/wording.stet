@@ -13,14 +13,13 @@ pub fn work_summary(plan: Plan) -> Text {
   }
 }
 
-pub fn axle_list(axles: [Int]) -> Text {
-  "{if axles.size == 1 { "axle" } else { "axles" }} {listed(axles.map(axle => "{axle + 1}"))}"
-}
+pub fn axle_list(axles: [Int]) -> Text { numbered("axle", axles) }
 
-// The bogies that a longer tram has and a shorter one lacks, as in "bogies 2 and 3".
-pub fn bogie_list(shorter: Int, longer: Int) -> Text {
-  numbers = List.filled_by(longer - shorter, index => "{shorter + index + 1}")
-  "{if numbers.size == 1 { "bogie" } else { "bogies" }} {listed(numbers)}"
+pub fn bogie_list(bogies: [Int]) -> Text { numbered("bogie", bogies) }
+
+// As in "bogies 2 and 3", since people count from 1.
+fn numbered(noun: Str, indexes: [Int]) -> Text {
+  "{noun}{if indexes.size == 1 { "" } else { "s" }} {listed(indexes.map(index => "{index + 1}"))}"
 }
 
 // As in "609.6 to 610.0", or just the one size if it has no width.
@@ -35,5 +34,5 @@ pub fn listed(items: [Text]) -> Text {
 
 expect axle_list([0]) == "axle 1"
 expect axle_list([0, 2, 5]) == "axles 1, 3 and 6"
-expect bogie_list(2, 3) == "bogie 3"
-expect bogie_list(1, 6) == "bogies 2, 3, 4, 5 and 6"
+expect bogie_list([2]) == "bogie 3"
+expect bogie_list([1, 2, 3, 4, 5]) == "bogies 2, 3, 4, 5 and 6"

@@ -52,31 +52,6 @@ pub fn Tram.was_corrected(self, index: Int) -> Bool {
   @signed_sheet(index + 1) is some(next) and next.correction is not none
 }
 
-// How many bogies, from the front, have stayed on the tram ever since a sheet was signed. The rest
-// were added later, and may be other ones than it measured. The sheets' lengths count too, since
-// they're all that a tram from an earlier release has.
-pub fn Tram.bogies_kept_since(self, index: Int) -> Int {
-  require index >= 0
-  claim result <= @bogies
-  claim every later in index..@signed_count() { result <= fewest_under(self, later) }
-  claim result == @bogies
-    or any later in index..@signed_count() { result == fewest_under(self, later) }
-
-  var kept: Int = @bogies
-  for later in index..@signed_count() {
-    kept = min(kept, @sheet_at(later).bogies())
-    if @lengthened_from.get(later) is some(shortest) { kept = min(kept, shortest) }
-  }
-
-  kept
-}
-
-// A signed sheet's length, or the shortest that the tram was lengthened from before the next one.
-spec fn fewest_under(tram: Tram, index: Int) -> Int {
-  signed = tram.record()[index].survey.readings.size / 4
-  if tram.lengthened_from.get(index) is some(shortest) { min(signed, shortest) } else { signed }
-}
-
 // The signed sheets that still count, which is one for each time that the tram was measured.
 pub fn Tram.uncorrected_sheets(self) -> List<Visit> {
   var kept = List<Visit>()
@@ -159,11 +134,6 @@ pub fn Tram.day_of_measuring(self, today: time.Date) -> time.Date {
   @reopened?.day else today
 }
 
-// A correction keeps its day of measuring, which would be false of a bogie that was added since.
-pub fn Tram.would_backdate(self) -> Bool {
-  @reopened is not none and @bogies_kept_since(@first_signature()) < @bogies
-}
-
 pub fn Tram.status(self) -> Status {
   claim (result == :passed)
     == (@sheet is none
@@ -183,7 +153,7 @@ pub fn Tram.status(self) -> Status {
   if @sheet is not none { return :in_progress }
   latest = @latest_sheet() else return :uninspected
   if not is_pass(latest.survey) { return :work_ordered }
-  if @bogies_kept_since(@signed_count() - 1) < @bogies { :uninspected } else { :passed }
+  if @added_bogies().is_empty() { :passed } else { :uninspected }
 }
 
 // It goes by the order of signing, even if the clock was wrong on an earlier visit.
