@@ -212,6 +212,14 @@ pub fn Survey.margins(self, jobs: [Job]) -> List<Tolerance> {
 
 pub fn Survey.is_scrap(self, wheel: Int) -> Bool { is_scrap(@readings[wheel], @limits) }
 
+// Matching never replaces an axle, so this can be told without the work of planning.
+pub fn Survey.replaces(self, axle: Int) -> Bool {
+  require 0 <= axle < @readings.size / 2
+  claim result == Plan(self).replaced_axles().has(axle)
+
+  @own_job(axle * 2) == :replace
+}
+
 // What each wheel needs before it's matched to any other.
 pub fn Survey.own_jobs(self) -> List<Job> {
   List.filled_by(@readings.size, wheel => @own_job(wheel))

@@ -17,14 +17,15 @@ pub type Question =
   | not_replaced(old_diameter: Mm)
 
 // The last visit's plan, and the months of wear since. A month that has begun counts in full.
-// `still_to_replace` has the axles that the last visit lacks, and an earlier one ordered replaced.
-pub data Baseline { plan: Plan, months: Int, still_to_replace: List<Int> = [] } where months >= 1
+// `awaiting_replacement` has the axles with an order that stands, from that visit or an older one.
+pub data Baseline { plan: Plan, months: Int, awaiting_replacement: List<Int> } where months >= 1
 
-pub fn Baseline.new(last: Visit, today: time.Date) -> Baseline {
+pub fn Baseline.new(last: Visit, today: time.Date, awaiting_replacement: List<Int>) -> Baseline {
   claim is_baseline_from(result, last, today)
+  claim result.awaiting_replacement == awaiting_replacement
 
   months = time.days_between(last.day, today).ceil_div(days_in_month)
-  Baseline { plan: last.plan(), months: max(1, months) }
+  Baseline { plan: last.plan(), months: max(1, months), awaiting_replacement }
 }
 
 // Whether it has this visit's plan, and a month for each 30 days begun since, or else just one.
@@ -41,16 +42,14 @@ pub fn Baseline.has_wheel(self, wheel: Int) -> Bool {
 }
 
 // The axles that were ordered replaced, for whatever cause, and that no sheet has had since.
-pub fn new_axles(baseline: Baseline?) -> List<Int> {
+pub fn axles_awaiting_replacement(baseline: Baseline?) -> List<Int> {
   claim every axle: Int { result.has(axle) == was_ordered_replaced(axle, baseline) }
 
-  if baseline is some(last) { last.plan.replaced_axles() + last.still_to_replace } else { [] }
+  baseline?.awaiting_replacement else []
 }
 
 pub spec fn was_ordered_replaced(axle: Int, baseline: Baseline?) -> Bool {
-  baseline is some(last)
-    and (last.still_to_replace.has(axle)
-      or (0 <= axle < last.plan.jobs.size / 2 and last.plan.jobs[axle * 2] == :replace))
+  baseline is some(last) and last.awaiting_replacement.has(axle)
 }
 
 // What a field should have read once the last visit's work was done. A replacement's flange isn't

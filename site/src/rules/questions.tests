@@ -2,6 +2,12 @@ import ./measure { Measure }
 import ./plan { Survey }
 import ./surveys { day, sound_survey }
 
+// What a sheet of this day is judged by, if the survey was signed on January 1st.
+fn baseline_after(survey: Survey, on_day: Str) -> Baseline {
+  last = Visit { day: day("2027-01-01"), fitter: "Ana", survey }
+  Baseline(last, day(on_day), last.plan().replaced_axles())
+}
+
 // On January 1st, 1L was left at 613 with a short flat, 2L was to be cut to 610 for its flange, 2R
 // to 611 to match it, and axle 4 was to be replaced at 616 to 622.
 fn ask(
@@ -14,8 +20,7 @@ fn ask(
   var survey = sound_survey([613, 613, 620, 621, 620, 620, 570, 570])
   survey.readings[0].flat = 15
   survey.readings[2].flange = 17
-  last = Visit { day: day("2027-01-01"), fitter: "Ana", survey }
-  question_for(Field { wheel, measure }, value, Baseline(last, day(on_day)), limits)
+  question_for(Field { wheel, measure }, value, baseline_after(survey, on_day), limits)
 }
 
 test "a wheel can only grow by the gauge's error" {
@@ -55,16 +60,14 @@ test "a wheel that was to be cut or replaced is compared with its target or rang
 
 test "a replacement is questioned only while the old wheel could give the same reading" {
   survey = Survey { ..sound_survey([621, 621, 620, 620]), condemned: [0] }
-  last = Visit { day: day("2027-01-01"), fitter: "Ana", survey }
-  (field, baseline) = (Field { wheel: 0, measure: :diameter }, Baseline(last, day("2027-04-01")))
+  (field, baseline) = (Field { wheel: 0, measure: :diameter }, baseline_after(survey, "2027-04-01"))
   expect question_for(field, each(621.6, 624), baseline, Limits {}) is none
   expect question_for(field, each(619, 621.5), baseline, Limits {}) == :not_replaced(621)
 }
 
 test "an order from before ranges expects its one size" {
   survey = Survey { ..sound_survey([630, 630, 620, 621]), condemned: [0], rules: :exact_sizes }
-  last = Visit { day: day("2027-01-01"), fitter: "Ana", survey }
-  (field, baseline) = (Field { wheel: 0, measure: :diameter }, Baseline(last, last.day))
+  (field, baseline) = (Field { wheel: 0, measure: :diameter }, baseline_after(survey, "2027-01-01"))
   expect question_for(field, each(622, 624.5), baseline, Limits {}) is none
   expect question_for(field, 621.9, baseline, Limits {}) == :shrank(624)
 }

@@ -5,7 +5,7 @@ import ./limits { Limits }
 import ./measure { Field, Measure }
 import ./plan { Survey }
 import ./questions {
-  Baseline, Question, is_believable, new_axles, question_for, was_ordered_replaced,
+  Baseline, Question, axles_awaiting_replacement, is_believable, question_for, was_ordered_replaced,
 }
 import ./reading { Mm, Reading }
 import ./visit { Visit }
@@ -173,7 +173,7 @@ pub fn Sheet.serial(self, axle: Int) -> Text? {
 fn Sheet.axles_needing_serial(self, baseline: Baseline?) -> List<Int> {
   claim every axle: Int { result.has(axle) == needs_serial(self, axle, baseline) }
 
-  new_axles(baseline).filter(axle => axle < @rows.size / 2)
+  axles_awaiting_replacement(baseline).filter(axle => axle < @rows.size / 2)
 }
 
 spec fn needs_serial(sheet: Sheet, axle: Int, baseline: Baseline?) -> Bool {

@@ -1,6 +1,6 @@
 // A tram, with its signed sheets and the sheet that's open on it. This file has all that changes a
 // tram, and its parts only look back through the signed sheets.
-part tram/record, tram/added_bogies
+part tram/record, tram/added_bogies, tram/orders
 
 import json { Json }
 import time
@@ -177,15 +177,8 @@ pub fn Tram.sign(
       and @visits == all_signed(old @visits, old @reopened) + [visit]
   }
 
-  // No tram is passed while it has an axle that was ordered replaced, with no serial number.
-  claim if succeeds and @status() == :passed and (old self).sheet_before() is some(before) {
-    every axle in (old @visits)[before].plan().replaced_axles() {
-      axle >= @bogies * 2
-        or (@visits.last()?.serials.get(axle) is some(serial) and not serial.is_blank())
-    }
-  }
-
-  // That goes for an older order too, however many sheets and corrections have lacked the axle.
+  // No tram is passed while it has an axle that was ordered replaced, with no serial number. That
+  // goes for any order, however many sheets and corrections have since lacked the axle.
   claim if succeeds and @status() == :passed and (old self).sheet_before() is some(before) {
     every order in 0..=before {
       every axle in (old @visits)[order].plan().replaced_axles() {

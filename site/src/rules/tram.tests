@@ -154,7 +154,7 @@ test "whatever an axle was to be replaced for, sound readings alone never pass i
 test "of the axles that were ordered replaced, only those on the sheet need a serial number" {
   today = day("2027-01-01")
   survey = Survey { ..sound_survey([620; 8]), condemned: [1, 2] }
-  baseline = Baseline(Visit { day: today, fitter: "Ana", survey }, today)
+  baseline = Baseline(Visit { day: today, fitter: "Ana", survey }, today, [1, 2])
   var written = vouched_sheet(sound_survey([620; 4]))
   expect written.signed("Ana", today, baseline, Limits {}).survey.condemned == [1]
 

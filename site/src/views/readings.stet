@@ -1,7 +1,7 @@
 // The form where the fitter enters each wheel's readings.
 import ../depot
 import ../rules/measure { Field }
-import ../rules/questions { new_axles }
+import ../rules/questions { axles_awaiting_replacement }
 import ../rules/sheet { Sheet }
 import ../rules/tram { Tram }
 import ./close_up { CloseUp }
@@ -66,7 +66,7 @@ pub view Readings(tram: Tram, sheet: Sheet, on.finish) {
               is_condemned={sheet.condemned.has(axle)}
               on.condemn={depot.condemn(tram.number, axle, value)}
             />
-            if new_axles(@inspection.baseline).has(axle) {
+            if axles_awaiting_replacement(@inspection.baseline).has(axle) {
               <SerialBox
                 axle={axle}
                 sheet={sheet}

@@ -87,16 +87,15 @@ pub view TramPage(tram: Tram, edit stage: Stage) {
 
 // Readings can't show that a cracked axle is still on the tram, so the next fitter is told.
 view OrderedWork(tram: Tram) {
-  index = tram.sheet_before() else return
-  last = tram.signed_sheet(index) else return
-  axles = tram.axles_with_older_orders()
+  before = tram.sheet_before() else return
+  last = tram.signed_sheet(before) else return
 
+  // The sheet before's reminder has all of its work, and an older one's just the axles.
   if not is_pass(last.survey) {
-    <Reminder tram={tram} index={index} work={work_summary(last.plan()).lower_ascii()}/>
+    <Reminder tram={tram} index={before} work={work_summary(last.plan()).lower_ascii()}/>
   }
-  for order in Set.of(axles.filter_map(axle => tram.older_order_for(axle))) {
-    ordered = axles.filter(axle => tram.older_order_for(axle) == order)
-    <Reminder tram={tram} index={order} work="replace {axle_list(ordered)}"/>
+  for index, axles in tram.standing_orders() if index != before {
+    <Reminder tram={tram} index={index} work="replace {axle_list(axles)}"/>
   }
 }
 

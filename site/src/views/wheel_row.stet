@@ -2,7 +2,7 @@
 import icons { Icon }
 import ../rules/layout { axle_of, wheel_name }
 import ../rules/measure { Field, Measure, read_length }
-import ../rules/questions { new_axles }
+import ../rules/questions { axles_awaiting_replacement }
 import ../rules/sheet { Entry, Row }
 import ./inspection { Inspection }
 import ./question_text { question_text }
@@ -82,7 +82,7 @@ view EntryBox(
     position = fields.find(field) else return
     next = fields.get(position + 1) else return Window.focus("next-step")
     axle = axle_of(next.wheel)
-    if axle != axle_of(field.wheel) and new_axles(inspection.baseline).has(axle) {
+    if axle != axle_of(field.wheel) and axles_awaiting_replacement(inspection.baseline).has(axle) {
       focus_serial(axle)
     } else {
       focus_field(next)

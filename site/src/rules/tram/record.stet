@@ -87,46 +87,6 @@ pub fn Tram.sheet_before(self) -> Int? {
   if first == 0 { none } else { first - 1 }
 }
 
-// The last visit that had an axle, up to the sheet before. It may be one that was corrected by a
-// sheet without the axle.
-fn Tram.last_visit_with(self, axle: Int) -> Int? {
-  spec before = @sheet_before() else -1
-  claim if result is some(index) {
-    0 <= index <= before and axle < @record()[index].bogies() * 2
-  }
-
-  claim every later in 0..=before {
-    later <= (result else -1) or axle >= @record()[later].bogies() * 2
-  }
-
-  for index in reverse 0..=(try @sheet_before()) {
-    if axle < @sheet_at(index).bogies() * 2 { return index }
-  }
-
-  none
-}
-
-// Which visit ordered an axle replaced, if the sheet before lacks that axle and the order stands.
-pub fn Tram.older_order_for(self, axle: Int) -> Int? {
-  claim if result is some(order) { order == @last_visit_with(axle) and order != @sheet_before() }
-  claim if @last_visit_with(axle) is some(last) and last != @sheet_before() {
-    (result is not none) == @record()[last].plan().replaced_axles().has(axle)
-  }
-
-  index = try @last_visit_with(axle)
-  if index == @sheet_before() { return none }
-  if @sheet_at(index).plan().replaced_axles().has(axle) { index } else { none }
-}
-
-// The axles that have come back to the tram with such an order standing.
-pub fn Tram.axles_with_older_orders(self) -> List<Int> {
-  claim every axle: Int {
-    result.has(axle) == (0 <= axle < @bogies * 2 and @older_order_for(axle) is not none)
-  }
-
-  List.filled_by(@bogies * 2, axle => axle).filter(axle => @older_order_for(axle) is not none)
-}
-
 // A reopened sheet's wheels were measured on the day that it was first signed.
 pub fn Tram.day_of_measuring(self, today: time.Date) -> time.Date {
   claim result == if @reopened is some(visit) { visit.day } else { today }
@@ -160,11 +120,12 @@ pub fn Tram.status(self) -> Status {
 pub fn Tram.baseline(self, today: time.Date) -> Baseline? {
   claim (result is none) == (@sheet_before() is none)
   claim if result is some(baseline) and @sheet_before() is some(index) {
-    is_baseline_from(baseline, @record()[index], @day_of_measuring(today))
-      and baseline.still_to_replace == @axles_with_older_orders()
+    is_baseline_from(baseline, @record()[index], @day_of_measuring(today)) and every axle: Int {
+      baseline.awaiting_replacement.has(axle)
+        == (0 <= axle < @bogies * 2 and @order_to_replace(axle) is not none)
+    }
   }
 
-  var baseline = Baseline(@sheet_at(try @sheet_before()), @day_of_measuring(today))
-  baseline.still_to_replace = @axles_with_older_orders()
-  baseline
+  before = @sheet_at(try @sheet_before())
+  Baseline(before, @day_of_measuring(today), @standing_orders().values().flat_map(axles => axles))
 }
