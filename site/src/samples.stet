@@ -1,12 +1,9 @@
 // A few trams for the first visit to the page, each at a different stage of an inspection.
 import time
 import ./rules/layout { BogieCount }
-import ./rules/limits { Limits }
-import ./rules/plan { Survey }
 import ./rules/reading { Diameter, Mm, Reading }
 import ./rules/sheet { Row, Sheet }
 import ./rules/tram { Tram, TramNumber }
-import ./rules/visit { Visit }
 
 const past_visits = 5
 const days_between_visits = 63
@@ -30,7 +27,7 @@ fn ready_to_sign(today: time.Date) -> Tram {
 fn nearly_measured(today: time.Date) -> Tram {
   var readings = sound([632.6, 632.1, 631.9, 631.4, 636.2, 636.8, 635.5, 635.9])
   readings[4].flat = 55
-  var tram = with_open_sheet("2057", readings, today), sheet = sheet_of(readings, today)
+  var tram = with_open_sheet("2057", readings, today), sheet = Sheet.from_readings(readings)
   sheet.rows[3].diameter.text = "613.4"
   sheet.rows[7] = Row {}
   tram.update_sheet(sheet)
@@ -67,7 +64,7 @@ fn with_open_sheet(number: TramNumber, readings: [Reading], day: time.Date) -> T
   tram.is_sample = true
   for visits_ago in reverse 0..=past_visits {
     tram.open_sheet()
-    tram.update_sheet(sheet_of(readings.map(reading => earlier(reading, visits_ago)), day))
+    tram.update_sheet(Sheet.from_readings(readings.map(reading => earlier(reading, visits_ago))))
     if visits_ago > 0 {
       sign(edit tram, days_before(day, visits_ago * days_between_visits))
     }
@@ -82,10 +79,6 @@ fn earlier(reading: Reading, visits_ago: Int) -> Reading {
     flange: reading.flange + Mm.units(visits_ago * 4 + min(visits_ago, 1) * 5),
     flat: if visits_ago == 0 { reading.flat } else { 0 },
   }
-}
-
-fn sheet_of(readings: [Reading], day: time.Date) -> Sheet {
-  Sheet.from_visit(Visit { day, fitter: "", survey: Survey { readings, limits: Limits {} } })
 }
 
 fn sign(edit tram: Tram, day: time.Date) {

@@ -58,6 +58,19 @@ pub fn Row.reading(self) -> Reading? {
 
 pub fn Sheet.blank(wheel_count: Size) -> Sheet { Sheet { rows: List.filled(wheel_count, Row {}) } }
 
+// A sheet with these readings typed in, and nothing else.
+pub fn Sheet.from_readings(readings: [Reading]) -> Sheet {
+  rows = readings.map(reading => {
+    Row {
+      diameter: Entry { text: "{reading.diameter}" },
+      flange: Entry { text: "{reading.flange}" },
+      flat: Entry { text: "{reading.flat}" },
+    }
+  })
+
+  Sheet { rows }
+}
+
 // Every box, in the order that they're filled in.
 pub fn Sheet.fields(self) -> List<Field> {
   claim every field: Field { result.has(field) == (field.wheel < @rows.size) }

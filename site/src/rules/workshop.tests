@@ -2,10 +2,8 @@
 // what the workshop did to it. The model gives each bogie that's added a number of its own.
 import json
 import ./layout { BogieCount }
-import ./sheet { Sheet }
-import ./surveys { day, sound_survey }
+import ./sheets { sign_sheet, sound_sheet, vouched_for }
 import ./tram { Tram }
-import ./visit { Visit }
 
 type Length = Int where 1 <= it <= 3
 type Axle = Int where 0 <= it < 6
@@ -67,21 +65,17 @@ fn Workshop.take_step(edit self, step: Step, edit tram: Tram) {
 
 // Every wheel is sound and vouched for.
 fn Workshop.sign(edit self, edit tram: Tram, condemned: List<Int>, gives_serials: Bool = false) {
-  (today, survey) = (day("2027-01-01"), sound_survey(List.filled(@bogies.size * 4, 620)))
-  var written = Sheet { ..Sheet.from_visit(Visit { day: today, fitter: "", survey }), condemned }
-  for field in written.fields() { written.recheck(field) }
+  var written = vouched_for(sound_sheet(List.filled(@bogies.size * 4, 620), condemned: condemned))
   axles = List.filled_by(@bogies.size * 2, axle => axle)
   if gives_serials { written.serials = Map.of(axles, axle => (axle, "AX")) }
-  tram.open_sheet()
-  tram.update_sheet(written)
 
   // A correction says that its bogies were measured on the day of the sheet that it corrects.
   if @open == :correction and not @is_covered() {
-    expect tram.sign("Ana", today, none, reason: "A slip") fails :added_bogie
+    expect sign_sheet(edit tram, written, limits: none) fails :added_bogie
     return
   }
 
-  tram.sign("Ana", today, none, reason: "A slip")
+  sign_sheet(edit tram, written, limits: none)
   if @open != :correction { @waiting_before = @waiting }
   owed = axles.filter(axle => @waiting_before.has(axle))
   ordered = axles.filter(axle => condemned.has(axle) or (owed.has(axle) and not gives_serials))

@@ -1,9 +1,6 @@
 import test_tabs { css, open_tab }
-import ../rules/limits { Limits }
-import ../rules/sheet { Sheet }
-import ../rules/surveys { day, sound_survey }
+import ../rules/sheets { sign_sheet, sound_sheet }
 import ../rules/tram { Tram }
-import ../rules/visit { Visit }
 import ./fitter { choose, measure, offer, open_new_tram, sign }
 
 with test_tabs
@@ -138,18 +135,13 @@ test "a restore says so before it puts an old pass over a later work order" {
 // Each letter is a sheet that a fitter of that name signed. A star reopens the last one, so a
 // letter after a star is a correction.
 fn tram_with(history: Str) -> Tram {
-  today = day("2027-03-01")
-  written = Sheet.from_visit(Visit { day: today, fitter: "", survey: sound_survey([620; 4]) })
   var tram = Tram("7", 1)
   for name in history.chars {
     if name == '*' {
       tram.reopen()
-      continue
+    } else {
+      sign_sheet(edit tram, sound_sheet([620; 4]), fitter: "{name}")
     }
-
-    tram.open_sheet()
-    tram.update_sheet(written)
-    tram.sign("{name}", today, Limits {}, reason: "A slip")
   }
 
   tram

@@ -1,27 +1,15 @@
 import ../rules/layout { BogieCount }
-import ../rules/plan { Survey }
-import ../rules/sheet { Sheet }
-import ../rules/surveys { day, sound_survey }
-import ../rules/visit { Visit }
+import ../rules/sheets { sign_sheet, sound_sheet, vouched_for }
 
 type Fate = latest | followed | superseded | reopened | corrected
-
-fn sign_two_bogies(edit tram: Tram, condemned: List<Int>) {
-  (today, survey) = (day("2027-03-01"), Survey { ..sound_survey([620; 8]), condemned })
-  tram.open_sheet()
-  var written = Sheet.from_visit(Visit { day: today, fitter: "", survey })
-  for field in written.fields() { written.recheck(field) }
-  tram.update_sheet(written)
-  tram.sign("Ana", today, none, reason: "A slip")
-}
 
 test "at any length, a signed sheet gives each caution that's true, and no other" {
   (fate, is_order) = (Fate.all[each(0..5)], each(true, false))
   var tram = Tram("7", 2)
-  sign_two_bogies(edit tram, if is_order { [0] } else { [] })
+  sign_sheet(edit tram, sound_sheet([620; 8], condemned: if is_order { [0] } else { [] }))
   if fate is :followed | :superseded { tram.open_sheet() }
   if fate is :reopened | :corrected { tram.reopen() }
-  if fate is :superseded | :corrected { sign_two_bogies(edit tram, []) }
+  if fate is :superseded | :corrected { sign_sheet(edit tram, vouched_for(sound_sheet([620; 8]))) }
 
   bogies = BogieCount(each(1..=3))
   was_shortened = each(true, false)

@@ -1,8 +1,6 @@
 import json
 import test_tabs { css, open_tab }
-import ../rules/limits { Limits }
-import ../rules/sheet { Sheet }
-import ../rules/surveys { day, sound_survey }
+import ../rules/sheets { sign_sheet, sound_sheet }
 import ./fitter { choose, measure, open_new_tram, sign }
 
 with test_tabs
@@ -62,8 +60,6 @@ type Step = start | sign | reopen | discard
 
 test "a signed sheet goes without a caution only if nothing has been signed or opened since" {
   set_time_limit(120s)
-  today = day("2027-03-01")
-  written = Sheet.from_visit(Visit { day: today, fitter: "", survey: sound_survey([620; 4]) })
   var tram = Tram("7", 1), corrected = List<Bool>(), is_correction = false
   for count in 0..each(6, 7) {
     step: Step = match tram.sheet {
@@ -75,8 +71,7 @@ test "a signed sheet goes without a caution only if nothing has been signed or o
       :start => tram.open_sheet()
       :reopen => tram.reopen()
       :sign => {
-        tram.update_sheet(written)
-        tram.sign("Ana", today, Limits {}, reason: "A slip")
+        sign_sheet(edit tram, sound_sheet([620; 4]))
         if is_correction { corrected[corrected.size - 1] = true }
         corrected.push(false)
       }

@@ -3,10 +3,8 @@ import json
 import test_tabs { BrowserTab, css, open_tab }
 import ../rules/layout { BogieCount, wheel_name }
 import ../rules/reading { Diameter }
-import ../rules/sheet { Sheet }
-import ../rules/surveys { day, sound_survey }
+import ../rules/sheets { sign_sheet, sound_sheet }
 import ../rules/tram { Tram }
-import ../rules/visit { Visit }
 import ./fitter {
   axles_drawn, choose, choose_length, come_back, correct, enter, measure, offer, open_new_tram,
   sign, take_off_to,
@@ -18,16 +16,8 @@ with test_tabs
 fn open_with_history(sheets: [List<Diameter>], bogies: BogieCount) -> BrowserTab {
   var tram = Tram("7", 1)
   for index, diameters in sheets {
-    today = day("2027-01-{index}1")
     tram.change_length(BogieCount(diameters.size / 4))
-    tram.open_sheet()
-    tram.update_sheet(Sheet.from_visit(Visit {
-      day: today,
-      fitter: "",
-      survey: sound_survey(diameters),
-    }))
-
-    tram.sign("Ana", today, none)
+    sign_sheet(edit tram, sound_sheet(diameters), on_day: "2027-01-{index}1", limits: none)
   }
 
   tram.change_length(bogies)

@@ -2,11 +2,8 @@
 // at one spot, since a box that moves between the two loses the click.
 import json
 import test_tabs { BoundingBox, BrowserTab, css, open_tab, wait }
-import ../rules/plan { Survey }
-import ../rules/sheet { Sheet }
-import ../rules/surveys { day, sound_survey }
+import ../rules/sheets { fill_sheet, sign_sheet, sound_sheet }
 import ../rules/tram { Tram }
-import ../rules/visit { Visit }
 import ./fitter { enter, measure, open_new_tram, sign }
 
 with test_tabs
@@ -69,19 +66,12 @@ test "so does another wheel's box, which gets the next key" {
   expect tab.value("2R flange") == "20."
 }
 
-fn sheet_of(survey: Survey) -> Sheet {
-  Sheet.from_visit(Visit { day: day("2027-03-01"), fitter: "", survey })
-}
-
 // Axle 2 was ordered replaced, and its wheels read as they did. So below axle 1, the sheet has a
 // control of every kind.
 fn open_with_every_control(pointer: Pointer) -> BrowserTab {
   var tram = Tram("7", 1)
-  tram.open_sheet()
-  tram.update_sheet(sheet_of(Survey { ..sound_survey([620; 4]), condemned: [1] }))
-  tram.sign("Ana", day("2027-03-01"), none)
-  tram.open_sheet()
-  tram.update_sheet(sheet_of(sound_survey([620; 4])))
+  sign_sheet(edit tram, sound_sheet([620; 4], condemned: [1]), on_day: "2027-03-01")
+  fill_sheet(edit tram, sound_sheet([620; 4]))
 
   tab = open_tab("/trams/7")
   tab.resize(if pointer == :finger { 390 } else { 900 }, 2400)
