@@ -8,7 +8,7 @@ import ./rules/reading { Reading }
 import ./rules/sheet { Sheet }
 import ./rules/surveys { day, sound_survey }
 import ./rules/visit { Visit }
-import ./views/fitter { choose, measure }
+import ./views/fitter { choose, measure, targets }
 
 with test_tabs
 
@@ -36,7 +36,7 @@ test "the longest tram has a target for each of its 24 wheels" {
   tab.click("Add and inspect")
   measure(tab, List.filled_by(24, wheel => if wheel == 23 { "600" } else { "640" }))
   tab.click("Plan")
-  expect tab.texts(css(".target")).join(" ") == "612.0 ".repeat(20) + "604.0 604.0 601.0 600.0"
+  expect targets(tab) == "612.0 ".repeat(20) + "604.0 604.0 601.0 600.0"
 }
 
 test "clicking and typing at random never breaks the page" {

@@ -12,7 +12,7 @@
 // golden/2027-01-added-bogies/ has one from the first that recorded a bogie being put back.
 import test_tabs { BrowserTab, css, open_blank_tab, open_tab }
 import ./rules/settings { Setting }
-import ./views/fitter { choose, correct, offer }
+import ./views/fitter { choose, correct, offer, targets }
 
 with test_tabs
 
@@ -46,8 +46,6 @@ fn open_old_depot(source: Source) -> BrowserTab {
 }
 
 fn verdict(tab: BrowserTab) -> List<Text> { tab.texts(css(".stamp, .verdict, .replacement")) }
-
-fn targets(tab: BrowserTab) -> Text { tab.texts(css(".target")).join(" ") }
 
 test "an old depot keeps its trams and its limits" {
   tab = open_old_depot(each(:storage, :backup))

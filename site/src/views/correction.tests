@@ -1,7 +1,8 @@
 // Reopening a signed sheet, and signing it again.
 import test_tabs { BrowserTab, css, open_tab }
 import ./fitter {
-  choose, choose_length, come_back, correct, enter, measure, open_new_tram, sign, take_off_to,
+  choose, choose_length, come_back, correct, enter, is_questioned, measure, open_new_tram, sign,
+  take_off_to,
 }
 
 with test_tabs
@@ -56,11 +57,6 @@ fn pass(tab: BrowserTab, diameter: Text) {
   sign(tab, "Pass this tram")
 }
 
-fn is_questioned(tab: BrowserTab, diameter: Str) -> Bool {
-  enter(tab, "2L diameter", diameter)
-  tab.is_visible("I measured it again: 2L diameter")
-}
-
 test "wear is allowed from the day of measuring, and not from that of a correction" {
   march = open_new_tram()
   pass(march, "620")
@@ -69,7 +65,8 @@ test "wear is allowed from the day of measuring, and not from that of a correcti
   enter(tab, "1L flange", "20.5")
   correct(tab, "Pass this tram")
   tab.click("Start an inspection")
-  expect not is_questioned(tab, "613.5") and is_questioned(tab, "613.4")
+  expect not is_questioned(tab, "2L diameter", "613.5")
+    and is_questioned(tab, "2L diameter", "613.4")
   expect tab.texts(css("#hint-0-flange")) == ["last 20.5"]
 }
 
@@ -86,7 +83,8 @@ fn open_twice_passed() -> BrowserTab {
 test "a reopened sheet is allowed the wear up to its own day, and discarding it corrects nothing" {
   tab = open_twice_passed()
   reopen(tab)
-  expect not is_questioned(tab, "618.0") and is_questioned(tab, "617.9")
+  expect not is_questioned(tab, "2L diameter", "618.0")
+    and is_questioned(tab, "2L diameter", "617.9")
   choose(tab, "Discard the open sheet", "Discard")
   tab.click("History")
   expect tab.texts(css("td a")) == ["Mar 21, 2027", "Mar 1, 2027"]
@@ -155,7 +153,7 @@ test "a correction can't backdate a bogie that was added, before reopening or af
     == ["Passed", "Signed by Ana on Jun 9, 2027."]
 }
 
-test "nor one that was taken off and put back, which would lose its Condemn" {
+test "a correction can't backdate a bogie that was put back, which would lose its Condemn" {
   set_time_limit(120s)
   tab = open_new_tram(length: "2 bogies, 8 wheels")
   measure(tab, List.filled(8, "620"))

@@ -69,6 +69,15 @@ pub fn offer(tab: BrowserTab, bytes: [u8]) {
   tab.type(css("input[type=file]"), "backup.json")
 }
 
+// Enters a reading, and says whether it's then questioned.
+pub fn is_questioned(tab: BrowserTab, box: Str, text: Str) -> Bool {
+  enter(tab, box, text)
+  tab.is_visible("I measured it again: {box}")
+}
+
+// Every wheel's target in the plan that's shown.
+pub fn targets(tab: BrowserTab) -> Text { tab.texts(css(".target")).join(" ") }
+
 // Each axle's mark on the first card, from the front.
 pub fn axles_drawn(tab: BrowserTab) -> List<Text> {
   axles = ".fleet li:first-child .tram > .axle"

@@ -1,6 +1,6 @@
 // Work that a lathe can carry out: windows, the least cut, and ranges for replacements.
 import test_tabs { BrowserTab, css, open_tab }
-import ./fitter { enter, measure, open_new_tram, sign }
+import ./fitter { enter, is_questioned, measure, open_new_tram, sign, targets }
 
 with test_tabs
 
@@ -20,8 +20,6 @@ fn open_measured(diameters: [Text], least_cut: Str = "1") -> BrowserTab {
   measure(tab, diameters)
   tab
 }
-
-fn targets(tab: BrowserTab) -> Text { tab.texts(css(".target")).join(" ") }
 
 fn windows(tab: BrowserTab) -> List<Text> { tab.texts(css(".window")) }
 
@@ -114,11 +112,6 @@ test "while there's no tolerance, only an unsigned plan with cuts says so, and n
 }
 
 fn questions(tab: BrowserTab) -> List<Text> { tab.texts(css(".question p")) }
-
-fn is_questioned(tab: BrowserTab, box: Str, text: Str) -> Bool {
-  enter(tab, box, text)
-  tab.is_visible("I measured it again: {box}")
-}
 
 // The windows are 609.6 to 610.0, 610.2 to 610.6, and 613.2 to 613.6 twice.
 fn open_flange_order() -> BrowserTab {

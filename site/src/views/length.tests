@@ -7,7 +7,7 @@ import ../rules/sheets { sign_sheet, sound_sheet }
 import ../rules/tram { Tram }
 import ./fitter {
   axles_drawn, choose, choose_length, come_back, correct, enter, measure, offer, open_new_tram,
-  sign, take_off_to,
+  sign, take_off_to, targets,
 }
 
 with test_tabs
@@ -76,8 +76,6 @@ fn is_second_bogie_blank(tab: BrowserTab) -> Bool {
     wheel => ["diameter", "flange", "flat"].all(box => tab.value("{wheel_name(wheel)} {box}") == "")
   )
 }
-
-fn targets(tab: BrowserTab) -> Text { tab.texts(css(".target")).join(" ") }
 
 test "every tram offers one to six bogies from its own length, and may be left as it is" {
   (number, length) = each(("2041", 3), ("3108", 4))

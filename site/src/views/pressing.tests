@@ -58,7 +58,7 @@ test "Condemn takes a click just after a reading that's questioned" {
   expect tab.is_visible("Order the work") and not tab.is_visible("Pass this tram")
 }
 
-test "so does another wheel's box, which gets the next key" {
+test "another wheel's box takes a click just after a questioned reading, and gets the next key" {
   set_time_limit(120s)
   tab = click_after_typing("2R flange", each(:mouse, :finger))
   expect tab.is_focused("2R flange") and tab.is_visible("I measured it again: 1R diameter")

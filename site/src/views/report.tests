@@ -1,5 +1,5 @@
 import test_tabs { css, open_tab }
-import ./fitter { enter, measure, open_new_tram }
+import ./fitter { enter, measure, open_new_tram, targets }
 
 with test_tabs
 
@@ -9,7 +9,7 @@ test "the plan shows each wheel's target, and why" {
   tab = open_tab("/trams/2041")
   tab.click("See the plan")
   expect tab.texts(css(".verdict")) == ["Cut 8 wheels and replace axle 6"]
-  expect tab.texts(css(".target")).join(" ")
+  expect targets(tab)
     == "596.9 597.0 597.0 597.0 586.0 585.0 589.0 589.0 589.7 590.2 Replace Replace"
   expect tab.texts(css(".cut")).join(" ") == "−1.5 −1.9 −3.2 −2.6 −8.1 −8.5 −3.8 −4.3 – – – –"
   expect tab.texts(css(".targets td"))[..4] == ["1L", "19.0", "42.0", "598.4"]

@@ -140,7 +140,7 @@ test "an order to replace an axle stands through a sheet that lacks the axle" {
   expect tab.is_visible("4L diameter") and tab.count(css(".serial, .ordered")) == 0
 }
 
-test "and through a correction of the order that lacks it" {
+test "an order to replace an axle stands through a correction of it that lacks the axle" {
   set_time_limit(120s)
   tab = open_without_condemned_axle()
   choose(tab, "Reopen the last sheet", "Reopen")

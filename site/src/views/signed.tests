@@ -1,6 +1,8 @@
 // What's printed for the lathe. These run in Chromium, with the page's print styles.
 import test_tabs { BrowserTab, css, open_tab }
-import ./fitter { choose, choose_length, correct, enter, measure, open_new_tram, sign, take_off_to }
+import ./fitter {
+  choose, choose_length, correct, enter, measure, open_new_tram, sign, take_off_to, targets,
+}
 
 with test_tabs
 
@@ -70,7 +72,7 @@ test "the longest tram's order is printed whole" {
   measure(tab, List.filled_by(24, wheel => if wheel == 23 { "600" } else { "640" }))
   sign(tab, "Order the work")
   print(tab)
-  expect tab.texts(css(".target")).join(" ") == "612.0 ".repeat(20) + "604.0 604.0 601.0 600.0"
+  expect targets(tab) == "612.0 ".repeat(20) + "604.0 604.0 601.0 600.0"
   expect fits_on_paper(tab)
 }
 
@@ -85,7 +87,7 @@ test "the longest table fits one page with its cautions, even if the least cut i
   expect fits_on_paper(tab) and tab.bounding_box(css(".card:has(.targets)")).height < paper_height
 }
 
-test "so does the longest pass, with the most that it can have to say" {
+test "the longest pass fits one page, with the most that it can have to say" {
   set_time_limit(120s)
   tab = open_new_tram(length: "6 bogies, 24 wheels")
   measure(tab, List.filled(24, "620"))
