@@ -12,7 +12,7 @@ const scrap_y = 150
 pub view CloseUp(wheel: Size, inspection: Inspection) {
   live limits = inspection.limits
 
-  fn reading(measure: Measure) -> Mm? { inspection.sheet.value(Field { wheel, measure }) }
+  fn reading(measure: Measure) -> Mm? { inspection.judged_sheet.value(Field { wheel, measure }) }
 
   <section class="card stack close-up">
     <h2>"Axle {axle_of(wheel) + 1}, {if is_left(wheel) { "left" } else { "right" }} wheel"</h2>

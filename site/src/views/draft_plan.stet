@@ -97,7 +97,7 @@ view Choices(number: Str, plan: Plan) {
 }
 
 view Unfinished(inspection: Inspection, on.back) {
-  live unmeasured = inspection.sheet.unmeasured_wheels().map(wheel_name)
+  live unmeasured = inspection.judged_sheet.unmeasured_wheels().map(wheel_name)
 
   fn go_back() {
     on.back()

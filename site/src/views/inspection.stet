@@ -10,7 +10,10 @@ import ../rules/sheet { Sheet, is_beyond_doubt, is_measured, is_survey_of }
 import ../rules/tram { Tram }
 
 pub data Inspection {
-  sheet: Sheet,
+  // The sheet that the rest is worked out from. It may have a box blanked, by `while_typing`, so
+  // don't fill the boxes from it.
+  judged_sheet: Sheet,
+
   limits: Limits,
   baseline: Baseline?,
   questions: List<Field>,
@@ -34,7 +37,7 @@ pub fn Inspection.new(tram: Tram, sheet: Sheet, today: time.Date, limits: Limits
   baseline = tram.baseline(today)
   questions = sheet.open_questions(baseline, limits)
   Inspection {
-    sheet,
+    judged_sheet: sheet,
     limits,
     baseline,
     questions,
@@ -47,13 +50,31 @@ pub fn Inspection.new(tram: Tram, sheet: Sheet, today: time.Date, limits: Limits
   }
 }
 
+// An unfinished number that would be questioned is judged as if its box were still blank. So it
+// gets no question yet, and its wheel isn't counted as measured.
+pub fn Inspection.while_typing(
+  unfinished: Field?,
+  tram: Tram,
+  sheet: Sheet,
+  today: time.Date,
+  limits: Limits,
+) -> Inspection {
+  var judged = copy sheet
+  if unfinished is some(field) and sheet.question(field, tram.baseline(today), limits) is not none {
+    judged.enter(field, "")
+  }
+
+  Inspection(tram, judged, today, limits)
+}
+
 pub fn Inspection.open_question(self, field: Field) -> Question? {
-  if @questions.has(field) { @sheet.question(field, @baseline, @limits) } else { none }
+  if @questions.has(field) { @judged_sheet.question(field, @baseline, @limits) } else { none }
 }
 
 // The first box that's blank, can't be read or is questioned.
 pub fn Inspection.next_to_do(self) -> Field? {
-  @sheet.fields().first_where(field => @sheet.value(field) is none or @questions.has(field))
+  @judged_sheet.fields()
+    .first_where(field => @judged_sheet.value(field) is none or @questions.has(field))
 }
 
 // The size that a wheel is to be cut to, if there's a plan and it cuts that wheel.

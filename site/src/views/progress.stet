@@ -4,7 +4,8 @@ import ./tram_drawing { TramDrawing }
 import ./wheel_row { focus_field }
 
 pub view Progress(inspection: Inspection, on.finish) {
-  (measured, total) = (inspection.sheet.wheels_measured(), inspection.sheet.rows.size)
+  sheet = inspection.judged_sheet
+  (measured, total) = (sheet.wheels_measured(), sheet.rows.size)
 
   <section class="card stack">
     <TramDrawing marks={inspection.marks}/>

@@ -8,7 +8,7 @@ import ./inspection { Inspection }
 import ./wording { span_text }
 
 pub fn question_text(question: Question, field: Field, inspection: Inspection) -> Text {
-  value = inspection.sheet.value(field) else panic("only a number is questioned")
+  value = inspection.judged_sheet.value(field) else panic("only a number is questioned")
   last_job = inspection.last_job(field.wheel)
   source = if last_job == :leave {
     "at the last visit"
@@ -41,7 +41,7 @@ fn likely_slip(field: Field, value: Mm, last_job: Job, inspection: Inspection) -
   if last_job != :leave { return "Was the work done as ordered?" }
 
   opposite = Field { ..field, wheel: partner_of(field.wheel) }
-  if inspection.sheet.value(opposite) is some(other)
+  if inspection.judged_sheet.value(opposite) is some(other)
       and is_believable(field, other, inspection)
       and is_believable(opposite, value, inspection) {
     return "Are left and right swapped?"

@@ -7,51 +7,21 @@ import ../rules/tram { Tram }
 import ./close_up { CloseUp }
 import ./inspection { Inspection }
 import ./progress { Progress }
+import ./typing { watch_typing }
 import ./wheel_row { WheelRow, focus_field }
 
-// A tap's click comes just after the finger lifts, and a double click has a second press.
-const time_to_finish_click = 300ms
-
 pub view Readings(tram: Tram, sheet: Sheet, on.finish) {
-  var typing: Field? = none
   var current_wheel: Size = 0
+  live typing = watch_typing()
+  live inspection =
+    Inspection.while_typing(@typing.unfinished, tram, sheet, depot.today, depot.limits)
 
-  // A question moves all that's below it, and a box that moves during a click loses it. So the box
-  // that was being typed in at a press still counts as that until the click is over.
-  var held: Field? = none
-  live unfinished = if @held is none { @typing } else { @held }
-
-  // "21" begins as "2". So a number isn't questioned until the fitter pauses or moves on.
-  live inspection = {
-    var judged = copy sheet
-    if @unfinished is some(field)
-        and sheet.question(field, tram.baseline(depot.today), depot.limits) is not none {
-      judged.enter(field, "")
-    }
-
-    Inspection(tram, judged, depot.today, depot.limits)
-  }
-
-  action enter(field: Field, text: Text) {
-    restart if running
-
-    @typing = field
-    @held = none
+  fn enter(field: Field, text: Str) {
+    @typing.note_key(field)
     depot.enter(tram.number, field, text)
-    await sleep(2s)
-    @typing = none
   }
 
-  action hold_still() {
-    restart if running
-
-    @held = @unfinished
-    await Window.wait_for(["pointerup", "pointercancel", "contextmenu"])
-    await sleep(time_to_finish_click)
-    @held = none
-  }
-
-  <div class="readings" on.pointerdown={hold_still()}>
+  <div class="readings" on.pointerdown={@typing.note_press()}>
     <div class="bogies">
       <p class="muted">
         "All readings are in mm. Flange is the guiding lip's thickness. "
@@ -78,10 +48,10 @@ pub view Readings(tram: Tram, sheet: Sheet, on.finish) {
                 wheel={wheel}
                 row={sheet.rows[wheel]}
                 inspection={@inspection}
-                typing={@unfinished}
+                unfinished={@typing.unfinished}
                 on.enter={enter(value.0, value.1)}
                 on.arrive={@current_wheel = wheel}
-                on.leave={@typing = none}
+                on.leave={@typing.note_leaving()}
                 on.recheck={depot.recheck(tram.number, value)}
               />
             }

@@ -18,7 +18,7 @@ pub view WheelRow(
   wheel: Size,
   row: Row,
   inspection: Inspection,
-  typing: Field?,
+  unfinished: Field?,
   on.enter: (Field, Text),
   on.arrive,
   on.leave,
@@ -32,7 +32,7 @@ pub view WheelRow(
         field={field}
         entry={row.entry(measure)}
         inspection={inspection}
-        is_typing={typing == field}
+        is_unfinished={unfinished == field}
         on.enter={on.enter((field, value))}
         on.leave={on.leave()}
       />
@@ -71,14 +71,14 @@ view EntryBox(
   field: Field,
   entry: Entry,
   inspection: Inspection,
-  is_typing: Bool,
+  is_unfinished: Bool,
   on.enter: Text,
   on.leave,
 ) {
-  live problem = if is_typing { none } else { problem_with(entry.text, field.measure) }
+  live problem = if is_unfinished { none } else { problem_with(entry.text, field.measure) }
 
   fn move_on() {
-    fields = inspection.sheet.fields()
+    fields = inspection.judged_sheet.fields()
     position = fields.find(field) else return
     next = fields.get(position + 1) else return Window.focus("next-step")
     axle = axle_of(next.wheel)
