@@ -200,7 +200,7 @@ test "a saved order has the windows and the range that were signed" {
 test "a saved tram has its own length, and each sheet the one that it was signed with" {
   tab = open_tab("/trams/7?show=plan")
   tab.store_file("trams/7", tram_of_three_lengths)
-  expect tab.texts(css("header .badge, .standing")) == [
+  expect tab.texts(css("header .badge, .caveat")) == [
     "Not inspected",
     "Sheet 2 of 2. It's for 1 bogie, and the tram now has 3. "
       + "A bogie has been added since, so this pass doesn't cover bogies 2 and 3.",
@@ -263,7 +263,7 @@ test "a saved tram remembers a bogie that was put back" {
   tab = open_tab("/trams/7?show=plan")
   tab.store_file("trams/7", tram_with_bogie_put_back)
   expect tab.texts(css("header .badge, .stamp")) == ["Not inspected", "Passed"]
-  expect tab.has_text(css(".standing"), "this pass doesn't cover bogie 2.")
+  expect tab.has_text(css(".caveat"), "this pass doesn't cover bogie 2.")
 }
 
 test "an old open sheet keeps its boxes when its tram is lengthened" {

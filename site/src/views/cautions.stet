@@ -4,10 +4,12 @@ import ../rules/tram { Backdating, Tram }
 import ../rules/visit { is_pass }
 import ./wording { bogie_list }
 
-// `standing` says why this isn't simply the tram's latest signed sheet, if it isn't.
-pub data Cautions { is_sample: Bool, has_example_limits: Bool, standing: Text? }
+// `caveat` says why the plan may not speak for the tram as it is now. It may be unsigned, or have
+// been reopened or followed by another sheet. It may be for another length, or be a pass that
+// doesn't cover a bogie that was added since.
+pub data Cautions { is_sample: Bool, has_example_limits: Bool, caveat: Text? }
 
-pub fn standing_of(tram: Tram, index: Int) -> Text? {
+pub fn caveat_for(tram: Tram, index: Int) -> Text? {
   var cautions = List<Text>()
   is_latest = index == tram.latest_index()
   if tram.was_corrected(index) {

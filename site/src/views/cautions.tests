@@ -15,7 +15,7 @@ test "at any length, a signed sheet gives each caution that's true, and no other
   was_shortened = each(true, false)
   if was_shortened { tram.change_length(1) }
   tram.change_length(bogies)
-  standing = standing_of(tram, 0) else ""
+  caveat = caveat_for(tram, 0) else ""
   for (caution, is_true) in [
     ("later one is open", fate == :followed),
     ("has taken its place", fate is :superseded | :corrected),
@@ -24,6 +24,6 @@ test "at any length, a signed sheet gives each caution that's true, and no other
     ("It's for 2 bogies, and the tram now has {bogies}.", bogies != 2 and tram.signed_count() == 1),
     ("A bogie has been added", not is_order and bogies > if was_shortened { 1 } else { 2 }),
   ] {
-    expect (caution, standing.contains(caution)) == (caution, is_true)
+    expect (caution, caveat.contains(caution)) == (caution, is_true)
   }
 }

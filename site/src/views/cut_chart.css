@@ -1,6 +1,6 @@
-.tram-window, .key-tram { --shade: color-mix(in oklab, var(--chart-1) 9%, transparent) }
-.bogie-window, .key-bogie { --shade: color-mix(in oklab, var(--chart-1) 22%, transparent) }
-.tram-window, .bogie-window { fill: var(--shade) }
+.tram-band, .key-tram { --shade: color-mix(in oklab, var(--chart-1) 9%, transparent) }
+.bogie-band, .key-bogie { --shade: color-mix(in oklab, var(--chart-1) 22%, transparent) }
+.tram-band, .bogie-band { fill: var(--shade) }
 
 .pull { fill: none; stroke: var(--steel); stroke-width: 1.25; stroke-dasharray: 2 4; stroke-linecap: round }
 .drop { stroke: var(--mark); stroke-width: 5 }

@@ -22,7 +22,7 @@ pub view CutChart(plan: Plan) {
     >
       tram_top = smallest(plan.sizes) + @limits.tram
       <Band
-        class="tram-window"
+        class="tram-band"
         scale={@scale}
         from={smallest(plan.sizes)}
         to={tram_top}
@@ -33,7 +33,7 @@ pub view CutChart(plan: Plan) {
         bottom = smallest(plan.sizes[bogie * 4..bogie * 4 + 4])
         left = plot_left + bogie * 4 * @column
         <Band
-          class="bogie-window"
+          class="bogie-band"
           scale={@scale}
           from={bottom}
           to={min(bottom + @limits.bogie, tram_top)}

@@ -5,7 +5,7 @@ with test_tabs
 
 // The scale runs from 578 at y = 290 to 598 at y = 30, which is 13 units to the millimeter. The
 // four wheels are at x = 176, 440, 704 and 968.
-test "the chart draws each cut, window and pull at its own size" {
+test "the chart draws each cut, band and pull at its own size" {
   tab = open_new_tram()
   measure(tab, ["596", "583.5", "580", "581"])
   tab.click("Plan")
@@ -16,9 +16,9 @@ test "the chart draws each cut, window and pull at its own size" {
   expect tab.attribute(css("[data-mark=cut] .size"), "cy") == "212"
   expect tab.attribute(css(".pull"), "d") == "M704 264Q176 264 176 212"
   expect tab.attribute(css(".scrap-line"), "d") == "M44 264H1100"
-  expect tab.attribute(css(".bogie-window"), "y") == "212"
-  expect tab.attribute(css(".bogie-window"), "height") == "52"
-  expect tab.attribute(css(".tram-window"), "y") == "108"
+  expect tab.attribute(css(".bogie-band"), "y") == "212"
+  expect tab.attribute(css(".bogie-band"), "height") == "52"
+  expect tab.attribute(css(".tram-band"), "y") == "108"
 }
 
 test "the chart labels cuts and replacements, and only a forced cut has a pull" {

@@ -22,7 +22,7 @@ pub view DraftPlan(tram: Tram, sheet: Sheet, on.back) {
   live cautions = Cautions {
     is_sample: tram.is_sample,
     has_example_limits: depot.has_example_limits,
-    standing: unsigned,
+    caveat: unsigned,
   }
 
   if @inspection.plan is some(plan) {

@@ -8,7 +8,7 @@ import ../rules/measure { Measure }
 import ../rules/reading { Mm }
 import ../rules/tram { Tram }
 import ../rules/visit { Visit, is_pass }
-import ./cautions { sheet_name, standing_of }
+import ./cautions { caveat_for, sheet_name }
 import ./signed { Signed }
 import ./wear_chart { WearChart }
 import ./wording { work_summary }
@@ -97,7 +97,7 @@ fn visit_row(number: Int, visit: Visit, was_corrected: Bool) -> VisitRow {
 pub view PastVisit(tram: Tram, index: Int, visit: Visit) {
   <hgroup>
     <h1>"Tram {tram.number}"</h1>
-    <p>{standing_of(tram, index) else sheet_name(tram, index)}</p>
+    <p>{caveat_for(tram, index) else sheet_name(tram, index)}</p>
   </hgroup>
   <Signed tram={tram} index={index} visit={visit}>
     <a class="button" href="/trams/{tram.number}?show=history">"Back to the history"</a>

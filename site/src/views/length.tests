@@ -33,7 +33,7 @@ test "a tram that's longer than its pass isn't shown as passed" {
     == ["Not inspected", "Lengthened since it passed"]
   expect axles_drawn(tab) == ["sound", "sound", "unmeasured", "unmeasured"]
   tab.click("Tram 7")
-  for place in [".standing", ".card:has(.targets)"] {
+  for place in [".caveat", ".card:has(.targets)"] {
     expect tab.has_text(css(place), "It's for 1 bogie, and the tram now has 2.")
   }
 
@@ -291,7 +291,7 @@ const not_covered = "A bogie has been added since, so this pass doesn't cover bo
 
 fn expect_not_covered(tab: BrowserTab) {
   expect badge(tab) == "Not inspected"
-  expect tab.texts(css(".standing, .card:has(.targets) > .danger"))
+  expect tab.texts(css(".caveat, .card:has(.targets) > .danger"))
     == List.filled(2, "Sheet 1 of 1. {not_covered}")
 }
 
@@ -329,7 +329,7 @@ test "a bogie that's put back is hinted at by its name, and only a new pass cove
   expect is_second_bogie_blank(tab) and tab.texts(css("#hint-4-diameter")) == ["last 620.0"]
   measure(tab, List.filled(8, "620"))
   sign(tab, "Pass this tram")
-  expect badge(tab) == "Passed" and tab.count(css(".standing, .card > .danger")) == 0
+  expect badge(tab) == "Passed" and tab.count(css(".caveat, .card > .danger")) == 0
 
   tab.visit("/trams/7/visits/1")
   expect tab.is_visible("Sheet 1 of 2. A later one has taken its place. {not_covered}")

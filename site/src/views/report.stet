@@ -37,7 +37,7 @@ pub view Report(number: Str, plan: Plan, cautions: Cautions, children: view()) {
     // It names the tram and repeats the cautions, since it may be printed on a page by itself.
     <h2>"Target diameters for tram {number}, in mm"</h2>
     <CautionMarks cautions={cautions}/>
-    if cautions.standing is some(standing) { <p class="danger"><b>{standing}</b></p> }
+    if cautions.caveat is some(caveat) { <p class="danger"><b>{caveat}</b></p> }
     if plan.survey.rules != :exact_sizes {
       limits = plan.survey.limits
       <p class="muted lathe">

@@ -5,7 +5,7 @@ import ../rules/limits { Limits }
 import ../rules/marks { job_mark }
 import ../rules/tram { Tram }
 import ../rules/visit { Visit, is_pass }
-import ./cautions { CautionMarks, Cautions, standing_of }
+import ./cautions { CautionMarks, Cautions, caveat_for }
 import ./report { Report }
 import ./tram_drawing { TramDrawing }
 import ./wheel_row { field_name }
@@ -19,7 +19,7 @@ pub view Signed(tram: Tram, index: Int, visit: Visit, children: view()) {
   live cautions = Cautions {
     is_sample: tram.is_sample,
     has_example_limits: visit.has_example_limits,
-    standing: standing_of(tram, index),
+    caveat: caveat_for(tram, index),
   }
 
   <section class="card certificate">

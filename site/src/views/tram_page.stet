@@ -6,7 +6,7 @@ import ../depot
 import ../rules/marks { tram_marks }
 import ../rules/tram { Tram }
 import ../rules/visit { is_pass }
-import ./cautions { standing_of, why_no_correction }
+import ./cautions { caveat_for, why_no_correction }
 import ./draft_plan { DraftPlan }
 import ./history { History }
 import ./readings { Readings }
@@ -54,7 +54,8 @@ pub view TramPage(tram: Tram, edit stage: Stage) {
     }
     match (@stage, tram.sheet) {
       (:readings, some(sheet)) => <Readings
-        // It remembers a wheel, which a restore in another tab may take away.
+        // It remembers a wheel and a box. A change of length or a restore may take those away, so
+        // it starts afresh at each length.
         key={tram.bogies}
         tram={tram}
         sheet={sheet}
@@ -66,8 +67,8 @@ pub view TramPage(tram: Tram, edit stage: Stage) {
       (:plan, some(sheet)) => <DraftPlan tram={tram} sheet={sheet} on.back={@stage = :readings}/>
       (:plan, none)
           if tram.latest_index() is some(index) and tram.latest_sheet() is some(visit) => {
-        if standing_of(tram, index) is some(standing) {
-          <p class="alert danger standing">{standing}</p>
+        if caveat_for(tram, index) is some(caveat) {
+          <p class="alert danger caveat">{caveat}</p>
         }
         <Signed tram={tram} index={index} visit={visit}>
           <button class="primary" on.click={start()}>
