@@ -14,15 +14,44 @@ pub fn Tram.standing_orders(self) -> Map<Int, List<Int>> {
 
   var orders = Map<Int, List<Int>>()
   for axle in 0..@bogies * 2 {
+    invariant every index: Int {
+      every earlier: Int {
+        (orders.get(index) is some(axles) and axles.has(earlier))
+          == (0 <= earlier < axle and @order_to_replace(earlier) == index)
+      }
+    }
+
     if @order_to_replace(axle) is some(index) { orders.get_or_insert(index, []).push(axle) }
   }
 
   orders
 }
 
+// The axles of all those orders together.
+fn Tram.awaiting_replacement(self) -> List<Int> {
+  claim every axle: Int {
+    result.has(axle) == (0 <= axle < @bogies * 2 and @order_to_replace(axle) is not none)
+  }
+
+  orders = @standing_orders()
+  var awaiting = List<Int>()
+  for _, axles in orders {
+    invariant every axle: Int {
+      awaiting.has(axle)
+        == (0 <= axle < @bogies * 2
+          and @order_to_replace(axle) is some(index)
+          and not _rest.has(index))
+    }
+
+    awaiting.extend(axles)
+  }
+
+  awaiting
+}
+
 // Which signed sheet ordered an axle replaced, if that order stands.
 fn Tram.order_to_replace(self, axle: Int) -> Int? {
-  require axle >= 0
+  claim never panics
   claim if result is some(order) { order == @last_sheet_with(axle) }
   claim if @last_sheet_with(axle) is some(last) {
     (result is not none) == @record()[last].plan().replaced_axles().has(axle)

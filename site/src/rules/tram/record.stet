@@ -118,6 +118,7 @@ pub fn Tram.status(self) -> Status {
 
 // It goes by the order of signing, even if the clock was wrong on an earlier visit.
 pub fn Tram.baseline(self, today: time.Date) -> Baseline? {
+  claim never panics
   claim (result is none) == (@sheet_before() is none)
   claim if result is some(baseline) and @sheet_before() is some(index) {
     is_baseline_from(baseline, @record()[index], @day_of_measuring(today)) and every axle: Int {
@@ -126,6 +127,5 @@ pub fn Tram.baseline(self, today: time.Date) -> Baseline? {
     }
   }
 
-  before = @sheet_at(try @sheet_before())
-  Baseline(before, @day_of_measuring(today), @standing_orders().values().flat_map(axles => axles))
+  Baseline(@sheet_at(try @sheet_before()), @day_of_measuring(today), @awaiting_replacement())
 }
