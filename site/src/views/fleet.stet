@@ -4,6 +4,7 @@ import locale
 import ../depot
 import ../rules/marks { Mark, tram_marks }
 import ../rules/plan { Plan }
+import ../rules/questions { Baseline }
 import ../rules/sheet { Sheet }
 import ../rules/tram { Tram }
 import ./add_tram { AddTram }
@@ -69,6 +70,7 @@ action remove_samples() {
 
 view TramCard(tram: Tram) {
   stage = if tram.sheet is none { Stage.plan } else { Stage.readings }
+  baseline = tram.baseline(depot.today)
 
   <li class="card">
     <div class="row">
@@ -76,9 +78,9 @@ view TramCard(tram: Tram) {
       if tram.is_sample { <small class="muted">"Sample"</small> }
       <StatusBadge status={tram.status()} class="end"/>
     </div>
-    <TramDrawing marks={tram_marks(tram, tram.baseline(depot.today), depot.limits)}/>
+    <TramDrawing marks={tram_marks(tram, baseline, depot.limits)}/>
     <div class="row">
-      <p class="summary">{summary(tram)}</p>
+      <p class="summary">{summary(tram, baseline)}</p>
       if tram.latest_sheet() is some(last) {
         <small class="muted end">"Last measured {locale.date(last.day)}"</small>
       }
@@ -86,17 +88,16 @@ view TramCard(tram: Tram) {
   </li>
 }
 
-fn summary(tram: Tram) -> Text {
-  if tram.sheet is some(sheet) { return progress(tram, sheet) }
+fn summary(tram: Tram, baseline: Baseline?) -> Text {
+  if tram.sheet is some(sheet) { return progress(tram, sheet, baseline) }
   last = tram.latest_sheet() else return "No readings yet"
   if tram.status() == :uninspected { return "Lengthened since it passed" }
   work_summary(last.plan())
 }
 
-fn progress(tram: Tram, sheet: Sheet) -> Text {
+fn progress(tram: Tram, sheet: Sheet, baseline: Baseline?) -> Text {
   if tram.backdating() is not none { return "Can't be corrected, so it needs a new inspection" }
 
-  baseline = tram.baseline(depot.today)
   questions = sheet.open_questions(baseline, depot.limits).size
   measured = "{sheet.wheels_measured()} of {sheet.rows.size} wheels measured"
   if questions > 0 {
