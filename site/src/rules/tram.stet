@@ -6,7 +6,7 @@ import json { Json }
 import time
 import ./layout { BogieCount, bogies_between }
 import ./limits { Limits }
-import ./questions { Baseline, is_baseline_from }
+import ./questions { Baseline, is_baseline_from, was_ordered_replaced }
 import ./sheet {
   Refusal, Row, Sheet, has_serials_of, is_beyond_doubt, is_measured, is_reopened_from,
   is_resized_from, is_survey_of,
@@ -214,8 +214,19 @@ pub fn Tram.sign(
 
   open = @sheet else fail Refusal.unmeasured
   if @backdating() is not none { fail Refusal.added_bogie }
-  var visit =
-    open.signed(fitter, @day_of_measuring(today), @baseline(today), depot_limits else Limits {})
+
+  // The baseline has each axle that the claim about serial numbers speaks of.
+  baseline = @baseline(today)
+  spec last = @sheet_before() else -1
+  prove every order in 0..=last {
+    every axle in 0..@bogies * 2 {
+      not @visits[order].survey.replaces(axle)
+        or (any later in order + 1..=last { axle < @visits[later].bogies() * 2 })
+        or (@order_stands(order, axle) and was_ordered_replaced(axle, baseline))
+    }
+  }
+
+  var visit = open.signed(fitter, @day_of_measuring(today), baseline, depot_limits else Limits {})
   visit.has_example_limits = depot_limits is none
   if @reopened is not none and reason.is_blank() { fail Refusal.no_reason }
   if @reopened.take() is some(earlier) {

@@ -23,7 +23,11 @@ pub data Visit {
   serials: Map<Int, Text> = Map(),
 }
 
-pub fn Visit.plan(self) -> Plan { Plan(@survey) }
+pub fn Visit.plan(self) -> Plan {
+  claim every axle: Int { result.replaced_axles().has(axle) == @survey.replaces(axle) }
+
+  Plan(@survey)
+}
 
 // The tram's length when this was signed.
 pub fn Visit.bogies(self) -> Int { @survey.readings.size / 4 }

@@ -2,26 +2,52 @@
 // stands until a later sheet has that axle, whether it's the sheet before's or an older one.
 part of tram
 
-// For each signed sheet with an order that stands, by its index, the axles on the tram that it's
-// for. They come in order from the front, and so from the latest order to the oldest.
+// Whether a signed sheet ordered one of the tram's axles replaced, and every sheet since has lacked
+// it. That's so even of a sheet that was corrected by one without the axle.
+spec fn Tram.order_stands(self, index: Int, axle: Int) -> Bool {
+  before = @sheet_before() else -1
+  0 <= index <= before
+    and 0 <= axle < @bogies * 2
+    and @record()[index].survey.replaces(axle)
+    and every later in index + 1..=before { axle >= @record()[later].bogies() * 2 }
+}
+
+// For each signed sheet with an order that stands, by its index, the axles that it's for. They come
+// in order from the front, and so from the latest order to the oldest.
 pub fn Tram.standing_orders(self) -> Map<Int, List<Int>> {
+  claim never panics
   claim every index: Int {
     every axle: Int {
-      (result.get(index) is some(axles) and axles.has(axle))
-        == (0 <= axle < @bogies * 2 and @order_to_replace(axle) == index)
+      (result.get(index) is some(axles) and axles.has(axle)) == @order_stands(index, axle)
     }
   }
 
-  var orders = Map<Int, List<Int>>()
-  for axle in 0..@bogies * 2 {
-    invariant every index: Int {
-      every earlier: Int {
-        (orders.get(index) is some(axles) and axles.has(earlier))
-          == (0 <= earlier < axle and @order_to_replace(earlier) == index)
+  // Going back, each sheet settles the axles that it had and no later one did.
+  before = @sheet_before() else -1
+  var orders = Map<Int, List<Int>>(), settled = 0
+  for index in reverse 0..=before {
+    invariant 0 <= settled <= @bogies * 2
+    invariant every later in index + 1..=before {
+      min(@record()[later].bogies(), @bogies) * 2 <= settled
+    }
+
+    invariant settled == 0
+      or any later in index + 1..=before { settled <= @record()[later].bogies() * 2 }
+    invariant every order: Int {
+      every axle: Int {
+        (orders.get(order) is some(axles) and axles.has(axle))
+          == (order > index and @order_stands(order, axle))
       }
     }
 
-    if @order_to_replace(axle) is some(index) { orders.get_or_insert(index, []).push(axle) }
+    visit = @sheet_at(index)
+    had = min(visit.bogies(), @bogies) * 2
+    if had <= settled { continue }
+    axles_had = List.filled_by(had, axle => axle)
+    axles = axles_had.filter(axle => axle >= settled and visit.survey.replaces(axle))
+    if not axles.is_empty() { orders[index] = axles }
+    settled = had
+    if settled == @bogies * 2 { break }
   }
 
   orders
@@ -30,52 +56,18 @@ pub fn Tram.standing_orders(self) -> Map<Int, List<Int>> {
 // The axles of all those orders together.
 fn Tram.awaiting_replacement(self) -> List<Int> {
   claim every axle: Int {
-    result.has(axle) == (0 <= axle < @bogies * 2 and @order_to_replace(axle) is not none)
+    result.has(axle) == any index: Int { @order_stands(index, axle) }
   }
 
   orders = @standing_orders()
   var awaiting = List<Int>()
   for _, axles in orders {
     invariant every axle: Int {
-      awaiting.has(axle)
-        == (0 <= axle < @bogies * 2
-          and @order_to_replace(axle) is some(index)
-          and not _rest.has(index))
+      awaiting.has(axle) == any index: Int { @order_stands(index, axle) and not _rest.has(index) }
     }
 
     awaiting.extend(axles)
   }
 
   awaiting
-}
-
-// Which signed sheet ordered an axle replaced, if that order stands.
-fn Tram.order_to_replace(self, axle: Int) -> Int? {
-  claim never panics
-  claim if result is some(order) { order == @last_sheet_with(axle) }
-  claim if @last_sheet_with(axle) is some(last) {
-    (result is not none) == @record()[last].plan().replaced_axles().has(axle)
-  }
-
-  index = try @last_sheet_with(axle)
-  if @sheet_at(index).survey.replaces(axle) { index } else { none }
-}
-
-// The last signed sheet that had an axle, up to the sheet before. It may be one that was corrected
-// by a sheet without the axle.
-fn Tram.last_sheet_with(self, axle: Int) -> Int? {
-  spec before = @sheet_before() else -1
-  claim if result is some(index) {
-    0 <= index <= before and axle < @record()[index].bogies() * 2
-  }
-
-  claim every later in 0..=before {
-    later <= (result else -1) or axle >= @record()[later].bogies() * 2
-  }
-
-  for index in reverse 0..=(try @sheet_before()) {
-    if axle < @sheet_at(index).bogies() * 2 { return index }
-  }
-
-  none
 }

@@ -41,7 +41,7 @@ pub fn Tram.latest_sheet(self) -> read Visit? {
 
 // For an index that's known to be a signed sheet's.
 fn Tram.sheet_at(self, index: Int) -> read Visit {
-  claim result == @record()[index]
+  claim identical(result, @record()[index])
 
   @signed_sheet(index) else panic("it's one of the signed sheets")
 }
@@ -122,8 +122,7 @@ pub fn Tram.baseline(self, today: time.Date) -> Baseline? {
   claim (result is none) == (@sheet_before() is none)
   claim if result is some(baseline) and @sheet_before() is some(index) {
     is_baseline_from(baseline, @record()[index], @day_of_measuring(today)) and every axle: Int {
-      baseline.awaiting_replacement.has(axle)
-        == (0 <= axle < @bogies * 2 and @order_to_replace(axle) is not none)
+      baseline.awaiting_replacement.has(axle) == any order: Int { @order_stands(order, axle) }
     }
   }
 
