@@ -1,5 +1,5 @@
 import json { Json }
-import test_tabs { css, open_tab }
+import test_tabs { BrowserTab, css, open_tab }
 import time
 import ./rules/layout { BogieCount }
 import ./rules/limits { Limits }
@@ -8,7 +8,7 @@ import ./rules/reading { Reading }
 import ./rules/sheet { Sheet }
 import ./rules/surveys { day, sound_survey }
 import ./rules/visit { Visit }
-import ./views/fitter { choose, measure, targets }
+import ./views/fitter { choose, measure, open_new_tram, targets }
 
 with test_tabs
 
@@ -16,6 +16,41 @@ const screens: List<Text> = [
   "/", "/limits", "/trams/2057", "/trams/2041?show=plan", "/trams/3108?show=plan",
   "/trams/3108?show=history",
 ]
+
+// Types each number and then Enter, as a fitter would, from the first box on.
+fn type_readings(tab: BrowserTab, numbers: Str) {
+  tab.focus("1L diameter")
+  for number in numbers.words() {
+    tab.type(css("input:focus"), number)
+    tab.press("enter")
+  }
+}
+
+test "the README's example runs as it's shown" {
+  tab = open_new_tram(length: "1 bogie, 4 wheels")
+  type_readings(tab, "620 17 0  620 20 0  620 20 0  620 20 0")
+  tab.click("See the plan")
+  expect tab.texts(css(".verdict")) == ["Cut 4 wheels"] and not tab.is_visible("Window")
+  expect tab.texts(css(".target, .why")).chunks(2).map(row => row.join(" ")) == [
+    "610.0 To restore its flange",
+    "611.0 To match 1L, within the axle's 1.0 mm",
+    "614.0 To match 1L, within the bogie's 4.0 mm",
+    "614.0 To match 1L, within the bogie's 4.0 mm",
+  ]
+  tab.type("Fitter's name", "Ana")
+  tab.click("Order the work")
+  expect tab.texts(css("header .badge")) == ["Awaiting work"] and tab.is_visible("Print")
+
+  tab.click("Measure after the work")
+  type_readings(tab, "610 21 0  611 20 0  614 20 0  614 20 0")
+  tab.click("See the plan")
+  expect tab.texts(css(".verdict")) == ["No work needed"]
+  tab.type("Fitter's name", "Ana")
+  tab.click("Pass this tram")
+  expect tab.texts(css("header .badge")) == ["Passed"]
+  tab.click("History")
+  expect tab.count(css("td a")) == 2 and tab.count(css(".chart polyline")) == 1
+}
 
 test "every screen fits a phone" {
   set_time_limit(120s)
