@@ -215,6 +215,7 @@ pub fn Survey.is_scrap(self, wheel: Int) -> Bool { is_scrap(@readings[wheel], @l
 // Matching never replaces an axle, so this can be told without the work of planning.
 pub fn Survey.replaces(self, axle: Int) -> Bool {
   claim never panics
+  claim result == Plan(self).replaced_axles().has(axle)
 
   0 <= axle < @readings.size / 2 and @own_job(axle * 2) == :replace
 }

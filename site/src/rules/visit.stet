@@ -23,11 +23,7 @@ pub data Visit {
   serials: Map<Int, Text> = Map(),
 }
 
-pub fn Visit.plan(self) -> Plan {
-  claim every axle: Int { result.replaced_axles().has(axle) == @survey.replaces(axle) }
-
-  Plan(@survey)
-}
+pub fn Visit.plan(self) -> Plan { Plan(@survey) }
 
 // The tram's length when this was signed.
 pub fn Visit.bogies(self) -> Int { @survey.readings.size / 4 }
