@@ -112,12 +112,12 @@ These are proved for all readings and limits that the page accepts. The names in
 - Readings are questioned just as **The sheet before**, **What's expected**, **Questions** and **Answers** say. The hints are only tested.
 - So long as the saved limits can be read, a sheet can be signed exactly when **Signatures**, **Corrections** and **Added bogies** allow, and it records what they say. That the remarks and the list of readings measured again then reach the tram's history is only tested. Reopening brings back what was signed for the bogies that remain.
 - **Signed sheets never change**, and only a signature adds one. It's only tested that what was saved in January 2027 still loads, with the rules, targets and verdicts that were signed.
-- **Passing** holds, so a tram with an unmeasured wheel can't be passed. On a pass, no axle is condemned, and every wheel is sound and matched by that sheet's limits. No sheet is signed as a pass without the numbers that **Serial numbers** asks for.
+- **Passing** holds, so a tram with an unmeasured wheel can't be passed. On a pass, no axle is condemned, and every wheel is sound and matched by that sheet's limits. No sheet is signed as a pass without the numbers that **Serial numbers** and **Settled orders** ask for.
 - **Changing the length** keeps just what it says of an open sheet, and ends no work order. No earlier pass covers an added bogie.
 - The functions in depot.stet that do the things under **Asking first** are called only after a yes about that tram. This rests on Stet's experimental model of pages, and wouldn't notice another function there removing or overwriting a tram. It's only tested that the tram hasn't changed since, and that adding a tram overwrites none.
 - Planning and signing never crash, and planning always ends. The other proofs say nothing of a step that crashes.
 
-The proofs know a wheel or an axle only by its name, and an added bogie only from a change of length.
+The proofs are about the rules and not the screens. They know a wheel or an axle only by its name, and an added bogie only from a change of length.
 
 Every other rule is only tested. So are saving, use from two tabs, all that's drawn or worded, and that the screens pass on what the fitter does with the right tram, day and limits. Clicks, taps and paper are tested only in Chromium, whose print styles don't show where pages break.
 
